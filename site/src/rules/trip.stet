@@ -1,0 +1,41 @@
+// An itinerary. It's a first day and a number of nights at each stop, so it can't have holes or
+// overlaps. Days are counted from 0, which is the day she leaves home.
+import time { Date }
+import ./places { Place }
+
+pub const max_nights = 365
+
+pub table Activity | label: Str {
+  hiking           | "Hiking"
+  cycling          | "Cycling"
+  surfing          | "Surfing"
+  rafting          | "Rafting"
+  skiing           | "Skiing"
+  diving           | "Scuba diving"
+  scooter          | "Riding a scooter"
+  trekking         | "High-altitude trekking"
+  climbing         | "Rock climbing"
+  paragliding      | "Paragliding"
+}
+
+pub type Nights = Int where 0 <= it <= max_nights, "Enter from 0 to 365 nights."
+pub type Departure = Date where 2000 <= it.year <= 2999
+
+pub data Stop { key id: Int, place: Place, nights: Nights, activities: List<Activity> = [] }
+pub data Trip { departure: Departure, stops: List<Stop> = [] }
+
+// Both the day she leaves and the day she comes home count.
+pub fn Trip.day_count(self) -> Int { @stops.sum(stop => stop.nights) + 1 }
+
+pub fn Trip.date_of(self, day: Int) -> Date {
+  claim result.day_number() == @departure.day_number() + day
+
+  @departure.plus_days(day) else panic("the trip runs past the end of the calendar")
+}
+
+pub fn Trip.arrival_day(self, position: Size) -> Int { @stops[..position].sum(stop => stop.nights) }
+
+// A day of moving on belongs to both stops, since she spends part of it at each.
+pub fn Trip.days_at(self, position: Size) -> List<Int> {
+  List.filled_by(@stops[position].nights + 1, night => @arrival_day(position) + night)
+}
