@@ -1,0 +1,91 @@
+// One line of a claim: a loss, what the policy's terms have cut from it, and what's left to pay.
+import ./money { Amount, Usd }
+import ./terms { Cause, Deductible, Exclusion, Limit, Loss, Percent, Terms }
+
+// The steps of a claim, in the order that they're taken.
+pub table Step    | label: Str {
+  exclusions      | "Exclusions"
+  depreciation    | "Depreciation"
+  item_caps       | "Item caps"
+  category_caps   | "Category caps"
+  shared_caps     | "Shared caps"
+  headline_limits | "Headline limits"
+  deductibles     | "Deductibles"
+}
+
+// The term of the policy that a cut was made under.
+pub type Clause =
+  | exclusion(Exclusion)
+  | depreciation(Percent)
+  | item_cap(Limit)
+  | limit(Limit)
+  | deductible(Deductible)
+
+pub data Cut { clause: Clause, amount: Amount }
+
+pub type Line { pub readonly loss: Loss, pub readonly cuts: List<Cut>, pub readonly paid: Amount }
+  // Every cent of the cost is either paid, or cut under a clause that can be shown to her.
+  claim @paid + @cuts.sum(cut => cut.amount) == @loss.cost
+
+pub fn Clause.step(self) -> Step {
+  match self {
+    :exclusion(_) => :exclusions
+    :depreciation(_) => :depreciation
+    :item_cap(_) => :item_caps
+    :limit(limit) => match limit.scope {
+      :category(_) => :category_caps
+      :group(_) => :shared_caps
+      :section(_) => :headline_limits
+    }
+    :deductible(_) => :deductibles
+  }
+}
+
+// What the terms allow for a loss before it has to share any limit with others.
+pub spec fn is_allowed_alone(terms: Terms, cause: Cause, loss: Loss, paid: Usd) -> Bool {
+  is_excluded = terms.exclusions.any(it => it.applies_to(cause, loss.category))
+  is_under_caps = every cap in terms.item_caps {
+    if cap.scope.has(loss.category) { paid <= cap.amount }
+  }
+
+  is_under_caps
+    and paid <= loss.cost - terms.depreciation.amount_off(loss)
+    and if is_excluded { paid == 0 }
+}
+
+// Takes a loss through the exclusions, depreciation and item caps.
+pub fn Line.assess(terms: Terms, cause: Cause, loss: Loss) -> Line {
+  claim result.loss == loss
+
+  // It's the most that those terms allow.
+  claim is_allowed_alone(terms, cause, loss, result.paid)
+  claim not is_allowed_alone(terms, cause, loss, result.paid + 0.01)
+
+  var line = Line { loss, cuts: [], paid: loss.cost }
+  if terms.exclusions.first_where(it => it.applies_to(cause, loss.category)) is some(exclusion) {
+    line.cut(:exclusion(exclusion), loss.cost)
+    return line
+  }
+
+  wear = terms.depreciation
+  line.cut(:depreciation(wear.percent_off(loss)), wear.amount_off(loss))
+  if terms.tightest_item_cap(loss.category) is some(cap) and line.paid > cap.amount {
+    line.cut(:item_cap(cap), line.paid - cap.amount)
+  }
+
+  line
+}
+
+pub fn Line.cut(edit self, clause: Clause, amount: Amount) {
+  require amount <= @paid
+
+  if amount == 0 { return }
+  @cuts.push(Cut { clause, amount })
+  @paid -= amount
+}
+
+pub fn Line.own_loss(self) -> Usd { @cuts.sum(cut => cut.amount) }
+
+pub fn Line.cut_at(self, step: Step) -> Usd {
+  @cuts.sum(cut => if cut.clause.step() == step { cut.amount } else { 0 })
+}

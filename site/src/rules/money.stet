@@ -1,0 +1,22 @@
+// Money is exact, in dollars and cents.
+
+pub type Usd = Decimal(2)
+
+// What one thing costs, as she enters it.
+pub type Cost = Usd where 0 < it <= 1_000_000, "Enter an amount from $0.01 to $1,000,000."
+
+// A sum in a policy's terms, or a part of a cost.
+pub type Amount = Usd where it >= 0
+
+// Always with cents, so that figures in a column line up: "$1,250.00".
+pub fn exact(amount: Amount) -> Text {
+  "${(amount.units / 100).with_commas()}.{(amount.units % 100).zero_pad(2)}"
+}
+
+// With cents only if there are any: "$1,250" or "$1,250.50". It never rounds.
+pub fn brief(amount: Amount) -> Text {
+  if amount.units % 100 == 0 { "${(amount.units / 100).with_commas()}" } else { exact(amount) }
+}
+
+expect exact(1250) == "$1,250.00" and exact(0.05) == "$0.05"
+expect brief(1250) == "$1,250" and brief(1250.5) == "$1,250.50" and brief(0) == "$0"

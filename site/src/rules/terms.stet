@@ -1,0 +1,68 @@
+// A policy's small print, and what it allows for one thing taken by itself.
+import ./categories { Category, Scope, Section }
+import ./money { Amount, Cost, Usd }
+
+pub const max_age = 99
+
+pub table Cause | label: Str {
+  theft         | "Stolen from me or my room"
+  unattended    | "Stolen while left unattended"
+  airline       | "Lost by an airline"
+  accident      | "An accident"
+  illness       | "A new illness"
+  old_condition | "A condition I already had"
+  weather       | "Bad weather"
+  strike        | "A strike"
+}
+
+pub type Age = Int where 0 <= it <= max_age, "Enter from 0 to 99 whole years."
+pub type Percent = Int where 0 <= it <= 100
+
+// Something that she loses or has to pay for in a mishap. A bill has no age.
+pub data Loss { name: Text, category: Category, cost: Cost, age: Age = 0 }
+
+// An exclusion with no cause applies whatever happened.
+pub data Exclusion { scope: Scope, cause: Cause? = none }
+pub data Limit { scope: Scope, amount: Amount }
+pub data Deductible { section: Section, amount: Amount }
+
+// The value that belongings lose for each whole year of their age, and the most they can lose.
+pub data Depreciation { gadgets: Percent = 0, others: Percent = 0, at_most: Percent = 0 }
+
+pub data Terms {
+  exclusions: List<Exclusion> = [],
+  depreciation: Depreciation = Depreciation {},
+  // Each of these holds for every single thing in its scope.
+  item_caps: List<Limit> = [],
+  // Each of these holds for the total of all the things in its scope.
+  limits: List<Limit> = [],
+  deductibles: List<Deductible> = [],
+}
+
+pub fn Exclusion.applies_to(self, cause: Cause, category: Category) -> Bool {
+  @scope.has(category) and (@cause is none or @cause == cause)
+}
+
+pub fn Depreciation.yearly_rate(self, category: Category) -> Percent {
+  match category {
+    :electronics | :cameras => @gadgets
+    :sports_gear | :clothing | :other_things => @others
+    else => 0
+  }
+}
+
+pub fn Depreciation.percent_off(self, loss: Loss) -> Percent {
+  min(@yearly_rate(loss.category) * loss.age, @at_most)
+}
+
+// A fraction of a cent is rounded in the traveler's favor.
+pub fn Depreciation.amount_off(self, loss: Loss) -> Amount {
+  claim 0 <= loss.cost.units * @percent_off(loss) - result.units * 100 < 100
+  claim result <= loss.cost
+
+  Usd.units(loss.cost.units * @percent_off(loss) / 100)
+}
+
+pub fn Terms.tightest_item_cap(self, category: Category) -> Limit? {
+  @item_caps.filter(cap => cap.scope.has(category)).min_by(cap => cap.amount)
+}
