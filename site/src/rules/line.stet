@@ -77,7 +77,7 @@ pub fn Line.assess(terms: Terms, cause: Cause, loss: Loss) -> Line {
 }
 
 pub fn Line.cut(edit self, clause: Clause, amount: Amount) {
-  require amount <= @paid
+  proved require amount <= @paid
 
   if amount == 0 { return }
   @cuts.push(Cut { clause, amount })
