@@ -1,0 +1,60 @@
+// Runs a traveler's plan through every policy, and picks out those that she could bear.
+import ./cover { Gap, covers_whole_trip }
+import ./money { Amount, Usd }
+import ./plan { Plan }
+import ./policy { Policy }
+import ./settlement { Settlement, settle }
+
+// There's a settlement for each of the plan's mishaps, in their order.
+pub data Quote { policy: Policy, price: Amount, settlements: List<Settlement> }
+pub data Dropped { policy: Policy, gaps: List<Gap> }
+
+// Each mishap is tried by itself, against limits that nothing else has used up.
+fn quote(policy: Policy, plan: Plan) -> Quote {
+  settlements = plan.mishaps.map(it => settle(policy.terms, it.cause, plan.losses_in(it)))
+  Quote { policy, price: policy.price_for(plan.trip), settlements }
+}
+
+// Quotes just the policies that cover the whole trip, cheapest first.
+pub fn quotes_for(policies: [Policy], plan: Plan) -> List<Quote> {
+  claim every quoted in result { covers_whole_trip(quoted.policy.cover, plan.trip) }
+  claim every policy in policies {
+    if covers_whole_trip(policy.cover, plan.trip) { result.any(quoted => quoted.policy == policy) }
+  }
+
+  claim every i in 1..result.size { result[i - 1].price <= result[i].price }
+
+  covering = policies.filter(policy => policy.cover.gaps(plan.trip).is_empty())
+  covering.map(policy => quote(policy, plan)).sorted_by(quoted => quoted.price)
+}
+
+// The rest of the policies, with the nearest misses first.
+pub fn dropped_for(policies: [Policy], plan: Plan) -> List<Dropped> {
+  all = policies.map(policy => Dropped { policy, gaps: policy.cover.gaps(plan.trip) })
+  all.filter(it => not it.gaps.is_empty()).sorted_by(it => cover.missed_days(it.gaps).size)
+}
+
+pub fn Quote.worst_loss(self) -> Usd {
+  claim every settled in @settlements { settled.own_loss() <= result }
+  claim result == 0 or any settled in @settlements { settled.own_loss() == result }
+
+  var worst: Usd = 0
+  for settled in @settlements { worst = max(worst, settled.own_loss()) }
+  worst
+}
+
+pub fn shortlist(quotes: [Quote], bearable: Amount) -> List<Quote> {
+  // Nothing on the list could leave her further out of pocket than she said.
+  claim every quoted in result {
+    every settled in quoted.settlements { settled.own_loss() <= bearable }
+  }
+
+  // Nothing is left off without a mishap that would.
+  claim every quoted in quotes {
+    result.has(quoted) or any settled in quoted.settlements { settled.own_loss() > bearable }
+  }
+
+  claim every quoted in result { quotes.has(quoted) }
+
+  quotes.filter(quoted => quoted.worst_loss() <= bearable)
+}

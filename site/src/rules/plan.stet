@@ -1,0 +1,28 @@
+// Everything that a traveler enters: her trip, her belongings and the mishaps that she fears.
+import json { Json }
+import ./categories { Category }
+import ./money { Cost }
+import ./terms { Age, Cause, Loss }
+import ./trip { Stop, Trip }
+
+pub data Belonging { key id: Int, name: Text, category: Category, cost: Cost, age: Age = 0 }
+pub data Bill { category: Category, cost: Cost }
+
+// A mishap names belongings by id, so that it follows any change to them.
+pub data Mishap {
+  key id: Int,
+  title: Text,
+  cause: Cause,
+  belonging_ids: List<Int> = [],
+  bills: List<Bill> = [],
+}
+
+pub data Plan { trip: Trip, belongings: List<Belonging> = [], mishaps: List<Mishap> = [] }
+pub Plan is Json
+
+// A belonging counts once, even if the mishap names it twice.
+pub fn Plan.losses_in(self, mishap: Mishap) -> List<Loss> {
+  lost = @belongings.filter(it => mishap.belonging_ids.has(it.id))
+  lost.map(it => Loss { name: it.name, category: it.category, cost: it.cost, age: it.age })
+    + mishap.bills.map(it => Loss { name: it.category.label, category: it.category, cost: it.cost })
+}
