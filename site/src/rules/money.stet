@@ -20,3 +20,8 @@ pub fn brief(amount: Amount) -> Text {
 
 expect exact(1250) == "$1,250.00" and exact(0.05) == "$0.05"
 expect brief(1250) == "$1,250" and brief(1250.5) == "$1,250.50" and brief(0) == "$0"
+
+// For drawing bars. Nothing is 0% of nothing.
+pub fn percent_of(part: Usd, whole: Usd) -> F64 {
+  if whole == 0 { 0.0 } else { F64(part.units) * 100.0 / F64(whole.units) }
+}

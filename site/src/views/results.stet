@@ -1,0 +1,48 @@
+// The page's answer, from the shortest version of it to the longest.
+import ../choices
+import ../planner
+import ../rules/catalog
+import ../rules/money { brief }
+import ./shortlist { Shortlist }
+
+pub view Results() {
+  <main>
+    <Verdict/>
+    if not choices.shortlist.is_empty() { <Shortlist/> }
+    <footer class="muted">
+      "These policies are made up, and none of this is advice. What you enter stays in this browser."
+    </footer>
+  </main>
+}
+
+view Verdict() {
+  <section class="verdict" aria-label="Summary">
+    <p class="answer" role="status"><Answer/></p>
+    <ol class="funnel">
+      <li><b>"{catalog.policies.size}"</b>" tried"</li>
+      <li><b>"{planner.quotes.size}"</b>" for your whole trip"</li>
+      <li><b>"{choices.shortlist.size}"</b>" you could bear"</li>
+    </ol>
+  </section>
+}
+
+view Answer() {
+  if choices.shortlist.first() is some(cheapest) {
+    <em>{cheapest.policy.name}</em>
+    if planner.plan.mishaps.is_empty() {
+      " is the cheapest for this trip, at {brief(cheapest.price)}. Add a mishap to see what it would pay."
+    } else {
+      " is the cheapest you could bear, at {brief(cheapest.price)}. Your worst mishap would leave you "
+      <em>{brief(cheapest.worst_loss())}</em>
+      " out of pocket."
+    }
+  } else if planner.quotes.min_by(quote => quote.worst_loss()) is some(nearest) {
+    "No policy keeps your loss within {brief(choices.bearable)}. The nearest is "
+    <em>{nearest.policy.name}</em>
+    ", which could leave you "
+    <em>{brief(nearest.worst_loss())}</em>
+    " out of pocket."
+  } else {
+    "No policy covers the whole of this trip. Each one's reason is below."
+  }
+}

@@ -1,0 +1,78 @@
+// The policies that she could bear, with what each mishap would cost her under each.
+import fields
+import extra/data_table
+import ../choices
+import ../planner
+import ../rules/comparison { Quote }
+import ../rules/money { Usd, brief }
+import ../rules/settlement { Settlement }
+
+// The table sorts by these fields.
+data Row { name: Text, price: Usd, worst: Usd }
+Row is fields.Fields
+
+fn row_for(quote: Quote) -> Row {
+  Row { name: quote.policy.name, price: quote.price, worst: quote.worst_loss() }
+}
+
+live columns = {
+  var all: List<data_table.Column> = [
+    data_table.column("name", "Policy"),
+    data_table.column("price", "Price", numeric: true),
+  ]
+  for i, mishap in planner.plan.mishaps {
+    all.push(data_table.column("mishap-{i}", mishap.title, numeric: true, has_data: false))
+  }
+
+  all.push(data_table.column("worst", "Worst loss", numeric: true))
+  all
+}
+
+pub view Shortlist() {
+  live table = data_table.table(
+    choices.shortlist.map(row_for),
+    row => row.name,
+    @columns,
+    default_sort: "price",
+  )
+
+  <section id="shortlist">
+    <hgroup>
+      <h2>"Your shortlist"</h2>
+      <p>"What you'd pay yourself in each mishap, on top of the policy's price."</p>
+    </hgroup>
+    <data_table.Table table={@table} label="Shortlist">
+      view cell(row, field) {
+        if choices.shortlist.first_where(it => it.policy.name == row.name) is some(quote) {
+          <Cell quote={quote} field={field}/>
+        }
+      }
+    </data_table.Table>
+  </section>
+}
+
+view Cell(quote: Quote, field: Str) {
+  match field {
+    "name" => <div class="policy">
+      <b>{quote.policy.name}</b><small>{quote.policy.pitch}</small>
+    </div>
+    "price" => <span class="price">{brief(quote.price)}</span>
+    "worst" => <b class="worst">{brief(quote.worst_loss())}</b>
+    else => if settlement_in(quote, field) is some(settled) { <Outcome settled={settled}/> }
+  }
+}
+
+fn settlement_in(quote: Quote, field: Str) -> read Settlement? {
+  position = try field.strip_prefix("mishap-")
+  quote.settlements.get(try position.to_int())
+}
+
+view Outcome(settled: Settlement) {
+  <div class="outcome">
+    <span class="loss">{brief(settled.own_loss())}</span>
+    <div class="meter" aria-hidden="true">
+      <div style.width="{money.percent_of(settled.payout(), settled.cost())}%"></div>
+    </div>
+    <small class="paid">"pays {brief(settled.payout())}"</small>
+  </div>
+}
