@@ -14,16 +14,25 @@
   --lost-text: light-dark(#a8430f, #f5a983);
 }
 
-body { background: var(--paper) }
-h2 { font-size: 1.5rem }
+html, body { background: var(--paper) }
+h2 { font: 700 1.5rem/1.25 var(--font-heading) }
 hgroup { margin-block-end: 0.875rem }
+
+/* Each section of the results is a sheet of paper. */
+.sheet { padding: 1.25rem clamp(0.875rem, 2vw, 1.5rem); border: 1px solid var(--border); border-radius: 16px; background: var(--card); --background: var(--card) }
 
 .masthead, .workbench { max-width: 92rem; margin-inline: auto; padding-inline: clamp(0.875rem, 2.5vw, 2rem) }
 .masthead { display: flex; align-items: center; gap: 1rem; padding-block: 1rem }
 .masthead h1 { display: flex; align-items: center; gap: 0.5rem; font-size: 1.75rem; white-space: nowrap }
 .masthead h1 svg { color: var(--primary-text) }
 .masthead p { color: var(--muted-foreground) }
-.workbench { padding-block-end: 3rem }
+.workbench { display: grid; grid-template-columns: minmax(0, 1fr); gap: 1.75rem; align-items: start; padding-block-end: 3rem }
+
+/* On a wide screen the plan stays in view, so that she can change it while she reads the results. */
+@media screen and (min-width: 68rem) {
+  .workbench { grid-template-columns: 23.5rem minmax(0, 1fr) }
+  .workbench > aside { position: sticky; top: 1rem; max-height: calc(100dvh - 2rem); overflow-y: auto }
+}
 
 @media (max-width: 48rem) {
   .masthead p { display: none }

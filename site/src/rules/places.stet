@@ -4,7 +4,7 @@ pub table Region | label: Str {
   europe         | "Europe"
   asia           | "Asia"
   oceania        | "Oceania"
-  north_america  | "the USA and Canada"
+  north_america  | "USA and Canada"
   latin_america  | "Latin America and the Caribbean"
   africa         | "Africa and the Middle East"
   antarctica     | "Antarctica"

@@ -26,3 +26,18 @@ pub fn Plan.losses_in(self, mishap: Mishap) -> List<Loss> {
   lost.map(it => Loss { name: it.name, category: it.category, cost: it.cost, age: it.age })
     + mishap.bills.map(it => Loss { name: it.category.label, category: it.category, cost: it.cost })
 }
+
+// Ids are shared by stops, belongings and mishaps.
+pub fn Plan.unused_id(self) -> Int {
+  ids = @trip.stops.map(it => it.id) + @belongings.map(it => it.id) + @mishaps.map(it => it.id)
+  (ids.max() else 0) + 1
+}
+
+// A new stop starts out where the last one was, which is likely to be nearer than any other guess.
+pub fn Plan.add_stop(edit self) {
+  @trip.stops.push(Stop {
+    id: @unused_id(),
+    place: @trip.stops.last()?.place else :france,
+    nights: 3,
+  })
+}

@@ -1,4 +1,4 @@
-main { display: grid; grid-template-columns: minmax(0, 1fr); gap: 2.25rem; align-content: start }
+main { display: grid; grid-template-columns: minmax(0, 1fr); gap: 1.25rem; align-content: start }
 footer { font-size: 0.8125rem }
 
 .verdict { display: grid; gap: 1rem; padding: 1.5rem 1.75rem; border-radius: 16px; background: var(--ink); color: #f6f1e7 }

@@ -7,8 +7,14 @@ import ./shortlist { Shortlist }
 
 pub view Results() {
   <main>
-    <Verdict/>
-    if not choices.shortlist.is_empty() { <Shortlist/> }
+    if planner.plan.trip.stops.is_empty() {
+      <section class="verdict" aria-label="Summary">
+        <p class="answer">"Add a stop to your trip, and you'll see which policies cover it."</p>
+      </section>
+    } else {
+      <Verdict/>
+      if not choices.shortlist.is_empty() { <Shortlist/> }
+    }
     <footer class="muted">
       "These policies are made up, and none of this is advice. What you enter stays in this browser."
     </footer>

@@ -36,7 +36,7 @@ pub view Shortlist() {
     default_sort: "price",
   )
 
-  <section id="shortlist">
+  <section id="shortlist" class="sheet">
     <hgroup>
       <h2>"Your shortlist"</h2>
       <p>"What you'd pay yourself in each mishap, on top of the policy's price."</p>

@@ -1,0 +1,163 @@
+// The editor for the trip: when she leaves, where she stops and what she does there.
+import icons { Icon }
+import locale
+import text_search
+import time { Date }
+import extra/sortable { Sortable }
+import widgets/combobox { MultiSelect, Option }
+import ../planner
+import ../rules/places { Place, Region }
+import ../rules/trip { Activity, Departure, Stop }
+import ./dates { date_span }
+
+live itinerary = planner.plan.trip
+
+pub view Itinerary() {
+  <div class="stack">
+    <DepartureField/>
+    if @itinerary.stops.is_empty() {
+      <p class="empty">"Where are you going? Add your first stop."</p>
+    }
+    <Sortable
+      items={@itinerary.stops}
+      id={stop => stop.id}
+      name={stop => stop.place.label}
+      label="Stops"
+      by_handle_only={true}
+      class="stops"
+      on.move={move_stop(value)}
+    >
+      view row(stop) {
+        if @itinerary.stops.find_where(it => it.id == stop.id) is some(position) {
+          <StopFields stop={stop} position={position}/>
+        }
+      }
+    </Sortable>
+    <button on.click={add_stop()}><Icon name={icons.plus}/>"Add a stop"</button>
+  </div>
+}
+
+fn add_stop() {
+  planner.change(plan => plan.add_stop())
+  Window.focus("place-{planner.plan.trip.stops.size}")
+}
+
+fn move_stop(move: sortable.Move<Int>) {
+  planner.change(plan => move.apply(edit plan.trip.stops, stop => stop.id))
+}
+
+fn change_stop(id: Int, make_change: pure fn(edit Stop)) {
+  planner.change(plan => {
+    for edit stop in plan.trip.stops {
+      if stop.id == id { make_change(edit stop) }
+    }
+  })
+}
+
+// The field has a var of its own, since typing a year goes through dates such as 0002-03-19.
+view DepartureField() {
+  var typed: Date? = @itinerary.departure
+  live last_day = @itinerary.day_count() - 1
+
+  task follow_plan {
+    restart on @itinerary.departure
+
+    @typed = @itinerary.departure
+  }
+
+  fn save() {
+    departure = Departure.of(@typed else return) else return
+    planner.change(plan => plan.trip.departure = departure)
+  }
+
+  <div class="dates">
+    <label>
+      "Leave home"
+      <input
+        type="date"
+        min="2000-01-01"
+        max="2999-12-31"
+        value={edit @typed}
+        on.change={save()}
+        on.blur={@typed = @itinerary.departure}
+      />
+    </label>
+    <p class="return">
+      <small>"Back on"</small>
+      <b>{locale.date(@itinerary.date_of(@last_day))}</b>
+      <small>"{@itinerary.day_count().with_noun("day", "days")} in all"</small>
+    </p>
+  </div>
+}
+
+view StopFields(stop: Stop, position: Size) {
+  live number = position + 1
+  live arrival = @itinerary.arrival_day(position)
+
+  <div class="stop">
+    <small class="when">{date_span(@itinerary, @arrival, @arrival + stop.nights)}</small>
+    <button
+      class="icon ghost small"
+      aria-label="Remove stop {@number}"
+      on.click={planner.change(plan => plan.trip.stops.retain(it => it.id != stop.id))}
+    >
+      <Icon name={icons.x}/>
+    </button>
+    <select
+      id="place-{@number}"
+      aria-label="Country for stop {@number}"
+      value={stop.place}
+      on.change={change_stop(stop.id, it => it.place = value)}
+    >
+      <PlaceOptions/>
+    </select>
+    <div class="input">
+      <input
+        type="number"
+        min="0"
+        max={trip.max_nights}
+        aria-label="Nights at stop {@number}"
+        value={stop.nights}
+        on.change={change_stop(stop.id, it => it.nights = value)}
+      />
+      <span>
+        if stop.nights == 1 { "night" } else { "nights" }
+      </span>
+    </div>
+    <div class="activities"><ActivityPicker stop={stop} number={@number}/></div>
+  </div>
+}
+
+view PlaceOptions() {
+  for region in Region.all {
+    <optgroup label={region.label}>
+      for place in Place.all if place.region == region {
+        <option value={place.name}>{place.label}</option>
+      }
+    </optgroup>
+  }
+}
+
+view ActivityPicker(stop: Stop, number: Int) {
+  var search = ""
+  live matches = Activity.all.filter(it => text_search.contains(it.label, @search))
+
+  fn choose(options: [Option]) {
+    chosen = options.filter_map(option => Activity.from_name(option.value))
+    change_stop(stop.id, it => it.activities = chosen)
+  }
+
+  <MultiSelect
+    aria-label="Activities at stop {number}"
+    placeholder="Add an activity"
+    chosen={stop.activities.map(option_for)}
+    options={@matches.map(option_for)}
+    no_options="No policy here has a rule about that."
+    on.search={@search = value}
+    on.change={choose(value)}
+  />
+}
+
+fn option_for(activity: Activity) -> Option {
+  Option { value: activity.name, label: activity.label }
+}

@@ -1,0 +1,64 @@
+import test_tabs { css, role }
+import ../helpers { enter, open_example, shortlisted }
+
+with test_tabs
+
+test "the dates follow from the departure and the nights" {
+  tab = open_example()
+  expect tab.texts(css(".when")) == ["Mar 19 – Mar 26", "Mar 26 – Apr 3"]
+  expect tab.texts(css(".return > *")) == ["Back on", "Apr 3, 2031", "16 days in all"]
+
+  enter(tab, "Leave home", "2031-12-30")
+  enter(tab, "Nights at stop 1", "0")
+  expect tab.texts(css(".when")) == ["Dec 30", "Dec 30 – Jan 7"]
+  expect tab.texts(css(".return > *")) == ["Back on", "Jan 7, 2032", "9 days in all"]
+}
+
+test "a night less lets the card's 15 days cover the trip, and lowers the prices" {
+  tab = open_example()
+  enter(tab, "Nights at stop 2", "7")
+  expect tab.texts(css(".funnel b"))[1] == "9"
+  expect tab.texts(css("#shortlist .price"))[0] == "$72.75"
+}
+
+test "nights and dates that make no sense change nothing" {
+  tab = open_example()
+  enter(tab, "Nights at stop 1", each("-1", "366", "1.5", ""))
+  enter(tab, "Leave home", each("0002-03-19", ""))
+  tab.focus("Add a stop")
+  expect tab.texts(css(".return > *")) == ["Back on", "Apr 3, 2031", "16 days in all"]
+  expect (tab.value("Leave home"), tab.value("Nights at stop 1")) == ("2031-03-19", "7")
+}
+
+test "a new stop or a new activity can drop a policy" {
+  tab = open_example()
+  tab.click("Add a stop")
+  expect tab.is_focused("Country for stop 3")
+  tab.type("Country for stop 3", "Nepal")
+  expect shortlisted(tab)
+    == ["Magpie Gadget", "Kestrel Adventure", "Tern Pole to Pole", "Condor Complete"]
+
+  tab.type("Activities at stop 3", "para")
+  tab.click(role(:option, "Paragliding"))
+  expect shortlisted(tab) == ["Kestrel Adventure", "Condor Complete"]
+
+  tab.reload()
+  expect shortlisted(tab) == ["Kestrel Adventure", "Condor Complete"]
+  tab.click("Remove stop 3")
+  expect shortlisted(tab).size == 5
+}
+
+test "stops can be put in another order" {
+  tab = open_example()
+  tab.drag(css(".stops li:first-of-type > button"), css(".stops li:last-of-type > button"))
+  expect tab.value("Country for stop 1") == "indonesia"
+  expect tab.texts(css(".when")) == ["Mar 19 – Mar 27", "Mar 27 – Apr 3"]
+}
+
+test "a trip with no stops asks for one" {
+  tab = open_example()
+  tab.click("Remove stop 1")
+  tab.click("Remove stop 1")
+  expect tab.is_visible("Add a stop to your trip, and you'll see which policies cover it.")
+  expect shortlisted(tab).is_empty()
+}
