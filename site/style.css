@@ -37,3 +37,15 @@ hgroup { margin-block-end: 0.875rem }
 @media (max-width: 48rem) {
   .masthead p { display: none }
 }
+
+/* A row of belongings or mishaps is a button that opens its form, and then one that removes it. */
+.entries { margin: 0; padding: 0; list-style: none; outline: none }
+.entries > li { display: flex; align-items: center; gap: 0.125rem; margin: 0 }
+.entries > li + li { border-top: 1px solid var(--border) }
+.entry { flex: 1; min-width: 0; display: flex; align-items: center; gap: 0.625rem; padding: 0.5rem 0.25rem; border-radius: var(--radius); text-align: start }
+.entry:hover { background: var(--muted) }
+.entry .words { flex: 1; min-width: 0; display: grid; overflow-wrap: anywhere; white-space: normal }
+.entry small { color: var(--muted-foreground) }
+.picture { flex: none; display: grid; place-items: center; width: 2.125rem; height: 2.125rem; border-radius: 50%; background: var(--paper); color: var(--primary-text) }
+
+.pair { display: grid; grid-template-columns: repeat(auto-fit, minmax(10rem, 1fr)); gap: 1rem }

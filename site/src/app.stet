@@ -1,6 +1,6 @@
 // Small Print runs a traveler's own mishaps through travel policies, to show what each would pay.
 import icons { Icon }
-import ./views/itinerary { Itinerary }
+import ./views/plan_panel { PlanPanel }
 import ./views/results { Results }
 
 view Page() {
@@ -9,7 +9,7 @@ view Page() {
     <p>"What would your travel insurance really pay?"</p>
   </header>
   <div class="workbench">
-    <aside class="sheet" aria-label="Your plan"><Itinerary/></aside>
+    <PlanPanel/>
     <Results/>
   </div>
 }

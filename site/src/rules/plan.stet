@@ -41,3 +41,17 @@ pub fn Plan.add_stop(edit self) {
     nights: 3,
   })
 }
+
+// One that isn't in the plan is added at the end.
+pub fn Plan.save_belonging(edit self, belonging: Belonging) {
+  match @belongings.find_where(it => it.id == belonging.id) {
+    some(position) => @belongings[position] = belonging
+    none => @belongings.push(belonging)
+  }
+}
+
+// Its id may be used again, so no mishap can be left holding it.
+pub fn Plan.remove_belonging(edit self, id: Int) {
+  @belongings.retain(it => it.id != id)
+  for edit mishap in @mishaps { mishap.belonging_ids.retain(it => it != id) }
+}

@@ -1,0 +1,68 @@
+import test_tabs { BrowserTab, css, role }
+import ../helpers { open_example }
+
+with test_tabs
+
+fn open_belongings() -> BrowserTab {
+  tab = open_example()
+  tab.click("Belongings")
+  tab
+}
+
+test "a new belonging is listed, counted and kept" {
+  tab = open_belongings()
+  expect tab.texts(css(".packed")) == ["$6,415 in all"]
+  tab.click("Add a belonging")
+  tab.type("Name", " Ring ")
+  tab.type("Category", "Jewelry and watches")
+  tab.type("Cost to replace, in dollars", "1200.50")
+  tab.type("Age in whole years", "1")
+  tab.click("Save")
+
+  tab.reload()
+  tab.click("Belongings")
+  expect tab.texts(css(".entries li:last-child :is(b, small, .number)"))
+    == ["Ring", "Jewelry and watches, 1 year old", "$1,200.50"]
+  expect tab.texts(css(".packed")) == ["$7,615.50 in all"]
+}
+
+test "changing a belonging changes the mishaps that it's in" {
+  tab = open_belongings()
+  tab.click("Edit Ski jacket")
+  expect tab.value("Age in whole years") == "2"
+  tab.type("Age in whole years", "")
+  tab.click("Save")
+
+  // Heron no longer takes 20% off the $420 jacket.
+  expect tab.texts(css("#shortlist .loss"))[1] == "$1,692"
+  expect tab.count(css(".entries li")) == 8
+}
+
+test "a half-filled form says what's missing, and Cancel forgets it" {
+  tab = open_belongings()
+  tab.click("Add a belonging")
+  tab.click("Save")
+  expect tab.texts(role(:alert)).has("Give it a name.")
+  tab.type("Name", "Hat")
+  tab.click("Save")
+  expect tab.texts(role(:alert)).has("Say what it would cost to replace.")
+  tab.click("Cancel")
+  tab.click("Add a belonging")
+  expect tab.value("Name") == "" and tab.count(css(".entries li")) == 8
+}
+
+test "a cost that makes no sense isn't saved" {
+  tab = open_belongings()
+  tab.click("Edit Phone")
+  tab.type("Cost to replace, in dollars", each("-5", "0", "1000000.01", "1.234", "lots"))
+  tab.click("Save")
+  expect tab.is_visible("Edit a belonging")
+  tab.click("Cancel")
+  expect tab.texts(css(".packed")) == ["$6,415 in all"]
+}
+
+test "a removed belonging leaves its mishaps" {
+  tab = open_belongings()
+  tab.click("Remove Laptop")
+  expect tab.texts(css("#shortlist .loss"))[1] == "$376"
+}
