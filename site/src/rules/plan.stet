@@ -1,7 +1,7 @@
 // Everything that a traveler enters: her trip, her belongings and the mishaps that she fears.
 import json { Json }
 import ./categories { Category }
-import ./money { Cost }
+import ./money { Cost, Usd }
 import ./terms { Age, Cause, Loss }
 import ./trip { Stop, Trip }
 
@@ -55,3 +55,13 @@ pub fn Plan.remove_belonging(edit self, id: Int) {
   @belongings.retain(it => it.id != id)
   for edit mishap in @mishaps { mishap.belonging_ids.retain(it => it != id) }
 }
+
+// One that isn't in the plan is added at the end.
+pub fn Plan.save_mishap(edit self, mishap: Mishap) {
+  match @mishaps.find_where(it => it.id == mishap.id) {
+    some(position) => @mishaps[position] = mishap
+    none => @mishaps.push(mishap)
+  }
+}
+
+pub fn Plan.cost_of(self, mishap: Mishap) -> Usd { @losses_in(mishap).sum(loss => loss.cost) }

@@ -1,11 +1,12 @@
 import icons { Icon }
 import ../rules/categories { Category }
+import ../rules/terms { Cause }
 
 pub view CategoryIcon(category: Category) {
-  <span class="picture"><Icon name={drawing_of(category)}/></span>
+  <span class="picture"><Icon name={category_drawing(category)}/></span>
 }
 
-table drawing_of(category: Category) -> icons.Drawing {
+table category_drawing(category: Category) -> icons.Drawing {
   :electronics  => icons.monitor_smartphone
   :cameras      => icons.camera
   :jewelry      => icons.gem
@@ -20,4 +21,19 @@ table drawing_of(category: Category) -> icons.Drawing {
   :tickets      => icons.ticket
   :lodging      => icons.bed
   :bookings     => icons.calendar_x
+}
+
+pub view CauseIcon(cause: Cause) {
+  <span class="picture"><Icon name={cause_drawing(cause)}/></span>
+}
+
+table cause_drawing(cause: Cause) -> icons.Drawing {
+  :theft         => icons.backpack
+  :unattended    => icons.car
+  :airline       => icons.luggage
+  :accident      => icons.bandage
+  :illness       => icons.thermometer
+  :old_condition => icons.heart_pulse
+  :weather       => icons.cloud_lightning
+  :strike        => icons.megaphone
 }

@@ -2,10 +2,12 @@
 import widgets/tabs
 import ./belongings { Belongings }
 import ./itinerary { Itinerary }
+import ./mishaps { Mishaps }
 
 table Part   | label: Str {
   trip       | "Trip"
   belongings | "Belongings"
+  mishaps    | "Mishaps"
 }
 
 pub view PlanPanel() {
@@ -26,6 +28,7 @@ pub view PlanPanel() {
       match @part {
         :trip => <Itinerary/>
         :belongings => <Belongings/>
+        :mishaps => <Mishaps/>
       }
     </tabs.Panel>
   </aside>

@@ -1,0 +1,154 @@
+// The form in which she assembles a mishap from her belongings and some bills.
+import icons { Icon }
+import unicode
+import widgets/dialog { AlertDialog }
+import ../planner
+import ../rules/categories { Category }
+import ../rules/money { Cost, brief }
+import ../rules/plan { Bill, Mishap }
+import ../rules/terms { Cause }
+
+// A row of the form, whose amount may still be blank.
+data BillDraft { key id: Int, category: Category, cost: Cost? }
+
+fn drafts_of(bills: [Bill]) -> List<BillDraft> {
+  List.filled_by(bills.size, i => BillDraft {
+    id: i,
+    category: bills[i].category,
+    cost: bills[i].cost,
+  })
+}
+
+// A mishap that's new has the id 0.
+pub view MishapForm(original: Mishap, on.close) {
+  var title = original.title
+  var cause = original.cause
+  var belonging_ids = original.belonging_ids
+  var bills = drafts_of(original.bills)
+  var was_sent = false
+
+  live heading = if original.id == 0 { "Add a mishap" } else { "Edit a mishap" }
+  live mishap = Mishap {
+    id: if original.id == 0 { planner.plan.unused_id() } else { original.id },
+    title: unicode.trim(@title),
+    cause: @cause,
+    belonging_ids: @belonging_ids,
+    bills: @bills.filter_map(bill => Bill { category: bill.category, cost: try bill.cost }),
+  }
+
+  live cost = planner.plan.cost_of(@mishap)
+  live problem: Text? = if @mishap.title.is_empty() {
+    "Give it a name."
+  } else if @bills.any(bill => bill.cost is none) {
+    "Give each bill an amount, or remove it."
+  } else if @cost == 0 {
+    "Tick a belonging or add a bill."
+  } else {
+    none
+  }
+
+  fn save() {
+    @was_sent = true
+    if @problem is not none { return }
+    finished = @mishap
+    planner.change(plan => plan.save_mishap(finished))
+    on.close()
+  }
+
+  <AlertDialog class="wide-form" aria-label={@heading} on.close={on.close()}>
+    <form on.submit={save()}>
+      <h2>{@heading}</h2>
+      <div class="pair">
+        <label>"Name" <input autofocus maxlength="40" value={edit @title}/></label>
+        <label>
+          "What happened"
+          <select value={edit @cause}>
+            for choice in Cause.all { <option value={choice.name}>{choice.label}</option> }
+          </select>
+        </label>
+      </div>
+      <LostBelongings ids={edit @belonging_ids}/>
+      <Bills bills={edit @bills}/>
+      if @was_sent and @problem is some(message) {
+        <p class="alert danger" role="alert">{message}</p>
+      }
+      <footer>
+        <p class="total">"It would cost " <b>{brief(@cost)}</b></p>
+        <button type="button" on.click={on.close()}>"Cancel"</button>
+        <button class="primary">"Save"</button>
+      </footer>
+    </form>
+  </AlertDialog>
+}
+
+view LostBelongings(edit ids: List<Int>) {
+  <fieldset>
+    <legend>"What's lost or ruined"</legend>
+    if planner.plan.belongings.is_empty() {
+      <p class="muted">"Anything that you list under Belongings will be here to tick."</p>
+    }
+    <div class="things">
+      for belonging in planner.plan.belongings {
+        <label>
+          <input
+            type="checkbox"
+            aria-label={belonging.name}
+            checked={@ids.has(belonging.id)}
+            on.change={
+              @ids.retain(id => id != belonging.id)
+              if checked { @ids.push(belonging.id) }
+            }
+          />
+          <span>{belonging.name}</span>
+          <small>{brief(belonging.cost)}</small>
+        </label>
+      }
+    </div>
+  </fieldset>
+}
+
+view Bills(edit bills: List<BillDraft>) {
+  fn add_bill() {
+    id = (@bills.map(bill => bill.id).max() else 0) + 1
+    @bills.push(BillDraft { id, category: :hospital, cost: none })
+    Window.focus("bill-{id}")
+  }
+
+  <fieldset tabindex="-1">
+    <legend>"What you'd have to pay for"</legend>
+    for i, bill in @bills {
+      <div class="bill">
+        <select
+          id="bill-{bill.id}"
+          aria-label="Kind of bill {i + 1}"
+          value={edit @bills[i].category}
+        >
+          for choice in Category.all if choice.section != :baggage {
+            <option value={choice.name}>{choice.label}</option>
+          }
+        </select>
+        <div class="input">
+          <span>"$"</span>
+          <input
+            inputmode="decimal"
+            aria-label="Amount of bill {i + 1}"
+            value={edit @bills[i].cost}
+          />
+        </div>
+        <button
+          type="button"
+          class="icon ghost small"
+          aria-label="Remove bill {i + 1}"
+          on.click={@bills.retain(it => it.id != bill.id)}
+        >
+          <Icon name={icons.x}/>
+        </button>
+      </div>
+    }
+    <div>
+      <button type="button" class="small" on.click={add_bill()}>
+        <Icon name={icons.plus}/>"Add a bill"
+      </button>
+    </div>
+  </fieldset>
+}

@@ -1,0 +1,62 @@
+// The list of mishaps that she's testing the policies with.
+import icons { Icon }
+import widgets/menus { Menu, MenuItem }
+import ../planner
+import ../rules/ideas { Idea }
+import ../rules/money { brief }
+import ../rules/plan { Mishap }
+import ./mishap_form { MishapForm }
+import ./pictures { CauseIcon }
+
+const blank = Mishap { id: 0, title: "", cause: :theft }
+
+pub view Mishaps() {
+  var draft: Mishap? = none
+
+  <div class="stack">
+    if planner.plan.mishaps.is_empty() {
+      <p class="empty">"What are you afraid of? Add a mishap to test the policies with."</p>
+    }
+    <ul class="entries" tabindex="-1">
+      for mishap in planner.plan.mishaps {
+        <MishapRow mishap={mishap} on.open={@draft = mishap}/>
+      }
+    </ul>
+    <div class="row">
+      <Menu>
+        view label() { <Icon name={icons.plus}/>"Add a mishap" }
+        for idea in Idea.all {
+          <MenuItem on.click={@draft = idea.draft_for(planner.plan)}>{idea.title}</MenuItem>
+        }
+        <MenuItem on.click={@draft = blank}>"Something else"</MenuItem>
+      </Menu>
+    </div>
+  </div>
+  if @draft is some(original) {
+    <MishapForm key={original.id} original={original} on.close={@draft = none}/>
+  }
+}
+
+view MishapRow(mishap: Mishap, on.open) {
+  live names = planner.plan.losses_in(mishap).map(loss => loss.name)
+
+  <li>
+    <button class="plain entry" aria-label="Edit {mishap.title}" on.click={on.open()}>
+      <CauseIcon cause={mishap.cause}/>
+      <span class="words">
+        <b>{mishap.title}</b>
+        <small>
+          if @names.is_empty() { "Nothing is lost in this one now." } else { {@names.join(", ")} }
+        </small>
+      </span>
+      <span class="number">{brief(planner.plan.cost_of(mishap))}</span>
+    </button>
+    <button
+      class="icon ghost small"
+      aria-label="Remove {mishap.title}"
+      on.click={planner.change(plan => plan.mishaps.retain(it => it.id != mishap.id))}
+    >
+      <Icon name={icons.x}/>
+    </button>
+  </li>
+}

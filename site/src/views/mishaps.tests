@@ -1,0 +1,88 @@
+import test_tabs { BrowserTab, css, role }
+import ../helpers { open_example, shortlisted }
+
+with test_tabs
+
+fn open_mishaps() -> BrowserTab {
+  tab = open_example()
+  tab.click("Mishaps")
+  tab
+}
+
+fn start(tab: BrowserTab, idea: Str) {
+  tab.click("Add a mishap")
+  tab.click(role(:menuitem, idea))
+}
+
+test "each mishap lists what's lost, and its cost" {
+  tab = open_mishaps()
+  expect tab.texts(css(".entries .number")) == ["$4,115", "$2,300", "$12,500"]
+  expect tab.texts(css(".entries small"))[1] == "Laptop, Ski jacket, Dive computer"
+}
+
+test "a mishap can mix belongings and bills" {
+  tab = open_mishaps()
+  start(tab, "Something else")
+  tab.type("Name", "Bike crash")
+  tab.type("What happened", "An accident")
+  tab.click("Phone")
+  tab.click("Laptop")
+  tab.click("Laptop")
+  tab.click("Add a bill")
+  tab.type("Kind of bill 1", "Dental care")
+  tab.type("Amount of bill 1", "1000")
+  expect tab.texts(css(".total b")) == ["$1,900"]
+  tab.click("Save")
+
+  // Heron caps both at $750, and takes $100 for each of the two sections.
+  expect tab.texts(css("#shortlist .paid"))[3] == "pays $1,300"
+  expect tab.texts(css("#shortlist .loss"))[3] == "$600"
+}
+
+test "an idea starts with her own belongings, and its cause decides the exclusions" {
+  tab = open_mishaps()
+  start(tab, "Rental car broken into")
+  expect tab.is_checked("Camera") and not tab.is_checked("Passport")
+  expect tab.texts(css(".total b")) == ["$5,950"]
+  tab.click("Save")
+  expect shortlisted(tab) == ["Magpie Gadget", "Condor Complete"]
+  tab.click("Remove Rental car broken into")
+  expect shortlisted(tab).size == 5
+}
+
+test "a half-filled mishap says what's missing" {
+  tab = open_mishaps()
+  start(tab, "Something else")
+  tab.click("Save")
+  expect tab.is_visible("Give it a name.")
+  tab.type("Name", "Oops")
+  expect tab.is_visible("Tick a belonging or add a bill.")
+  tab.click("Add a bill")
+  tab.click("Phone")
+  tab.click("Save")
+  expect tab.is_visible("Give each bill an amount, or remove it.")
+  tab.click("Cancel")
+  expect tab.count(css(".entries li")) == 3
+}
+
+test "removing a bill keeps the others, and only Save changes the plan" {
+  tab = open_mishaps()
+  tab.click("Edit Ski crash")
+  tab.click("Remove bill 1")
+  tab.press("escape")
+  expect tab.texts(css(".entries .number"))[2] == "$12,500"
+
+  tab.click("Edit Ski crash")
+  tab.click("Remove bill 2")
+  expect tab.value("Kind of bill 2") == "rescue"
+  tab.click("Save")
+  expect tab.texts(css(".entries .number")) == ["$4,115", "$2,300", "$11,300"]
+}
+
+test "with no mishaps, the answer asks for one" {
+  tab = open_mishaps()
+  for title in ["Daypack snatched", "Suitcase lost", "Ski crash"] { tab.click("Remove {title}") }
+  expect tab.texts(css(".answer")) == [
+    "Sparrow Saver is the cheapest for this trip, at $34.60. Add a mishap to see what it would pay.",
+  ]
+}
