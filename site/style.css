@@ -17,9 +17,10 @@
 html, body { background: var(--paper) }
 h2 { font: 700 1.5rem/1.25 var(--font-heading) }
 hgroup { margin-block-end: 0.875rem }
+[role="tabpanel"] { padding-block-start: 0.875rem }
 
 /* Each section of the results is a sheet of paper. */
-.sheet { padding: 1.25rem clamp(0.875rem, 2vw, 1.5rem); border: 1px solid var(--border); border-radius: 16px; background: var(--card); --background: var(--card) }
+.sheet { padding: 1.25rem clamp(0.875rem, 2vw, 1.5rem); border: 1px solid var(--border); border-radius: 16px; background: var(--card); --row-background: var(--card) }
 
 .masthead, .workbench { max-width: 92rem; margin-inline: auto; padding-inline: clamp(0.875rem, 2.5vw, 2rem) }
 .masthead { display: flex; align-items: center; gap: 1rem; padding-block: 1rem }

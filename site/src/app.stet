@@ -1,5 +1,6 @@
 // Small Print runs a traveler's own mishaps through travel policies, to show what each would pay.
 import icons { Icon }
+import widgets/tooltips { Tooltips }
 import ./views/plan_panel { PlanPanel }
 import ./views/results { Results }
 
@@ -12,4 +13,5 @@ view Page() {
     <PlanPanel/>
     <Results/>
   </div>
+  <Tooltips/>
 }

@@ -149,7 +149,7 @@ view ActivityPicker(stop: Stop, number: Int) {
 
   <MultiSelect
     aria-label="Activities at stop {number}"
-    placeholder="Add an activity"
+    placeholder={if stop.activities.is_empty() { "Add an activity" } else { "Add" }}
     chosen={stop.activities.map(option_for)}
     options={@matches.map(option_for)}
     no_options="No policy here has a rule about that."

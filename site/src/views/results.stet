@@ -3,6 +3,7 @@ import ../choices
 import ../planner
 import ../rules/catalog
 import ../rules/money { brief }
+import ./loss_chart { LossChart }
 import ./shortlist { Shortlist }
 
 pub view Results() {
@@ -13,6 +14,7 @@ pub view Results() {
       </section>
     } else {
       <Verdict/>
+      if not planner.quotes.is_empty() and not planner.plan.mishaps.is_empty() { <LossChart/> }
       if not choices.shortlist.is_empty() { <Shortlist/> }
     }
     <footer class="muted">

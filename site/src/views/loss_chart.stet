@@ -1,0 +1,98 @@
+// The filter: a slider for the most she could bear to lose, over a chart of every policy's losses.
+import ../choices
+import ../planner
+import ../rules/comparison { Quote }
+import ../rules/money { Amount, brief }
+import ../rules/scale
+
+pub view LossChart() {
+  <section id="bearable" class="sheet">
+    <header>
+      <hgroup>
+        <h2>"How much could you bear to lose?"</h2>
+        <p>
+          "Each dot is your own loss in one mishap. Move the slider, and any policy that crosses its line is out."
+        </p>
+      </hgroup>
+      <div class="input">
+        <span>"$"</span>
+        <input
+          inputmode="decimal"
+          aria-label="Most you could lose, in dollars"
+          value={choices.bearable}
+          on.change={choices.set_bearable(value)}
+        />
+      </div>
+    </header>
+    <div class="chart">
+      <Slider/>
+      <ul>
+        for quote in planner.quotes key quote.policy.name { <PolicyRow quote={quote}/> }
+      </ul>
+      <Axis/>
+    </div>
+    <ul class="legend">
+      for i, mishap in planner.plan.mishaps {
+        <li><span class="dot series-{i % 6}">"{i + 1}"</span>{mishap.title}</li>
+      }
+    </ul>
+  </section>
+}
+
+view Slider() {
+  <div class="line heads">
+    <small class="name" aria-hidden="true"><span>"Policy"</span><span>"Price"</span></small>
+    <small class="most" aria-hidden="true">"Worst loss"</small>
+    <input
+      type="range"
+      min="0"
+      max={scale.last_notch}
+      aria-label="Most you could lose"
+      aria-valuetext={brief(choices.bearable)}
+      value={scale.nearest_notch(choices.bearable)}
+      on.input={choices.set_bearable(scale.amount_at(value))}
+    />
+  </div>
+}
+
+view PolicyRow(quote: Quote) {
+  live is_out = not choices.shortlist.any(it => it.policy.name == quote.policy.name)
+
+  <li class="line" class.out={@is_out}>
+    <span class="name"><b>{quote.policy.name}</b><small>{brief(quote.price)}</small></span>
+    <div class="track" aria-hidden="true">
+      <div class="beyond" style.left="{scale.position_of(choices.bearable)}%"></div>
+      <div class="reach" style.width="{scale.position_of(quote.worst_loss())}%"></div>
+      for i, mishap in planner.plan.mishaps {
+        loss = quote.settlements[i].own_loss()
+        <span
+          class="dot series-{i % 6}"
+          style.left="{scale.position_of(loss)}%"
+          data-tip="{mishap.title}: you lose {brief(loss)}"
+        >
+          "{i + 1}"
+        </span>
+      }
+    </div>
+    <span class="most">
+      <span class="sr-only">
+        if @is_out { "Out, as you could lose " } else { "You could lose " }
+      </span>
+      <b>{brief(quote.worst_loss())}</b>
+    </span>
+  </li>
+}
+
+view Axis() {
+  <div class="line" aria-hidden="true">
+    <div class="axis">
+      for mark in scale.marks {
+        <span style.left="{scale.position_of(mark)}%">{mark_label(mark)}</span>
+      }
+    </div>
+  </div>
+}
+
+fn mark_label(mark: Amount) -> Text {
+  if mark == scale.marks.last() { "{brief(mark)}+" } else { brief(mark) }
+}

@@ -1,0 +1,55 @@
+import test_tabs { css }
+import ../helpers { enter, open_example, shortlisted }
+
+with test_tabs
+
+const field = "Most you could lose, in dollars"
+
+test "the chart has every policy that covers the trip, and marks those that are out" {
+  tab = open_example()
+  expect tab.texts(css(".chart .most b"))
+    == ["$4,000", "$3,265", "$2,315", "$2,200", "$1,450", "$3,565", "$965", "$350"]
+  expect tab.texts(css(".chart .out .name b"))
+    == ["Sparrow Saver", "Swift Backpacker", "Albatross Platinum"]
+}
+
+test "dots, bars and the line are where the axis says" {
+  tab = open_example()
+  sparrow = ".chart li:first-child"
+  expect tab.attribute(css("{sparrow} .dot", text: "3"), "data-tip") == "Ski crash: you lose $4,000"
+
+  // $2,500 is the middle mark of nine, and $4,000 is three fifths of the way to the next.
+  expect tab.attribute(css("{sparrow} .dot", text: "3"), "style") == "left: 57.5%;"
+  expect tab.attribute(css("{sparrow} .reach"), "style") == "width: 57.5%;"
+  expect tab.attribute(css("{sparrow} .beyond"), "style") == "left: 50%;"
+  expect tab.attribute(css(".axis span", text: "$2,500"), "style") == "left: 50%;"
+}
+
+test "the slider and the field move together, and filter the shortlist" {
+  tab = open_example()
+  tab.type("Most you could lose", "30")
+  expect tab.value(field) == "1000.00"
+  expect shortlisted(tab) == ["Tern Pole to Pole", "Condor Complete"]
+
+  enter(tab, field, "1450")
+  expect tab.value("Most you could lose") == "33"
+  expect shortlisted(tab) == ["Kestrel Adventure", "Tern Pole to Pole", "Condor Complete"]
+  enter(tab, field, "1449.99")
+  tab.reload()
+  expect shortlisted(tab) == ["Tern Pole to Pole", "Condor Complete"]
+}
+
+test "an amount that makes no sense leaves the filter alone" {
+  tab = open_example()
+  enter(tab, field, each("-1", "", "plenty"))
+  expect shortlisted(tab).size == 5
+}
+
+test "when nothing is bearable, the answer names the nearest" {
+  tab = open_example()
+  enter(tab, field, "100")
+  expect shortlisted(tab).is_empty()
+  expect tab.texts(css(".answer")) == [
+    "No policy keeps your loss within $100. The nearest is Condor Complete, which could leave you $350 out of pocket.",
+  ]
+}
