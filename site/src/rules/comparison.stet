@@ -58,3 +58,16 @@ pub fn shortlist(quotes: [Quote], bearable: Amount) -> List<Quote> {
 
   quotes.filter(quoted => quoted.worst_loss() <= bearable)
 }
+
+// The shortlisted policies that she has picked by name. The first three stand in until she picks,
+// and whenever all of her picks have fallen off the list.
+pub fn finalists(shortlisted: [Quote], picks: List<Text>?) -> List<Quote> {
+  claim every quoted in result { shortlisted.has(quoted) }
+
+  if picks is some(names) {
+    picked = shortlisted.filter(quoted => names.has(quoted.policy.name))
+    if names.is_empty() or not picked.is_empty() { return picked }
+  }
+
+  shortlisted[..min(shortlisted.size, 3)]
+}

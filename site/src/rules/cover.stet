@@ -78,3 +78,20 @@ fn Cover.objections_to(self, stop: Stop) -> List<Reason> {
 
 // Each day once, however many gaps it falls in.
 pub fn missed_days(gaps: [Gap]) -> Set<Int> { Set.of(gaps.flat_map(gap => gap.days)) }
+
+// Joins days into runs, each given by its first and last day.
+pub fn runs_of(days: Set<Int>) -> List<(Int, Int)> {
+  var in_order = List<Int>(), runs = List<(Int, Int)>()
+  for day in days { in_order.push(day) }
+  for day in in_order.sorted() {
+    if edit runs.last() is some(run) and run.1 == day - 1 {
+      run.1 = day
+    } else {
+      runs.push((day, day))
+    }
+  }
+
+  runs
+}
+
+expect runs_of(Set.of([7, 1, 2, 3, 5, 6])) == [(1, 3), (5, 7)] and runs_of(Set.of([4])) == [(4, 4)]

@@ -3,14 +3,14 @@ import ./money { Amount, Usd }
 import ./terms { Cause, Deductible, Exclusion, Limit, Loss, Percent, Terms }
 
 // The steps of a claim, in the order that they're taken.
-pub table Step    | label: Str {
-  exclusions      | "Exclusions"
-  depreciation    | "Depreciation"
-  item_caps       | "Item caps"
-  category_caps   | "Category caps"
-  shared_caps     | "Shared caps"
-  headline_limits | "Headline limits"
-  deductibles     | "Deductibles"
+pub table Step    | label: Str        | meaning: Str {
+  exclusions      | "Exclusions"      | "not covered at all"
+  depreciation    | "Depreciation"    | "value lost with age"
+  item_caps       | "Item caps"       | "the most for any one thing"
+  category_caps   | "Category caps"   | "the most for one kind of thing"
+  shared_caps     | "Shared caps"     | "the most for several kinds together"
+  headline_limits | "Headline limits" | "the figure that's advertised"
+  deductibles     | "Deductibles"     | "the part you always pay"
 }
 
 // The term of the policy that a cut was made under.

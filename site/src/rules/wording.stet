@@ -1,5 +1,6 @@
 // A policy's clauses in plain words.
 import ./categories { Scope }
+import ./cover { Cover, Reason }
 import ./line { Clause }
 import ./money { brief }
 import ./terms { Cause, Exclusion }
@@ -26,8 +27,17 @@ pub fn clause_text(clause: Clause) -> Text {
   match clause {
     :exclusion(exclusion) => exclusion_text(exclusion)
     :depreciation(percent) => "{percent}% off for age"
-    :item_cap(cap) => "{brief(cap.amount)} an item"
-    :limit(limit) => "{brief(limit.amount)} in all"
+    :item_cap(cap) => "capped at {brief(cap.amount)} each"
+    :limit(limit) => "capped at {brief(limit.amount)}"
     :deductible(deductible) => "{brief(deductible.amount)} a claim"
+  }
+}
+
+pub fn reason_text(reason: Reason, cover: Cover) -> Text {
+  match reason {
+    :too_long => "Stops after day {cover.max_days}"
+    :out_of_season => "Out of season"
+    :place(place) => "{place.label} isn't covered"
+    :activity(activity) => "{activity.label} isn't covered"
   }
 }

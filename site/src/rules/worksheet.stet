@@ -10,7 +10,7 @@ import ./wording { clause_text }
 pub type Kind = cost | step | cut | payout | share | own_loss
 
 pub data Cell { amount: Usd, note: Text = "" }
-pub data Row { kind: Kind, label: Text, note: Text = "", cells: List<Cell> }
+pub data Row { kind: Kind, step: Step? = none, label: Text, note: Text = "", cells: List<Cell> }
 
 // What a cut was made to: one line of the claim, or all the lines that share a limit.
 type Subject = line(Size) | pool(Scope)
@@ -27,7 +27,9 @@ pub fn worksheet(losses: [Loss], settlements: [Settlement]) -> List<Row> {
   for step in Step.all {
     rows.push(Row {
       kind: :step,
+      step,
       label: step.label,
+      note: step.meaning,
       cells: settlements.map(it => step_cell(it, step)),
     })
 

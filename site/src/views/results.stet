@@ -3,6 +3,8 @@ import ../choices
 import ../planner
 import ../rules/catalog
 import ../rules/money { brief }
+import ./dropped { DroppedPolicies }
+import ./line_by_line { LineByLine }
 import ./loss_chart { LossChart }
 import ./shortlist { Shortlist }
 
@@ -15,7 +17,11 @@ pub view Results() {
     } else {
       <Verdict/>
       if not planner.quotes.is_empty() and not planner.plan.mishaps.is_empty() { <LossChart/> }
-      if not choices.shortlist.is_empty() { <Shortlist/> }
+      if not choices.shortlist.is_empty() {
+        <Shortlist/>
+        if not planner.plan.mishaps.is_empty() { <LineByLine/> }
+      }
+      if not planner.dropped.is_empty() { <DroppedPolicies/> }
     }
     <footer class="muted">
       "These policies are made up, and none of this is advice. What you enter stays in this browser."

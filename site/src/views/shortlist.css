@@ -1,3 +1,4 @@
+.candidate { display: flex; align-items: center; gap: 0.75rem; min-width: 12rem }
 .policy { display: grid; justify-items: start; white-space: normal }
 .policy small, .paid { color: var(--muted-foreground); font-size: 0.75rem }
 .outcome { display: inline-grid; gap: 3px; width: 6.25rem; text-align: end }

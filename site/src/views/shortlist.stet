@@ -5,6 +5,7 @@ import ../choices
 import ../planner
 import ../rules/comparison { Quote }
 import ../rules/money { Usd, brief }
+import ../rules/policy { Policy }
 import ../rules/settlement { Settlement }
 
 // The table sorts by these fields.
@@ -39,7 +40,9 @@ pub view Shortlist() {
   <section id="shortlist" class="sheet">
     <hgroup>
       <h2>"Your shortlist"</h2>
-      <p>"What you'd pay yourself in each mishap, on top of the policy's price."</p>
+      <p>
+        "What you'd pay yourself in each mishap, on top of the policy's price. Tick your finalists."
+      </p>
     </hgroup>
     <data_table.Table table={@table} label="Shortlist">
       view cell(row, field) {
@@ -53,13 +56,23 @@ pub view Shortlist() {
 
 view Cell(quote: Quote, field: Str) {
   match field {
-    "name" => <div class="policy">
-      <b>{quote.policy.name}</b><small>{quote.policy.pitch}</small>
-    </div>
+    "name" => <Name policy={quote.policy}/>
     "price" => <span class="price">{brief(quote.price)}</span>
     "worst" => <b class="worst">{brief(quote.worst_loss())}</b>
     else => if settlement_in(quote, field) is some(settled) { <Outcome settled={settled}/> }
   }
+}
+
+view Name(policy: Policy) {
+  <div class="candidate">
+    <input
+      type="checkbox"
+      aria-label="Compare {policy.name}"
+      checked={choices.finalists.any(it => it.policy.name == policy.name)}
+      on.change={choices.pick(policy.name, checked)}
+    />
+    <div class="policy"><b>{policy.name}</b><small>{policy.pitch}</small></div>
+  </div>
 }
 
 fn settlement_in(quote: Quote, field: Str) -> read Settlement? {
