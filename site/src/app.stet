@@ -2,6 +2,7 @@
 import icons { Icon }
 import widgets/tooltips { Tooltips }
 import ./views/plan_panel { PlanPanel }
+import ./views/policy_sheet { PolicySheet }
 import ./views/results { Results }
 
 view Page() {
@@ -13,5 +14,6 @@ view Page() {
     <PlanPanel/>
     <Results/>
   </div>
+  <PolicySheet/>
   <Tooltips/>
 }

@@ -19,6 +19,4 @@ pub fn Policy.price_for(self, trip: Trip) -> Amount {
 }
 
 // The figure that the insurer advertises, if it covers the section at all.
-pub fn Policy.headline(self, section: Section) -> Amount? {
-  @terms.limits.first_where(limit => limit.scope == :section(section))?.amount
-}
+pub fn Policy.headline(self, section: Section) -> Amount? { @terms.limit_on(:section(section)) }

@@ -66,3 +66,7 @@ pub fn Depreciation.amount_off(self, loss: Loss) -> Amount {
 pub fn Terms.tightest_item_cap(self, category: Category) -> Limit? {
   @item_caps.filter(cap => cap.scope.has(category)).min_by(cap => cap.amount)
 }
+
+pub fn Terms.limit_on(self, scope: Scope) -> Amount? {
+  @limits.first_where(limit => limit.scope == scope)?.amount
+}

@@ -3,7 +3,8 @@ import ./categories { Scope }
 import ./cover { Cover, Reason }
 import ./line { Clause }
 import ./money { brief }
-import ./terms { Cause, Exclusion }
+import ./places { Region }
+import ./terms { Cause, Depreciation, Exclusion }
 
 table circumstance(cause: Cause) -> Str {
   :theft         => "if stolen"
@@ -17,9 +18,8 @@ table circumstance(cause: Cause) -> Str {
 }
 
 pub fn exclusion_text(exclusion: Exclusion) -> Text {
-  what = exclusion.scope.label().lower_ascii()
-  cause = exclusion.cause else return "No cover for {what}"
-  "No cover for {what} {circumstance(cause)}"
+  cause = exclusion.cause else return "{exclusion.scope.label()}: never covered"
+  "{exclusion.scope.label()}: not covered {circumstance(cause)}"
 }
 
 // It's short, to fit under a figure whose row already says what the clause applies to.
@@ -40,4 +40,20 @@ pub fn reason_text(reason: Reason, cover: Cover) -> Text {
     :place(place) => "{place.label} isn't covered"
     :activity(activity) => "{activity.label} isn't covered"
   }
+}
+
+pub fn depreciation_text(wear: Depreciation) -> Text {
+  if wear.at_most == 0 { return "None. Your things are valued as new." }
+  "Electronics and cameras lose {wear.gadgets}% a year. Clothes, sports gear and other things lose {wear.others}%. Nothing loses more than {wear.at_most}% in all."
+}
+
+pub fn places_text(cover: Cover) -> Text {
+  left_out = Region.all.filter(it => not cover.regions.has(it)).map(it => Text(it.label))
+    + cover.except_places.map(it => Text(it.label))
+  if left_out.is_empty() { return "Anywhere" }
+  if cover.regions.size == 1 and cover.except_places.is_empty() {
+    return "Only {cover.regions[0].label}"
+  }
+
+  "Anywhere except {left_out.join(", ")}"
 }

@@ -4,6 +4,7 @@ import ../rules/comparison { Dropped }
 import ../rules/cover { missed_days, runs_of }
 import ../rules/wording { reason_text }
 import ./dates { date_span }
+import ./policy_sheet { PolicyName }
 
 live day_count = planner.plan.trip.day_count()
 
@@ -26,7 +27,7 @@ view Card(dropped: Dropped) {
 
   <li>
     <div class="title">
-      <h3>{dropped.policy.name}</h3>
+      <h3><PolicyName policy={dropped.policy}/></h3>
       <span class="count">"Misses {@missed.size} of {@day_count.with_noun("day", "days")}"</span>
     </div>
     // On a long trip, lines between the days would hide the days themselves.

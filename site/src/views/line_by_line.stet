@@ -10,6 +10,7 @@ import ../rules/line { Step }
 import ../rules/money { brief, exact, percent_of }
 import ../rules/terms { Loss }
 import ../rules/worksheet { Cell, Kind, Row }
+import ./policy_sheet { PolicyName }
 
 pub view LineByLine() {
   var chosen_id = 0
@@ -52,7 +53,7 @@ view Summary(quote: Quote, position: Size, losses: [Loss]) {
   settled = quote.settlements.get(position) else return
 
   <li>
-    <h3>{quote.policy.name}</h3>
+    <h3><PolicyName policy={quote.policy}/></h3>
     for section in Section.all if losses.any(it => it.category.section == section) {
       headline = quote.policy.headline(section) else continue
       <small class="headline">"“{section.label} up to {brief(headline)}”"</small>

@@ -53,7 +53,7 @@ test "each finalist has its own column, for the mishap that's chosen" {
     == ["Step", "Heron Classic", "Magpie Gadget", "Kestrel Adventure"]
   expect tab.texts(css(".kind-payout .amount")) == ["$524.00", "$1,649.00", "$1,642.00"]
   expect tab.texts(css(".kind-own_loss .amount")) == ["$1,776.00", "$651.00", "$658.00"]
-  expect tab.is_visible("No cover for valuables in checked bags")
+  expect tab.is_visible("Valuables: not covered in checked bags")
 }
 
 test "a summary sets the advertised limit against the payout" {

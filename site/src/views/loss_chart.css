@@ -9,7 +9,7 @@ li { margin: 0 }
 .name small, .heads { color: var(--muted-foreground) }
 .most { grid-area: most; text-align: end; font-variant-numeric: tabular-nums }
 .out :is(.name b, .most b) { color: var(--muted-foreground); font-weight: 400 }
-.out .name b { text-decoration: line-through }
+.out .name :global(button) { text-decoration: line-through }
 
 /* The slider overhangs by half its thumb, so that the thumb's center is over the line. */
 input[type="range"] { grid-area: track; appearance: none; width: calc(100% + 26px); max-width: none; height: 26px; margin: 0 -13px; padding: 0; border: 0; background: none; cursor: ew-resize; overflow: visible; z-index: 1 }

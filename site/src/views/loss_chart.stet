@@ -4,6 +4,7 @@ import ../planner
 import ../rules/comparison { Quote }
 import ../rules/money { Amount, brief }
 import ../rules/scale
+import ./policy_sheet { PolicyName }
 
 pub view LossChart() {
   <section id="bearable" class="sheet">
@@ -59,7 +60,9 @@ view PolicyRow(quote: Quote) {
   live is_out = not choices.shortlist.any(it => it.policy.name == quote.policy.name)
 
   <li class="line" class.out={@is_out}>
-    <span class="name"><b>{quote.policy.name}</b><small>{brief(quote.price)}</small></span>
+    <span class="name">
+      <b><PolicyName policy={quote.policy}/></b><small>{brief(quote.price)}</small>
+    </span>
     <div class="track" aria-hidden="true">
       <div class="beyond" style.left="{scale.position_of(choices.bearable)}%"></div>
       <div class="reach" style.width="{scale.position_of(quote.worst_loss())}%"></div>

@@ -7,6 +7,7 @@ import ../rules/comparison { Quote }
 import ../rules/money { Usd, brief }
 import ../rules/policy { Policy }
 import ../rules/settlement { Settlement }
+import ./policy_sheet { PolicyName }
 
 // The table sorts by these fields.
 data Row { name: Text, price: Usd, worst: Usd }
@@ -71,7 +72,7 @@ view Name(policy: Policy) {
       checked={choices.finalists.any(it => it.policy.name == policy.name)}
       on.change={choices.pick(policy.name, checked)}
     />
-    <div class="policy"><b>{policy.name}</b><small>{policy.pitch}</small></div>
+    <div class="policy"><b><PolicyName policy={policy}/></b><small>{policy.pitch}</small></div>
   </div>
 }
 
