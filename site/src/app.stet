@@ -1,5 +1,6 @@
 // Small Print runs a traveler's own mishaps through travel policies, to show what each would pay.
 import icons { Icon }
+import widgets/dialog { ConfirmDialog }
 import widgets/tooltips { Tooltips }
 import ./views/plan_panel { PlanPanel }
 import ./views/policy_sheet { PolicySheet }
@@ -15,5 +16,6 @@ view Page() {
     <Results/>
   </div>
   <PolicySheet/>
+  <ConfirmDialog/>
   <Tooltips/>
 }

@@ -2,19 +2,57 @@
 import locale
 import storage
 import time
+import extra/undo
 import ./rules/catalog
 import ./rules/comparison
 import ./rules/example { example_plan }
 import ./rules/plan { Plan }
+import ./rules/trip { Trip }
 
 var today = locale.local_date(Clock.now()) else time.date(Clock.now())
+var history = undo.History<Plan>.new(100)
 
-live saved = storage.slot("plan", example_plan(@today))
+live example = example_plan(@today)
+
+// After another tab's change, an Undo here would erase that tab's work.
+live saved = storage.slot("plan", @example, on.outside_change: @history.clear())
 
 pub live plan = @saved.value
+pub live is_example = @plan == @example
+pub live can_undo = @history.can_undo()
+pub live can_redo = @history.can_redo()
+
 pub live quotes = comparison.quotes_for(catalog.policies, @plan)
 pub live dropped = comparison.dropped_for(catalog.policies, @plan)
 
 // Other files change the plan only through here. Another tab may have changed it since it was
-// drawn, so find a row by its id.
-pub fn change(make_change: pure fn(edit Plan)) { @saved.change(it => make_change(edit it)) }
+// drawn, so find a row by its id. A change that continues the last one is undone along with it.
+pub fn change(make_change: pure fn(edit Plan), continues_last: Bool = false) {
+  before = @saved.change(it => {
+    old_plan = copy it
+    make_change(edit it)
+    old_plan
+  })
+
+  if before != @plan and not continues_last { @history.record(before) }
+}
+
+pub fn start_blank() {
+  departure = @today
+  change(it => it = Plan { trip: Trip { departure } })
+}
+
+pub fn load_example() {
+  fresh = @example
+  change(it => it = fresh)
+}
+
+pub fn undo_change() {
+  var restored = copy @plan
+  if @history.undo(edit restored) { @saved.set(restored) }
+}
+
+pub fn redo_change() {
+  var restored = copy @plan
+  if @history.redo(edit restored) { @saved.set(restored) }
+}

@@ -57,6 +57,7 @@ fn change_stop(id: Int, make_change: pure fn(edit Stop)) {
 // The field has a var of its own, since typing a year goes through dates such as 0002-03-19.
 view DepartureField() {
   var typed: Date? = @itinerary.departure
+  var is_midway = false
   live last_day = @itinerary.day_count() - 1
 
   task follow_plan {
@@ -65,9 +66,17 @@ view DepartureField() {
     @typed = @itinerary.departure
   }
 
+  // The month, the day and the year arrive one at a time, but make one step for Undo.
   fn save() {
     departure = Departure.of(@typed else return) else return
-    planner.change(plan => plan.trip.departure = departure)
+    if departure == @itinerary.departure { return }
+    planner.change(plan => plan.trip.departure = departure, continues_last: @is_midway)
+    @is_midway = true
+  }
+
+  fn finish() {
+    @typed = @itinerary.departure
+    @is_midway = false
   }
 
   <div class="dates">
@@ -79,7 +88,8 @@ view DepartureField() {
         max="2999-12-31"
         value={edit @typed}
         on.change={save()}
-        on.blur={@typed = @itinerary.departure}
+        on.keydown.enter={finish()}
+        on.blur={finish()}
       />
     </label>
     <p class="return">

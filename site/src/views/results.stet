@@ -33,7 +33,7 @@ view Verdict() {
   <section class="verdict" aria-label="Summary">
     <p class="answer" role="status"><Answer/></p>
     <ol class="funnel">
-      <li><b>"{catalog.policies.size}"</b>" tried"</li>
+      <li><b>"{catalog.policies.size}"</b>" policies tried"</li>
       <li><b>"{planner.quotes.size}"</b>" for your whole trip"</li>
       <li><b>"{choices.shortlist.size}"</b>" you could bear"</li>
     </ol>

@@ -1,0 +1,81 @@
+import test_tabs { css, open_tab, role }
+import ./helpers { enter, open_example, shortlisted }
+
+with test_tabs
+
+test "Undo puts a belonging back into its mishaps, and Redo takes it out again" {
+  tab = open_tab("/")
+  expect tab.is_disabled("Undo") and tab.is_visible("Example")
+  tab.click("Belongings")
+  tab.click("Remove Laptop")
+  expect not tab.is_visible("Example")
+  tab.click("Undo")
+  expect tab.texts(css("#shortlist .loss"))[1] == "$1,776"
+  expect tab.is_disabled("Undo")
+  tab.click("Redo")
+  tab.reload()
+  expect tab.texts(css("#shortlist .loss"))[1] == "$376"
+}
+
+test "Undo brings the fields back too" {
+  tab = open_example()
+  enter(tab, "Leave home", "2031-07-01")
+  enter(tab, "Nights at stop 1", "2")
+  tab.click("Undo")
+  tab.click("Undo")
+  expect (tab.value("Leave home"), tab.value("Nights at stop 1")) == ("2031-03-19", "7")
+}
+
+test "two tabs keep each other's changes" {
+  first = open_example()
+  second = open_tab("/")
+  first.click("Belongings")
+  first.click("Add a belonging")
+  first.type("Name", "Hat")
+  first.type("Cost to replace, in dollars", "20")
+
+  second.click("Belongings")
+  second.click("Add a belonging")
+  second.type("Name", "Scarf")
+  second.type("Cost to replace, in dollars", "30")
+  first.click("Save")
+  second.click("Save")
+
+  expect first.texts(css(".entries b"))[8..] == ["Hat", "Scarf"]
+  expect first.is_disabled("Undo") and not second.is_disabled("Undo")
+}
+
+test "replacing her own plan asks first" {
+  tab = open_example()
+  tab.click("Start blank")
+  tab.press("escape")
+  expect shortlisted(tab).size == 5
+  tab.click("Start blank")
+  tab.click("Replace")
+  expect tab.is_visible("Where are you going? Add your first stop.")
+  tab.click("Load the example")
+  expect shortlisted(tab).size == 5
+}
+
+test "a plan from nothing" {
+  tab = open_tab("/")
+  tab.click("Start blank")
+  enter(tab, "Leave home", "2031-06-01")
+  tab.click("Add a stop")
+  tab.click("Mishaps")
+  tab.click("Add a mishap")
+  tab.click(role(:menuitem, "Stranded by a strike"))
+  tab.click("Save")
+
+  // The free card excludes strikes, so she'd lose all $1,270.
+  expect tab.texts(css(".answer")) == [
+    "Goldfinch Card is the cheapest you could bear, at $0. Your worst mishap would leave you $1,270 out of pocket.",
+  ]
+}
+
+test "a saved plan that can't be read gives way to the example" {
+  tab = open_tab("/")
+  tab.store(:local, "plan", `{"trip":{"departure":"9999-12-31","stops":[]}}`)
+  tab.reload()
+  expect tab.is_visible("Example")
+}
