@@ -6,7 +6,7 @@
 :root {
   --font-heading: "Iowan Old Style", Charter, "Palatino Linotype", Georgia, "Liberation Serif", serif;
   --radius: 8px;
-  --paper: light-dark(#f7f3ea, #141716);
+  --paper: light-dark(#f7f3ea, #0d0c0a);
   --ink: light-dark(#12403f, #173f3e);
   --paid: light-dark(#2a9d8a, #3fb8a3);
   --paid-text: light-dark(#0f6b5c, #6fd6c2);
@@ -26,7 +26,7 @@ hgroup { margin-block-end: 0.875rem }
 .masthead { display: flex; align-items: center; gap: 1rem; padding-block: 1rem }
 .masthead h1 { display: flex; align-items: center; gap: 0.5rem; font-size: 1.75rem; white-space: nowrap }
 .masthead h1 svg { color: var(--primary-text) }
-.masthead p { color: var(--muted-foreground) }
+.masthead p { margin: 0; color: var(--muted-foreground) }
 .workbench { display: grid; grid-template-columns: minmax(0, 1fr); gap: 1.75rem; align-items: start; padding-block-end: 3rem }
 
 /* On a wide screen the plan stays in view, so that she can change it while she reads the results. */
@@ -36,7 +36,7 @@ hgroup { margin-block-end: 0.875rem }
 }
 
 @media (max-width: 48rem) {
-  .masthead p { display: none }
+  .masthead { flex-wrap: wrap; gap: 0 1rem }
 }
 
 /* A row of belongings or mishaps is a button that opens its form, and then one that removes it. */

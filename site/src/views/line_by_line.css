@@ -32,3 +32,21 @@
 .working :global(tr):has(.kind-step, .kind-cost) { --row-background: color-mix(in srgb, var(--paper) 70%, var(--card)) }
 .working :global(tr):has(.kind-payout) { --row-background: color-mix(in srgb, var(--paid) 14%, var(--card)) }
 .working :global(tr):has(.kind-own_loss) { --row-background: color-mix(in srgb, var(--lost) 18%, var(--card)) }
+.label.kind-step small { flex-basis: 100%; padding-inline-start: 1.25rem; line-height: 1.2 }
+
+/* A table that needn't scroll sideways can keep its header in view as the page scrolls. */
+@media (min-width: 44rem) {
+  .working.fits { overflow: visible }
+}
+
+@media (max-width: 40rem) {
+  .working { margin-inline: -0.875rem; width: auto; max-width: none }
+  .working :global(:is(td, th)) { padding-inline: 0.3rem; white-space: normal }
+  .label, .figure { font-size: 0.8125rem }
+  .label { min-width: 6.25rem; column-gap: 0.25rem }
+  .label:is(.kind-cut, .kind-share) { padding-inline-start: 1rem }
+  .label.kind-step { flex-wrap: nowrap }
+  .label.kind-step small { display: none }
+  .figure { min-width: 0 }
+  .figure small { font-size: 0.6875rem }
+}

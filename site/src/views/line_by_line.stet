@@ -89,7 +89,13 @@ view Working(losses: [Loss], position: Size) {
     data_table.Query { page_size: @rows.size },
   )
 
-  <data_table.Table table={@table} label="Working" cards={false} class="working pin-first">
+  <data_table.Table
+    table={@table}
+    label="Working"
+    cards={false}
+    class="working pin-first"
+    class.fits={@settlements.size <= 3}
+  >
     view cell(number, field) {
       row = @rows.get(number.at) else return
       if choices.finalists.find_where(it => it.policy.name == field) is some(column) {

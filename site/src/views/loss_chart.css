@@ -4,7 +4,7 @@ header .input { width: 9rem; font-size: 1.125rem; font-weight: 700 }
 ul { margin: 0; padding: 0; list-style: none }
 li { margin: 0 }
 
-.line { display: grid; grid-template-columns: 12.5rem minmax(0, 1fr) 5.5rem; grid-template-areas: "name track most"; column-gap: 1.25rem; align-items: center }
+.line { display: grid; grid-template-columns: 12rem minmax(0, 1fr) 5rem; grid-template-areas: "name track most"; column-gap: 1.25rem; align-items: center }
 .name { grid-area: name; display: flex; justify-content: space-between; align-items: baseline; gap: 0.5rem }
 .name small, .heads { color: var(--muted-foreground) }
 .most { grid-area: most; text-align: end; font-variant-numeric: tabular-nums }

@@ -1,4 +1,5 @@
 // The filter: a slider for the most she could bear to lose, over a chart of every policy's losses.
+import locale
 import ../choices
 import ../planner
 import ../rules/comparison { Quote }
@@ -11,9 +12,7 @@ pub view LossChart() {
     <header>
       <hgroup>
         <h2>"How much could you bear to lose?"</h2>
-        <p>
-          "Each dot is your own loss in one mishap. Move the slider, and any policy that crosses its line is out."
-        </p>
+        <p>"Each dot is your own loss in one mishap. Any policy that crosses your line is out."</p>
       </hgroup>
       <div class="input">
         <span>"$"</span>
@@ -97,5 +96,11 @@ view Axis() {
 }
 
 fn mark_label(mark: Amount) -> Text {
-  if mark == scale.marks.last() { "{brief(mark)}+" } else { brief(mark) }
+  label = if mark >= 1000 {
+    "${locale.number(F64(mark.to_int(:down)) / 1000.0)}k"
+  } else {
+    brief(mark)
+  }
+
+  if mark == scale.marks.last() { "{label}+" } else { label }
 }

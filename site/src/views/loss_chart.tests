@@ -22,7 +22,7 @@ test "dots, bars and the line are where the axis says" {
   expect tab.attribute(css("{sparrow} .dot", text: "3"), "style") == "left: 57.5%;"
   expect tab.attribute(css("{sparrow} .reach"), "style") == "width: 57.5%;"
   expect tab.attribute(css("{sparrow} .beyond"), "style") == "left: 50%;"
-  expect tab.attribute(css(".axis span", text: "$2,500"), "style") == "left: 50%;"
+  expect tab.attribute(css(".axis span", text: "$2.5k"), "style") == "left: 50%;"
 }
 
 test "the slider and the field move together, and filter the shortlist" {
@@ -31,7 +31,7 @@ test "the slider and the field move together, and filter the shortlist" {
   expect tab.value(field) == "1000.00"
   expect shortlisted(tab) == ["Tern Pole to Pole", "Condor Complete"]
 
-  enter(tab, field, "1450")
+  enter(tab, field, "1,450")
   expect tab.value("Most you could lose") == "33"
   expect shortlisted(tab) == ["Kestrel Adventure", "Tern Pole to Pole", "Condor Complete"]
   enter(tab, field, "1449.99")

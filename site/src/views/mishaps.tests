@@ -85,4 +85,6 @@ test "with no mishaps, the answer asks for one" {
   expect tab.texts(css(".answer")) == [
     "Sparrow Saver is the cheapest for this trip, at $34.60. Add a mishap to see what it would pay.",
   ]
+  expect tab.texts(css("#shortlist th")) == ["Policy", "Price"]
+  expect tab.texts(css(".funnel b")) == ["12", "8"]
 }

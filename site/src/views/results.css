@@ -11,7 +11,14 @@ footer { font-size: 0.8125rem }
 .funnel b { color: #fff; font-size: 1.125rem }
 .funnel li + li::before { content: "→" / ""; margin-inline-end: 0.75rem }
 
+@media (max-width: 80rem) {
+  .answer { font-size: 1.25rem }
+}
+
 @media (max-width: 40rem) {
   .verdict { padding: 1.125rem }
-  .answer { min-height: 5lh; font-size: 1.25rem }
+  .answer { min-height: 4lh }
+  .funnel { display: grid; grid-auto-flow: column; font-size: 0.8125rem }
+  .funnel b { display: block }
+  .funnel li + li::before { content: none }
 }

@@ -35,7 +35,9 @@ view Verdict() {
     <ol class="funnel">
       <li><b>"{catalog.policies.size}"</b>" policies tried"</li>
       <li><b>"{planner.quotes.size}"</b>" for your whole trip"</li>
-      <li><b>"{choices.shortlist.size}"</b>" you could bear"</li>
+      if not planner.plan.mishaps.is_empty() {
+        <li><b>"{choices.shortlist.size}"</b>" you could bear"</li>
+      }
     </ol>
   </section>
 }

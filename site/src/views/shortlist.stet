@@ -22,11 +22,14 @@ live columns = {
     data_table.column("name", "Policy"),
     data_table.column("price", "Price", numeric: true),
   ]
+  if not planner.plan.mishaps.is_empty() {
+    all.push(data_table.column("worst", "Worst loss", numeric: true))
+  }
+
   for i, mishap in planner.plan.mishaps {
     all.push(data_table.column("mishap-{i}", mishap.title, numeric: true, has_data: false))
   }
 
-  all.push(data_table.column("worst", "Worst loss", numeric: true))
   all
 }
 
@@ -45,7 +48,7 @@ pub view Shortlist() {
         "What you'd pay yourself in each mishap, on top of the policy's price. Tick your finalists."
       </p>
     </hgroup>
-    <data_table.Table table={@table} label="Shortlist">
+    <data_table.Table table={@table} label="Shortlist" class="pin-first">
       view cell(row, field) {
         if choices.shortlist.first_where(it => it.policy.name == row.name) is some(quote) {
           <Cell quote={quote} field={field}/>
@@ -83,7 +86,7 @@ fn settlement_in(quote: Quote, field: Str) -> read Settlement? {
 
 view Outcome(settled: Settlement) {
   <div class="outcome">
-    <span class="loss">{brief(settled.own_loss())}</span>
+    <span><small>"lose "</small><span class="loss">{brief(settled.own_loss())}</span></span>
     <div class="meter" aria-hidden="true">
       <div style.width="{money.percent_of(settled.payout(), settled.cost())}%"></div>
     </div>
