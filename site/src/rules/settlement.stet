@@ -25,7 +25,7 @@ pub spec fn paid_within(lines: [Line], scope: Scope) -> Usd {
   lines.sum(line => if scope.has(line.loss.category) { line.paid } else { 0 })
 }
 
-fn total_in(lines: [Line], scope: Scope) -> Usd {
+pub fn total_in(lines: [Line], scope: Scope) -> Usd {
   claim result == paid_within(lines, scope)
 
   lines.sum(line => if scope.has(line.loss.category) { line.paid } else { 0 })

@@ -2,10 +2,12 @@
 import ../choices
 import ../planner
 import ../rules/catalog
+import ../rules/headline { check_biggest_headline }
 import ../rules/money { brief }
 import ./dropped { DroppedPolicies }
 import ./line_by_line { LineByLine }
 import ./loss_chart { LossChart }
+import ./policy_sheet { PolicyName }
 import ./shortlist { Shortlist }
 
 pub view Results() {
@@ -39,6 +41,15 @@ view Verdict() {
         <li><b>"{choices.shortlist.size}"</b>" you could bear"</li>
       }
     </ol>
+    if check_biggest_headline(planner.quotes, planner.plan) is some(found) {
+      <p class="catch">
+        <PolicyName policy={found.policy}/>
+        " has the biggest baggage limit for your trip, {brief(found.headline)}. "
+        "For the {brief(found.cost)} of belongings in “{found.mishap_title}”, it pays "
+        <b>{brief(found.paid)}</b>
+        "."
+      </p>
+    }
   </section>
 }
 
