@@ -49,4 +49,5 @@ hgroup { margin-block-end: 0.875rem }
 .entry small { color: var(--muted-foreground) }
 .picture { flex: none; display: grid; place-items: center; width: 2.125rem; height: 2.125rem; border-radius: 50%; background: var(--paper); color: var(--primary-text) }
 
+.empty { padding-block: 1.5rem }
 .pair { display: grid; grid-template-columns: repeat(auto-fit, minmax(10rem, 1fr)); gap: 1rem }

@@ -3,7 +3,8 @@
 pub type Usd = Decimal(2)
 
 // What one thing costs, as she enters it.
-pub type Cost = Usd where 0 < it <= 1_000_000, "Enter an amount from $0.01 to $1,000,000."
+pub type Cost = Usd where 0 < it <= 1_000_000
+pub const cost_range = "from $0.01 to $1,000,000"
 
 // A sum in a policy's terms, or a part of a cost.
 pub type Amount = Usd where it >= 0

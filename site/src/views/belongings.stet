@@ -4,7 +4,7 @@ import unicode
 import widgets/dialog { AlertDialog }
 import ../planner
 import ../rules/categories { Category }
-import ../rules/money { Cost, brief }
+import ../rules/money { Cost, Usd, brief, cost_range }
 import ../rules/plan { Belonging }
 import ../rules/terms { Age }
 import ./pictures { CategoryIcon }
@@ -64,7 +64,7 @@ view BelongingRow(belonging: Belonging, on.open) {
 view BelongingForm(original: Belonging?, on.close) {
   var name: Text = original?.name else ""
   var category: Category = original?.category else :electronics
-  var cost: Cost? = original?.cost
+  var cost: Usd? = original?.cost
   var age: Age? = original?.age
   var problem: Text? = none
   live title = if original is none { "Add a belonging" } else { "Edit a belonging" }
@@ -73,7 +73,7 @@ view BelongingForm(original: Belonging?, on.close) {
     trimmed: Text = unicode.trim(@name)
     if trimmed.is_empty() {
       @problem = "Give it a name."
-    } else if @cost is some(price) {
+    } else if @cost is some(typed) and Cost.of(typed) is some(price) {
       id = original?.id else planner.plan.unused_id()
       belonging = Belonging {
         id,
@@ -86,7 +86,7 @@ view BelongingForm(original: Belonging?, on.close) {
       planner.change(plan => plan.save_belonging(belonging))
       on.close()
     } else {
-      @problem = "Say what it would cost to replace."
+      @problem = "Say what it would cost to replace, {cost_range}."
     }
   }
 

@@ -45,7 +45,7 @@ test "a half-filled form says what's missing, and Cancel forgets it" {
   expect tab.texts(role(:alert)).has("Give it a name.")
   tab.type("Name", "Hat")
   tab.click("Save")
-  expect tab.texts(role(:alert)).has("Say what it would cost to replace.")
+  expect tab.texts(role(:alert)).has("Say what it would cost to replace, from $0.01 to $1,000,000.")
   tab.click("Cancel")
   tab.click("Add a belonging")
   expect tab.value("Name") == "" and tab.count(css(".entries li")) == 8

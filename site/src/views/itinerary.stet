@@ -17,24 +17,29 @@ pub view Itinerary() {
     <DepartureField/>
     if @itinerary.stops.is_empty() {
       <p class="empty">"Where are you going? Add your first stop."</p>
+    } else {
+      <Stops/>
     }
-    <Sortable
-      items={@itinerary.stops}
-      id={stop => stop.id}
-      name={stop => stop.place.label}
-      label="Stops"
-      by_handle_only={true}
-      class="stops"
-      on.move={move_stop(value)}
-    >
-      view row(stop) {
-        if @itinerary.stops.find_where(it => it.id == stop.id) is some(position) {
-          <StopFields stop={stop} position={position}/>
-        }
-      }
-    </Sortable>
     <button on.click={add_stop()}><Icon name={icons.plus}/>"Add a stop"</button>
   </div>
+}
+
+view Stops() {
+  <Sortable
+    items={@itinerary.stops}
+    id={stop => stop.id}
+    name={stop => stop.place.label}
+    label="Stops"
+    by_handle_only={true}
+    class="stops"
+    on.move={move_stop(value)}
+  >
+    view row(stop) {
+      if @itinerary.stops.find_where(it => it.id == stop.id) is some(position) {
+        <StopFields stop={stop} position={position}/>
+      }
+    }
+  </Sortable>
 }
 
 fn add_stop() {

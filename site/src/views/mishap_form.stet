@@ -4,12 +4,14 @@ import unicode
 import widgets/dialog { AlertDialog }
 import ../planner
 import ../rules/categories { Category }
-import ../rules/money { Cost, brief }
+import ../rules/money { Cost, Usd, brief, cost_range }
 import ../rules/plan { Bill, Mishap }
 import ../rules/terms { Cause }
 
-// A row of the form, whose amount may still be blank.
-data BillDraft { key id: Int, category: Category, cost: Cost? }
+// A row of the form, whose amount may still be blank or out of range.
+data BillDraft { key id: Int, category: Category, cost: Usd? }
+
+fn BillDraft.finished(self) -> Bill? { Bill { category: @category, cost: try Cost.of(try @cost) } }
 
 fn drafts_of(bills: [Bill]) -> List<BillDraft> {
   List.filled_by(bills.size, i => BillDraft {
@@ -33,14 +35,14 @@ pub view MishapForm(original: Mishap, on.close) {
     title: unicode.trim(@title),
     cause: @cause,
     belonging_ids: @belonging_ids,
-    bills: @bills.filter_map(bill => Bill { category: bill.category, cost: try bill.cost }),
+    bills: @bills.filter_map(bill => bill.finished()),
   }
 
   live cost = planner.plan.cost_of(@mishap)
   live problem: Text? = if @mishap.title.is_empty() {
     "Give it a name."
-  } else if @bills.any(bill => bill.cost is none) {
-    "Give each bill an amount, or remove it."
+  } else if @mishap.bills.size < @bills.size {
+    "Give each bill an amount {cost_range}, or remove it."
   } else if @cost == 0 {
     "Tick a belonging or add a bill."
   } else {

@@ -60,7 +60,10 @@ test "a half-filled mishap says what's missing" {
   tab.click("Add a bill")
   tab.click("Phone")
   tab.click("Save")
-  expect tab.is_visible("Give each bill an amount, or remove it.")
+  expect tab.is_visible("Give each bill an amount from $0.01 to $1,000,000, or remove it.")
+  tab.type("Amount of bill 1", "-40")
+  tab.click("Save")
+  expect tab.is_visible("Give each bill an amount from $0.01 to $1,000,000, or remove it.")
   tab.click("Cancel")
   expect tab.count(css(".entries li")) == 3
 }
