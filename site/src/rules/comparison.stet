@@ -10,7 +10,15 @@ pub data Quote { policy: Policy, price: Amount, settlements: List<Settlement> }
 pub data Dropped { policy: Policy, gaps: List<Gap> }
 
 // Each mishap is tried by itself, against limits that nothing else has used up.
+spec fn is_settled_for(quoted: Quote, plan: Plan) -> Bool {
+  quoted.settlements.size == plan.mishaps.size and every i, mishap in plan.mishaps {
+    quoted.settlements[i] == settle(quoted.policy.terms, mishap.cause, plan.losses_in(mishap))
+  }
+}
+
 fn quote(policy: Policy, plan: Plan) -> Quote {
+  claim result.policy == policy and is_settled_for(result, plan)
+
   settlements = plan.mishaps.map(it => settle(policy.terms, it.cause, plan.losses_in(it)))
   Quote { policy, price: policy.price_for(plan.trip), settlements }
 }
@@ -22,6 +30,7 @@ pub fn quotes_for(policies: [Policy], plan: Plan) -> List<Quote> {
     if covers_whole_trip(policy.cover, plan.trip) { result.any(quoted => quoted.policy == policy) }
   }
 
+  claim every quoted in result { is_settled_for(quoted, plan) }
   claim every i in 1..result.size { result[i - 1].price <= result[i].price }
 
   covering = policies.filter(policy => policy.cover.gaps(plan.trip).is_empty())
