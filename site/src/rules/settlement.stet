@@ -56,12 +56,7 @@ fn apply_limits(edit lines: List<Line>, limits: [Limit]) {
   claim is_trimmed(lines, old lines)
   claim every limit in limits { paid_within(lines, limit.scope) <= limit.amount }
 
-  for done, limit in limits {
-    invariant is_trimmed(lines, old lines)
-    invariant every met in limits[..done] { paid_within(lines, met.scope) <= met.amount }
-
-    apply_limit(edit lines, limit)
-  }
+  for limit in limits { apply_limit(edit lines, limit) }
 }
 
 fn apply_limit(edit lines: List<Line>, limit: Limit) {
@@ -75,11 +70,7 @@ fn apply_limit(edit lines: List<Line>, limit: Limit) {
 fn apply_deductibles(edit lines: List<Line>, deductibles: [Deductible]) {
   claim is_trimmed(lines, old lines)
 
-  for deductible in deductibles {
-    invariant is_trimmed(lines, old lines)
-
-    apply_deductible(edit lines, deductible)
-  }
+  for deductible in deductibles { apply_deductible(edit lines, deductible) }
 }
 
 // A deductible is taken once for its section, and never takes a payout below nothing.
@@ -105,11 +96,7 @@ fn share_cut(edit lines: List<Line>, scope: Scope, clause: Clause, cut: Amount) 
   whole = total_in(lines, scope)
   var seen: Amount = 0, taken: Amount = 0
   for at in 0..lines.size {
-    invariant is_trimmed(lines, old lines)
-    invariant every i, line in old lines {
-      (i < at and scope.has(line.loss.category)) or lines[i] == line
-    }
-
+    // What's been taken so far is the share of the cut that falls on the lines seen so far.
     invariant seen == paid_within((old lines)[..at], scope) and taken == portion(cut, seen, whole)
     invariant paid_within(lines, scope) == whole - taken
 
