@@ -62,3 +62,11 @@ test "a trip with no stops asks for one" {
   expect tab.is_visible("Add a stop to your trip, and you'll see which policies cover it.")
   expect shortlisted(tab).is_empty()
 }
+
+test "giving up the risky activities brings a policy back" {
+  tab = open_example()
+  tab.click(css(".stops li:first-of-type .chip-remove"))
+  expect tab.texts(css("#dropped h3")).has("Dove City Break")
+  tab.click(css(".chip:first-of-type .chip-remove"))
+  expect not tab.texts(css("#dropped h3")).has("Dove City Break")
+}

@@ -98,3 +98,9 @@ test "removing the mishap that's shown falls back to the first" {
   tab.click("Remove Ski crash")
   expect first_column(tab)[0] == "The mishap costs $4,115.00"
 }
+
+test "each thing's share of the payout is shown beside its cost" {
+  tab = open_example()
+  tab.click(role(:tab, "Suitcase lost"))
+  expect tab.texts(css(".label.kind-share small")) == ["costs $1,400", "costs $420", "costs $480"]
+}

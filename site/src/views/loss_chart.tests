@@ -53,3 +53,14 @@ test "when nothing is bearable, the answer names the nearest" {
     "No policy keeps your loss within $100. The nearest is Condor Complete, which could leave you $350 out of pocket.",
   ]
 }
+
+test "a row has the policy's price, and a dot for a mishap that isn't its worst" {
+  tab = open_example()
+  swift = ".chart li:nth-child(2)"
+  expect tab.texts(css("{swift} .name small")) == ["$54"]
+
+  // The crash leaves her $1,150, which is a tenth of the way from the fourth mark to the fifth.
+  expect tab.attribute(css("{swift} .dot", text: "3"), "style") == "left: 38.75%;"
+  expect tab.texts(css(".legend .dot")) == ["1", "2", "3"]
+  expect tab.has_text(css(".legend li:last-child"), "Ski crash")
+}

@@ -91,3 +91,14 @@ test "with no mishaps, the answer asks for one" {
   expect tab.texts(css("#shortlist th")) == ["Policy", "Price"]
   expect tab.texts(css(".funnel b")) == ["12", "8"]
 }
+
+test "each idea starts with the belongings and bills that suit it" {
+  tab = open_mishaps()
+  for (idea, cost) in [
+    ("Pickpocketed", "$465"), ("Checked bag lost", "$900"), ("A week in hospital", "$15,200"),
+  ] {
+    start(tab, idea)
+    expect tab.texts(css(".total b")) == [cost]
+    tab.click("Cancel")
+  }
+}

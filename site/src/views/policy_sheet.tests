@@ -47,3 +47,12 @@ test "what's never covered is marked in its box, and listed" {
   expect tab.texts(css("dialog .category:has(.excluded) span")) == ["Cash"]
   expect tab.texts(css("dialog .exclusions li")).has("Cash: never covered")
 }
+
+test "the small print gives the activities and the rates of depreciation" {
+  tab = open_example()
+  tab.click("Dove City Break")
+  expect tab.texts(css("dialog dd"))[3..] == [
+    "Hiking, Cycling",
+    "Electronics and cameras lose 15% a year. Clothes, sports gear and other things lose 10%. Nothing loses more than 50% in all.",
+  ]
+}

@@ -22,3 +22,11 @@ test "the shortlist sorts by the worst loss" {
   tab.click(css("#shortlist th button", text: "Worst loss"))
   expect tab.texts(css("#shortlist .worst")) == ["$350", "$965", "$1,450", "$2,200", "$2,315"]
 }
+
+test "the green part of a bar is what the policy pays" {
+  tab = open_tab("/")
+
+  // Heron pays $11,950 of the $12,500 crash.
+  crash = css("#shortlist tr:has([aria-label='Compare Heron Classic']) td:last-child .meter div")
+  expect tab.attribute(crash, "style") == "width: 95.6%;"
+}
