@@ -1,5 +1,21 @@
-.summaries { display: grid; grid-template-columns: repeat(auto-fit, minmax(13rem, 1fr)); gap: 0.75rem; margin: 0 0 1rem; padding: 0; list-style: none }
-.summaries li { display: grid; gap: 0.125rem; margin: 0; padding: 0.875rem 1rem 1rem; border-radius: 12px; background: var(--paper) }
+.summaries {
+  display: grid;
+  grid-template-columns: repeat(auto-fit, minmax(13rem, 1fr));
+  gap: 0.75rem;
+  margin: 0 0 1rem;
+  padding: 0;
+  list-style: none;
+}
+
+.summaries li {
+  display: grid;
+  gap: 0.125rem;
+  margin: 0;
+  padding: 0.875rem 1rem 1rem;
+  border-radius: 12px;
+  background: var(--paper);
+}
+
 .summaries h3 { margin: 0; font-size: 1rem }
 .headline { color: var(--muted-foreground); font-style: italic }
 .pays { margin: 0.25rem 0 }
@@ -17,9 +33,25 @@
 .step-deductibles { background: #9aa6b5 }
 .swatch { flex: none; align-self: center; width: 0.75rem; height: 0.75rem; border-radius: 3px }
 
-.label { display: flex; flex-wrap: wrap; align-items: baseline; gap: 0 0.5rem; min-width: 8.5rem; white-space: normal; overflow-wrap: anywhere }
+.label {
+  display: flex;
+  flex-wrap: wrap;
+  align-items: baseline;
+  gap: 0 0.5rem;
+  min-width: 8.5rem;
+  white-space: normal;
+  overflow-wrap: anywhere;
+}
+
 .figure { display: grid; justify-items: end; min-width: 6rem; line-height: 1.3 }
-.figure small, .label small { color: var(--muted-foreground); font-size: 0.75rem; font-weight: 400; white-space: normal }
+
+.figure small, .label small {
+  color: var(--muted-foreground);
+  font-size: 0.75rem;
+  font-weight: 400;
+  white-space: normal;
+}
+
 .kind-step { font-weight: 600 }
 .label:is(.kind-cut, .kind-share) { padding-inline-start: 1.25rem }
 .kind-cost, .kind-payout, .kind-own_loss { font-size: 1rem; font-weight: 700 }
@@ -29,9 +61,19 @@
 .working :global(td) { height: auto; padding: 0.3rem 0.75rem; box-shadow: none }
 .working :global(tr) { box-shadow: none }
 .working :global(th) { padding-inline: 0.75rem }
-.working :global(tr):has(.kind-step, .kind-cost) { --row-background: color-mix(in srgb, var(--paper) 70%, var(--card)) }
-.working :global(tr):has(.kind-payout) { --row-background: color-mix(in srgb, var(--paid) 14%, var(--card)) }
-.working :global(tr):has(.kind-own_loss) { --row-background: color-mix(in srgb, var(--lost) 18%, var(--card)) }
+
+.working :global(tr):has(.kind-step, .kind-cost) {
+  --row-background: color-mix(in srgb, var(--paper) 70%, var(--card));
+}
+
+.working :global(tr):has(.kind-payout) {
+  --row-background: color-mix(in srgb, var(--paid) 14%, var(--card));
+}
+
+.working :global(tr):has(.kind-own_loss) {
+  --row-background: color-mix(in srgb, var(--lost) 18%, var(--card));
+}
+
 .label.kind-step small { flex-basis: 100%; padding-inline-start: 1.25rem; line-height: 1.2 }
 
 /* A table that needn't scroll sideways can keep its header in view as the page scrolls. */

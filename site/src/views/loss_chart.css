@@ -1,30 +1,128 @@
-header { display: flex; flex-wrap: wrap; justify-content: space-between; align-items: start; gap: 0 1rem }
+header {
+  display: flex;
+  flex-wrap: wrap;
+  justify-content: space-between;
+  align-items: start;
+  gap: 0 1rem;
+}
+
 header hgroup { flex: 1 1 20rem }
 header .input { width: 9rem; font-size: 1.125rem; font-weight: 700 }
 ul { margin: 0; padding: 0; list-style: none }
 li { margin: 0 }
 
-.line { display: grid; grid-template-columns: 12rem minmax(0, 1fr) 5rem; grid-template-areas: "name track most"; column-gap: 1.25rem; align-items: center }
-.name { grid-area: name; display: flex; justify-content: space-between; align-items: baseline; gap: 0.5rem }
+.line {
+  display: grid;
+  grid-template-columns: 12rem minmax(0, 1fr) 5rem;
+  grid-template-areas: "name track most";
+  column-gap: 1.25rem;
+  align-items: center;
+}
+
+.name {
+  grid-area: name;
+  display: flex;
+  justify-content: space-between;
+  align-items: baseline;
+  gap: 0.5rem;
+}
+
 .name small, .heads { color: var(--muted-foreground) }
 .most { grid-area: most; text-align: end; font-variant-numeric: tabular-nums }
 .out :is(.name b, .most b) { color: var(--muted-foreground); font-weight: 400 }
 .out .name :global(button) { text-decoration: line-through }
 
 /* The slider overhangs by half its thumb, so that the thumb's center is over the line. */
-input[type="range"] { grid-area: track; appearance: none; width: calc(100% + 26px); max-width: none; height: 26px; margin: 0 -13px; padding: 0; border: 0; background: none; cursor: ew-resize; overflow: visible; z-index: 1 }
-input[type="range"]::-webkit-slider-runnable-track { height: 26px; background: linear-gradient(var(--border) 0 0) center / calc(100% - 26px) 4px no-repeat }
-input[type="range"]::-moz-range-track { height: 4px; background: var(--border) }
-input[type="range"]::-webkit-slider-thumb { appearance: none; width: 26px; height: 26px; margin: 0; border: 7px solid var(--lost-text); border-radius: 50%; background: var(--card); box-shadow: none }
-input[type="range"]::-moz-range-thumb { box-sizing: border-box; width: 26px; height: 26px; border: 7px solid var(--lost-text); border-radius: 50%; background: var(--card); box-shadow: none }
+input[type="range"] {
+  grid-area: track;
+  appearance: none;
+  width: calc(100% + 26px);
+  max-width: none;
+  height: 26px;
+  margin: 0 -13px;
+  padding: 0;
+  border: 0;
+  background: none;
+  cursor: ew-resize;
+  overflow: visible;
+  z-index: 1;
+}
 
-.track { grid-area: track; position: relative; height: 2.25rem; background: linear-gradient(to right, var(--border) 1px, transparent 0) 0 0 / 12.5% 100% }
-.beyond { position: absolute; inset-block: 0; right: 0; margin-left: -1px; border-left: 2px solid var(--lost-text); background: color-mix(in srgb, var(--lost) 16%, transparent) }
-.reach { position: absolute; top: calc(50% - 3px); height: 6px; border-radius: 3px; background: color-mix(in srgb, var(--paid) 55%, var(--card)); transition: width 0.3s }
+input[type="range"]::-webkit-slider-runnable-track {
+  height: 26px;
+  background: linear-gradient(var(--border) 0 0) center / calc(100% - 26px) 4px no-repeat;
+}
+
+input[type="range"]::-moz-range-track { height: 4px; background: var(--border) }
+
+input[type="range"]::-webkit-slider-thumb {
+  appearance: none;
+  width: 26px;
+  height: 26px;
+  margin: 0;
+  border: 7px solid var(--lost-text);
+  border-radius: 50%;
+  background: var(--card);
+  box-shadow: none;
+}
+
+input[type="range"]::-moz-range-thumb {
+  box-sizing: border-box;
+  width: 26px;
+  height: 26px;
+  border: 7px solid var(--lost-text);
+  border-radius: 50%;
+  background: var(--card);
+  box-shadow: none;
+}
+
+.track {
+  grid-area: track;
+  position: relative;
+  height: 2.25rem;
+  background: linear-gradient(to right, var(--border) 1px, transparent 0) 0 0 / 12.5% 100%;
+}
+
+.beyond {
+  position: absolute;
+  inset-block: 0;
+  right: 0;
+  margin-left: -1px;
+  border-left: 2px solid var(--lost-text);
+  background: color-mix(in srgb, var(--lost) 16%, transparent);
+}
+
+.reach {
+  position: absolute;
+  top: calc(50% - 3px);
+  height: 6px;
+  border-radius: 3px;
+  background: color-mix(in srgb, var(--paid) 55%, var(--card));
+  transition: width 0.3s;
+}
+
 .out .reach { background: var(--lost) }
 
-.dot { display: inline-grid; place-items: center; width: 1.25rem; height: 1.25rem; border-radius: 50%; color: #fff; font-size: 0.6875rem; font-weight: 700; line-height: 1; cursor: default }
-.track .dot { position: absolute; top: 50%; translate: -50% -50%; box-shadow: 0 0 0 1.5px var(--card); transition: left 0.3s }
+.dot {
+  display: inline-grid;
+  place-items: center;
+  width: 1.25rem;
+  height: 1.25rem;
+  border-radius: 50%;
+  color: #fff;
+  font-size: 0.6875rem;
+  font-weight: 700;
+  line-height: 1;
+  cursor: default;
+}
+
+.track .dot {
+  position: absolute;
+  top: 50%;
+  translate: -50% -50%;
+  box-shadow: 0 0 0 1.5px var(--card);
+  transition: left 0.3s;
+}
 
 /* Neighbors sit a little apart in height, so that equal losses don't hide each other. */
 .track :is(.series-0, .series-3) { margin-top: -5px }
@@ -36,15 +134,35 @@ input[type="range"]::-moz-range-thumb { box-sizing: border-box; width: 26px; hei
 .series-4 { background: #3d7a35 }
 .series-5 { background: #56606b }
 
-.axis { grid-area: track; position: relative; height: 1.5rem; color: var(--muted-foreground); font-size: 0.75rem }
+.axis {
+  grid-area: track;
+  position: relative;
+  height: 1.5rem;
+  color: var(--muted-foreground);
+  font-size: 0.75rem;
+}
+
 .axis span { position: absolute; top: 0.25rem; translate: -50% }
 
-.legend { display: flex; flex-wrap: wrap; justify-content: center; gap: 0.375rem 1.25rem; margin-top: 0.625rem }
+.legend {
+  display: flex;
+  flex-wrap: wrap;
+  justify-content: center;
+  gap: 0.375rem 1.25rem;
+  margin-top: 0.625rem;
+}
+
 .legend li { display: flex; align-items: center; gap: 0.375rem }
 
 @media (max-width: 44rem) {
   .chart { padding: 0.5rem 0.625rem 0 }
-  .line { grid-template-columns: minmax(0, 1fr) auto; grid-template-areas: "name most" "track track"; column-gap: 0 }
+
+  .line {
+    grid-template-columns: minmax(0, 1fr) auto;
+    grid-template-areas: "name most" "track track";
+    column-gap: 0;
+  }
+
   .heads small { display: none }
   .name { justify-content: start }
   .track { height: 1.875rem; margin-bottom: 0.25rem }

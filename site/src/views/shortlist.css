@@ -10,6 +10,12 @@ small { color: var(--muted-foreground); font-size: 0.75rem; font-weight: 400 }
 section :global(th) { white-space: normal }
 
 @media (max-width: 40rem) {
-  .outcome { width: 100%; align-items: baseline; grid-template-columns: 1fr auto; text-align: start }
+  .outcome {
+    width: 100%;
+    align-items: baseline;
+    grid-template-columns: 1fr auto;
+    text-align: start;
+  }
+
   .meter { grid-area: 2 / 1 / auto / -1 }
 }
