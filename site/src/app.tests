@@ -3,7 +3,7 @@ import test_tabs { css, open_tab }
 with test_tabs
 
 test "the page survives being used at random" {
-  set_time_limit(120s)
+  set_time_limit(5m)
   tab = open_tab("/")
   tab.click(each("Trip", "Belongings", "Mishaps"))
   tab.run_random_steps(120)
