@@ -34,7 +34,25 @@ pub table Category | label: Str               | group: Group? | section: Section
 // The part of a claim that one of a policy's terms applies to.
 pub type Scope = category(Category) | group(Group) | section(Section)
 
+// What each scope takes in, listed as the small print would. Claims go by this list and the code
+// goes by the table above, so a slip in either one is refused.
+pub spec fn lies_in(category: Category, scope: Scope) -> Bool {
+  match scope {
+    :category(only) => category == only
+    :group(:valuables) => category is :electronics | :cameras | :jewelry
+    :group(:wallet) => category is :cash | :documents
+    :group(:treatment) => category is :hospital | :dental
+    :group(:extra_travel) => category is :tickets | :lodging
+    :section(:baggage) => category is :electronics | :cameras | :jewelry | :cash | :documents
+      | :sports_gear | :clothing | :other_things
+    :section(:medical) => category is :hospital | :dental | :rescue
+    :section(:disruption) => category is :tickets | :lodging | :bookings
+  }
+}
+
 pub fn Scope.has(self, category: Category) -> Bool {
+  claim result == lies_in(category, self)
+
   match self {
     :category(only) => category == only
     :group(group) => category.group == group

@@ -1,6 +1,9 @@
 // One line of a claim: a loss, what the policy's terms have cut from it, and what's left to pay.
+import ./categories { lies_in }
 import ./money { Amount, Usd }
-import ./terms { Cause, Deductible, Exclusion, Limit, Loss, Percent, Terms }
+import ./terms {
+  Cause, Deductible, Exclusion, Limit, Loss, Percent, Terms, depreciated_value, rules_out,
+}
 
 // The steps of a claim, in the order that they're taken.
 pub table Step    | label: Str        | meaning: Str {
@@ -43,13 +46,13 @@ pub fn Clause.step(self) -> Step {
 
 // What the terms allow for a loss before it has to share any limit with others.
 pub spec fn is_allowed_alone(terms: Terms, cause: Cause, loss: Loss, paid: Usd) -> Bool {
-  is_excluded = terms.exclusions.any(it => it.applies_to(cause, loss.category))
+  is_excluded = any exclusion in terms.exclusions { rules_out(exclusion, cause, loss.category) }
   is_under_caps = every cap in terms.item_caps {
-    if cap.scope.has(loss.category) { paid <= cap.amount }
+    if lies_in(loss.category, cap.scope) { paid <= cap.amount }
   }
 
   is_under_caps
-    and paid <= loss.cost - terms.depreciation.amount_off(loss)
+    and paid <= depreciated_value(terms.depreciation, loss)
     and if is_excluded { paid == 0 }
 }
 

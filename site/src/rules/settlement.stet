@@ -1,5 +1,5 @@
 // Works a whole claim through a policy's terms, from the innermost limit to the outermost.
-import ./categories { Scope }
+import ./categories { Scope, lies_in }
 import ./line { Clause, Line, Step, is_allowed_alone }
 import ./money { Amount, Usd }
 import ./terms { Cause, Deductible, Limit, Loss, Terms }
@@ -22,7 +22,7 @@ pub fn Settlement.cut_at(self, step: Step) -> Usd { @lines.sum(line => line.cut_
 
 // The total that a limit is judged by.
 pub spec fn paid_within(lines: [Line], scope: Scope) -> Usd {
-  lines.sum(line => if scope.has(line.loss.category) { line.paid } else { 0 })
+  lines.sum(line => if lies_in(line.loss.category, scope) { line.paid } else { 0 })
 }
 
 pub fn total_in(lines: [Line], scope: Scope) -> Usd {
@@ -90,7 +90,7 @@ fn share_cut(edit lines: List<Line>, scope: Scope, clause: Clause, cut: Amount) 
   proved require cut <= paid_within(lines, scope)
   claim is_trimmed(lines, old lines)
   claim paid_within(lines, scope) == paid_within(old lines, scope) - cut
-  claim every i, line in old lines { scope.has(line.loss.category) or lines[i] == line }
+  claim every i, line in old lines { lies_in(line.loss.category, scope) or lines[i] == line }
 
   if cut == 0 { return }
   whole = total_in(lines, scope)

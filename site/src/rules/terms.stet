@@ -1,5 +1,5 @@
 // A policy's small print, and what it allows for one thing taken by itself.
-import ./categories { Category, Scope, Section }
+import ./categories { Category, Scope, Section, lies_in }
 import ./money { Amount, Cost, Usd }
 
 pub const max_age = 99
@@ -39,7 +39,30 @@ pub data Terms {
   deductibles: List<Deductible> = [],
 }
 
+// The next two are the terms as the policy's sheet words them. They call none of the code below.
+pub spec fn rules_out(exclusion: Exclusion, cause: Cause, category: Category) -> Bool {
+  match exclusion.cause {
+    some(named) => named == cause and lies_in(category, exclusion.scope)
+    none => lies_in(category, exclusion.scope)
+  }
+}
+
+// It's rounded up to a whole cent.
+pub spec fn depreciated_value(wear: Depreciation, loss: Loss) -> Usd {
+  yearly = match loss.category {
+    :electronics | :cameras => wear.gadgets
+    :clothing | :sports_gear | :other_things => wear.others
+    :jewelry | :cash | :documents => 0
+    :hospital | :dental | :rescue | :tickets | :lodging | :bookings => 0
+  }
+
+  percent_left = max(100 - yearly * loss.age, 100 - wear.at_most)
+  Usd.units((loss.cost.units * percent_left).ceil_div(100))
+}
+
 pub fn Exclusion.applies_to(self, cause: Cause, category: Category) -> Bool {
+  claim result == rules_out(self, cause, category)
+
   @scope.has(category) and (@cause is none or @cause == cause)
 }
 
@@ -59,11 +82,20 @@ pub fn Depreciation.percent_off(self, loss: Loss) -> Percent {
 pub fn Depreciation.amount_off(self, loss: Loss) -> Amount {
   claim 0 <= loss.cost.units * @percent_off(loss) - result.units * 100 < 100
   claim result <= loss.cost
+  claim loss.cost - result == depreciated_value(self, loss)
 
   Usd.units(loss.cost.units * @percent_off(loss) / 100)
 }
 
 pub fn Terms.tightest_item_cap(self, category: Category) -> Limit? {
+  claim if result is some(tightest) {
+    @item_caps.has(tightest) and lies_in(category, tightest.scope)
+  }
+
+  claim every cap in @item_caps {
+    if lies_in(category, cap.scope) { result is some(tightest) and tightest.amount <= cap.amount }
+  }
+
   @item_caps.filter(cap => cap.scope.has(category)).min_by(cap => cap.amount)
 }
 
