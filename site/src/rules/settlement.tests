@@ -1,5 +1,7 @@
+import ./catalog { policies }
 import ./categories { Category, Group, Section }
 import ./money { Cost }
+import ./terms { Age, Depreciation, Exclusion }
 
 fn loss(category: Category, cost: Cost) -> Loss { Loss { name: "", category, cost } }
 
@@ -9,8 +11,8 @@ fn paid_each(under: Terms, losses: [Loss]) -> List<Usd> {
 
 test "a stolen bag goes through every step in order" {
   small_print = Terms {
-    exclusions: [terms.Exclusion { scope: :category(:cash) }],
-    depreciation: terms.Depreciation { gadgets: 10, at_most: 50 },
+    exclusions: [Exclusion { scope: :category(:cash) }],
+    depreciation: Depreciation { gadgets: 10, at_most: 50 },
     item_caps: [Limit { scope: :section(:baggage), amount: 500 }],
     // They're listed from the outside in, which mustn't matter.
     limits: [
@@ -58,51 +60,143 @@ test "thousands of the dearest things don't overflow" {
   expect settle(under, :theft, List.filled(5000, loss(:jewelry, 1_000_000))).payout() == 500
 }
 
-// The model below works out just the total, box by box, and never shares out a cut.
-fn model_payout(under: Terms, cause: Cause, losses: [Loss]) -> Usd {
+// The model works out what's left of a claim after each step, box by box. It never shares out a
+// cut, and calls none of the code that it checks.
+fn model_left_after(last: Step, under: Terms, cause: Cause, losses: [Loss]) -> Usd {
   Section.all.sum(section => {
     categories = Category.all.filter(it => it.section == section)
-    loose =
-      categories.filter(it => it.group is none).sum(it => model_category(under, cause, losses, it))
+    loose = categories
+      .filter(it => it.group is none)
+      .sum(it => model_category(last, under, cause, losses, it))
     grouped = Group.all.sum(group => {
-      inside = categories.filter(it => it.group == group)
-      model_cap(under, :group(group), inside.sum(it => model_category(under, cause, losses, it)))
+      inside = categories
+        .filter(it => it.group == group)
+        .sum(it => model_category(last, under, cause, losses, it))
+      if reaches(last, :shared_caps) {
+        model_cap(under.limits, :group(group), inside)
+      } else {
+        inside
+      }
     })
 
-    deducted = under.deductibles.filter(it => it.section == section).sum(it => it.amount)
-    max(model_cap(under, :section(section), loose + grouped) - deducted, 0)
+    if not reaches(last, :headline_limits) { return loose + grouped }
+    capped = model_cap(under.limits, :section(section), loose + grouped)
+    if not reaches(last, :deductibles) { return capped }
+    max(capped - under.deductibles.filter(it => it.section == section).sum(it => it.amount), 0)
   })
 }
 
-fn model_category(under: Terms, cause: Cause, losses: [Loss], category: Category) -> Usd {
-  alone = losses.filter(it => it.category == category).sum(it => Line.assess(under, cause, it).paid)
-  model_cap(under, :category(category), alone)
+fn reaches(last: Step, step: Step) -> Bool { Int(step) <= Int(last) }
+
+fn model_category(
+  last: Step,
+  under: Terms,
+  cause: Cause,
+  losses: [Loss],
+  category: Category,
+) -> Usd {
+  alone =
+    losses.filter(it => it.category == category).sum(it => model_thing(last, under, cause, it))
+  if reaches(last, :category_caps) {
+    model_cap(under.limits, :category(category), alone)
+  } else {
+    alone
+  }
 }
 
-fn model_cap(under: Terms, scope: Scope, amount: Usd) -> Usd {
+fn model_thing(last: Step, under: Terms, cause: Cause, thing: Loss) -> Usd {
+  boxes = boxes_around(thing.category)
+  for exclusion in under.exclusions {
+    if boxes.has(exclusion.scope) and (exclusion.cause else cause) == cause { return 0 }
+  }
+
+  if not reaches(last, :depreciation) { return thing.cost }
+  var left = model_value(under.depreciation, thing)
+  if not reaches(last, :item_caps) { return left }
+  for box in boxes { left = model_cap(under.item_caps, box, left) }
+  left
+}
+
+fn boxes_around(category: Category) -> List<Scope> {
+  var boxes: List<Scope> = [:category(category), :section(category.section)]
+  if category.group is some(group) { boxes.push(:group(group)) }
+  boxes
+}
+
+fn model_value(wear: Depreciation, thing: Loss) -> Usd {
+  var percent_lost = 0
+  for _ in 0..thing.age {
+    if thing.category is :electronics | :cameras { percent_lost += wear.gadgets }
+    if thing.category is :clothing | :sports_gear | :other_things { percent_lost += wear.others }
+  }
+
+  if percent_lost > wear.at_most { percent_lost = wear.at_most }
+  thing.cost.mul_div(100 - percent_lost, 100, :ceiling) else panic("a cost is never that large")
+}
+
+fn model_cap(caps: [Limit], scope: Scope, amount: Usd) -> Usd {
   var capped = amount
-  for limit in under.limits {
-    if limit.scope == scope and limit.amount < capped { capped = limit.amount }
+  for cap in caps {
+    if cap.scope == scope and cap.amount < capped { capped = cap.amount }
   }
 
   capped
 }
 
+// Each step has to leave what the model says, whichever way round the losses are listed.
+fn expect_as_modeled(under: Terms, cause: Cause, losses: [Loss]) {
+  expected = Step.all.map(step => model_left_after(step, under, cause, losses))
+  for settled in [settle(under, cause, losses), settle(under, cause, losses.reversed())] {
+    left = Step.all.map(last => {
+      settled.cost() - Step.all.filter(it => reaches(last, it)).sum(it => settled.cut_at(it))
+    })
+
+    expect left == expected
+    expect settled.payout() == expected.last()
+  }
+}
+
 // These are about the size of the generated costs, so that limits are often reached.
 type Small = Usd where 0 < it <= 500
+type Price = Usd where 0 < it <= 20_000
 
-test "the payout matches the model, in any order of the losses" (
-  things: List<(Category, Small)>,
+test "each step matches the model, under any terms" (
+  cause: Cause,
+  things: List<(Category, Small, Age)>,
+  exclusions: List<Exclusion>,
+  depreciation: Depreciation,
+  item_caps: List<(Scope, Small)>,
   limits: List<(Scope, Small)>,
   deductibles: List<(Section, Small)>,
 ) {
-  losses = things.map(((category, cost)) => loss(category, cost))
+  losses = things.map(((category, cost, age)) => Loss { ..loss(category, cost), age })
   under = Terms {
+    exclusions,
+    depreciation,
+    item_caps: item_caps.map(((scope, amount)) => Limit { scope, amount }),
     limits: limits.map(((scope, amount)) => Limit { scope, amount }),
     deductibles: deductibles.map(((section, amount)) => Deductible { section, amount }),
   }
 
-  expected = model_payout(under, :theft, losses)
-  expect settle(under, :theft, losses).payout() == expected
-  expect settle(under, :theft, losses.reversed()).payout() == expected
+  expect_as_modeled(under, cause, losses)
+
+  // The earlier steps often leave too little to reach a limit, so it's tried without them too.
+  expect_as_modeled(Terms { limits: under.limits, deductibles: under.deductibles }, cause, losses)
+}
+
+test "each step matches the model, under the policies on offer" (
+  cause: Cause,
+  things: List<(Category, Price, Age)>,
+) {
+  losses = things.map(((category, cost, age)) => Loss { ..loss(category, cost), age })
+  for policy in policies { expect_as_modeled(policy.terms, cause, losses) }
+}
+
+// Generated claims seldom fill every box at once.
+test "each step matches the model when several of everything are lost" {
+  cost: Cost = each(0.01, 133.33, 2999.99, 1_000_000)
+  losses = Category.all.flat_map(it => [0, 1, 3, 99].map(age => Loss { ..loss(it, cost), age }))
+  for policy in policies {
+    for cause in Cause.all { expect_as_modeled(policy.terms, cause, losses) }
+  }
 }
