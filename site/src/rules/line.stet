@@ -1,5 +1,6 @@
 // One line of a claim: a loss, what the policy's terms have cut from it, and what's left to pay.
 import ./categories { lies_in }
+import ./due { due_alone }
 import ./money { Amount, Usd }
 import ./terms {
   Cause, Deductible, Exclusion, Limit, Loss, Percent, Terms, depreciated_value, rules_out,
@@ -59,6 +60,7 @@ pub spec fn is_allowed_alone(terms: Terms, cause: Cause, loss: Loss, paid: Usd) 
 // Takes a loss through the exclusions, depreciation and item caps.
 pub fn Line.assess(terms: Terms, cause: Cause, loss: Loss) -> Line {
   claim result.loss == loss
+  claim result.paid == due_alone(terms, cause, loss)
 
   // It's the most that those terms allow.
   claim is_allowed_alone(terms, cause, loss, result.paid)

@@ -1,5 +1,9 @@
 // Works a whole claim through a policy's terms, from the innermost limit to the outermost.
-import ./categories { Scope, lies_in }
+import ./categories { Category, Group, Scope, Section, lies_in }
+import ./due {
+  categories_in, deducted, due, due_alone, due_for_category, due_for_group, due_for_section,
+  due_inside, groups_in, limited, ungrouped_in,
+}
 import ./line { Clause, Line, Step, is_allowed_alone }
 import ./money { Amount, Usd }
 import ./terms { Cause, Deductible, Limit, Loss, Terms }
@@ -36,10 +40,53 @@ pub fn settle(terms: Terms, cause: Cause, losses: [Loss]) -> Settlement {
   claim every line in result.lines { is_allowed_alone(terms, cause, line.loss, line.paid) }
   claim every limit in terms.limits { paid_within(result.lines, limit.scope) <= limit.amount }
 
+  // It pays just what's due, for each section and in all.
+  claim every section: Section {
+    paid_within(result.lines, :section(section)) == due_for_section(terms, cause, losses, section)
+  }
+
+  claim result.lines.sum(line => line.paid) == due(terms, cause, losses)
+
+  // After each step, the boxes of the next size up hold what's due for them.
   var lines = losses.map(loss => Line.assess(terms, cause, loss))
-  apply_limits(edit lines, terms.limits.sorted_by(limit => Int(Clause.limit(limit).step())))
+  prove every category: Category {
+    paid_within(lines, :category(category))
+      == losses.sum(it => if it.category == category { due_alone(terms, cause, it) } else { 0 })
+  }
+
+  apply_limits(edit lines, terms.limits, :category_caps)
+  prove every category: Category {
+    paid_within(lines, :category(category)) == due_for_category(terms, cause, losses, category)
+  }
+
+  proof boxes_add_up(lines)
+  apply_limits(edit lines, terms.limits, :shared_caps)
+  prove every group: Group {
+    paid_within(lines, :group(group)) == due_for_group(terms, cause, losses, group)
+  }
+
+  proof boxes_add_up(lines)
+  prove every section: Section {
+    paid_within(lines, :section(section)) == due_inside(terms, cause, losses, section)
+  }
+
+  apply_limits(edit lines, terms.limits, :headline_limits)
   apply_deductibles(edit lines, terms.deductibles)
+  proof boxes_add_up(lines)
   Settlement { lines }
+}
+
+// The step at which a limit on this scope is applied.
+spec fn step_for(scope: Scope) -> Step {
+  match scope {
+    :category(_) => :category_caps
+    :group(_) => :shared_caps
+    :section(_) => :headline_limits
+  }
+}
+
+spec fn are_apart(a: Scope, b: Scope) -> Bool {
+  every category: Category { not (lies_in(category, a) and lies_in(category, b)) }
 }
 
 // The same losses, with no more paid for any of them, or for any scope. So a later step can't undo
@@ -52,16 +99,40 @@ spec fn is_trimmed(after: [Line], before: [Line]) -> Bool {
     and every scope: Scope { paid_within(after, scope) <= paid_within(before, scope) }
 }
 
-fn apply_limits(edit lines: List<Line>, limits: [Limit]) {
+// Applies the limits that belong to one step. Their boxes don't overlap, so any order will do.
+fn apply_limits(edit lines: List<Line>, limits: [Limit], step: Step) {
   claim is_trimmed(lines, old lines)
-  claim every limit in limits { paid_within(lines, limit.scope) <= limit.amount }
+  claim every scope: Scope {
+    if step_for(scope) == step {
+      paid_within(lines, scope) == limited(paid_within(old lines, scope), limits, scope)
+    }
+  }
 
-  for limit in limits { apply_limit(edit lines, limit) }
+  claim if step == :shared_caps {
+    every category: Category {
+      if category.group is none {
+        paid_within(lines, :category(category)) == paid_within(old lines, :category(category))
+      }
+    }
+  }
+
+  for at, limit in limits {
+    invariant every scope: Scope {
+      if step_for(scope) == step {
+        paid_within(lines, scope) == limited(paid_within(old lines, scope), limits[..at], scope)
+      }
+    }
+
+    if Clause.limit(limit).step() == step { apply_limit(edit lines, limit) }
+  }
 }
 
 fn apply_limit(edit lines: List<Line>, limit: Limit) {
   claim is_trimmed(lines, old lines)
   claim paid_within(lines, limit.scope) == min(paid_within(old lines, limit.scope), limit.amount)
+  claim every other: Scope {
+    if are_apart(other, limit.scope) { paid_within(lines, other) == paid_within(old lines, other) }
+  }
 
   excess = total_in(lines, limit.scope) - limit.amount
   share_cut(edit lines, limit.scope, :limit(limit), max(excess, 0))
@@ -69,8 +140,19 @@ fn apply_limit(edit lines: List<Line>, limit: Limit) {
 
 fn apply_deductibles(edit lines: List<Line>, deductibles: [Deductible]) {
   claim is_trimmed(lines, old lines)
+  claim every section: Section {
+    paid_within(lines, :section(section))
+      == deducted(paid_within(old lines, :section(section)), deductibles, section)
+  }
 
-  for deductible in deductibles { apply_deductible(edit lines, deductible) }
+  for at, deductible in deductibles {
+    invariant every section: Section {
+      paid_within(lines, :section(section))
+        == deducted(paid_within(old lines, :section(section)), deductibles[..at], section)
+    }
+
+    apply_deductible(edit lines, deductible)
+  }
 }
 
 // A deductible is taken once for its section, and never takes a payout below nothing.
@@ -78,6 +160,9 @@ fn apply_deductible(edit lines: List<Line>, deductible: Deductible) {
   spec section = Scope.section(deductible.section)
   claim is_trimmed(lines, old lines)
   claim paid_within(lines, section) == max(paid_within(old lines, section) - deductible.amount, 0)
+  claim every other: Scope {
+    if are_apart(other, section) { paid_within(lines, other) == paid_within(old lines, other) }
+  }
 
   scope = Scope.section(deductible.section)
   cut = min(deductible.amount, total_in(lines, scope))
@@ -91,6 +176,9 @@ fn share_cut(edit lines: List<Line>, scope: Scope, clause: Clause, cut: Amount) 
   claim is_trimmed(lines, old lines)
   claim paid_within(lines, scope) == paid_within(old lines, scope) - cut
   claim every i, line in old lines { lies_in(line.loss.category, scope) or lines[i] == line }
+  claim every other: Scope {
+    if are_apart(other, scope) { paid_within(lines, other) == paid_within(old lines, other) }
+  }
 
   if cut == 0 { return }
   whole = total_in(lines, scope)
@@ -110,4 +198,20 @@ fn share_cut(edit lines: List<Line>, scope: Scope, clause: Clause, cut: Amount) 
 
 fn portion(amount: Amount, part: Amount, whole: Amount) -> Amount {
   Usd.units(Int(i128(amount.units) * part.units / whole.units))
+}
+
+// Every line is in just one box of each size.
+proof fn boxes_add_up(lines: [Line]) {
+  claim every group: Group {
+    paid_within(lines, :group(group))
+      == categories_in(group).sum(it => paid_within(lines, :category(it)))
+  }
+
+  claim every section: Section {
+    paid_within(lines, :section(section))
+      == groups_in(section).sum(it => paid_within(lines, :group(it)))
+        + ungrouped_in(section).sum(it => paid_within(lines, :category(it)))
+  }
+
+  claim lines.sum(line => line.paid) == Section.all.sum(it => paid_within(lines, :section(it)))
 }
