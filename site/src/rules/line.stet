@@ -3,7 +3,8 @@ import ./categories { lies_in }
 import ./due { due_alone }
 import ./money { Amount, Usd }
 import ./terms {
-  Cause, Deductible, Exclusion, Limit, Loss, Percent, Terms, depreciated_value, rules_out,
+  Cause, Deductible, Exclusion, Limit, Loss, Percent, Terms, depreciated_value, percent_lost,
+  rules_out,
 }
 
 // The steps of a claim, in the order that they're taken.
@@ -57,10 +58,22 @@ pub spec fn is_allowed_alone(terms: Terms, cause: Cause, loss: Loss, paid: Usd) 
     and if is_excluded { paid == 0 }
 }
 
+// True if the clause is one of the policy's own, and applies to this loss.
+pub spec fn is_binding(clause: Clause, terms: Terms, cause: Cause, loss: Loss) -> Bool {
+  match clause {
+    :exclusion(it) => terms.exclusions.has(it) and rules_out(it, cause, loss.category)
+    :depreciation(percent) => percent == percent_lost(terms.depreciation, loss)
+    :item_cap(it) => terms.item_caps.has(it) and lies_in(loss.category, it.scope)
+    :limit(it) => terms.limits.has(it) and lies_in(loss.category, it.scope)
+    :deductible(it) => terms.deductibles.has(it) and lies_in(loss.category, :section(it.section))
+  }
+}
+
 // Takes a loss through the exclusions, depreciation and item caps.
 pub fn Line.assess(terms: Terms, cause: Cause, loss: Loss) -> Line {
   claim result.loss == loss
   claim result.paid == due_alone(terms, cause, loss)
+  claim every cut in result.cuts { is_binding(cut.clause, terms, cause, loss) }
 
   // It's the most that those terms allow.
   claim is_allowed_alone(terms, cause, loss, result.paid)

@@ -4,7 +4,7 @@ import ./due {
   categories_in, deducted, due, due_alone, due_for_category, due_for_group, due_for_section,
   due_inside, groups_in, limited, ungrouped_in,
 }
-import ./line { Clause, Line, Step, is_allowed_alone }
+import ./line { Clause, Line, Step, is_allowed_alone, is_binding }
 import ./money { Amount, Usd }
 import ./terms { Cause, Deductible, Limit, Loss, Terms }
 
@@ -35,6 +35,12 @@ pub fn total_in(lines: [Line], scope: Scope) -> Usd {
   lines.sum(line => if scope.has(line.loss.category) { line.paid } else { 0 })
 }
 
+pub spec fn is_cut_by_the_terms(lines: [Line], terms: Terms, cause: Cause) -> Bool {
+  every line in lines {
+    every cut in line.cuts { is_binding(cut.clause, terms, cause, line.loss) }
+  }
+}
+
 pub fn settle(terms: Terms, cause: Cause, losses: [Loss]) -> Settlement {
   claim result.lines.map(line => line.loss) == losses
   claim every line in result.lines { is_allowed_alone(terms, cause, line.loss, line.paid) }
@@ -47,20 +53,26 @@ pub fn settle(terms: Terms, cause: Cause, losses: [Loss]) -> Settlement {
 
   claim result.lines.sum(line => line.paid) == due(terms, cause, losses)
 
+  // Nothing is cut from a thing under a clause that's made up, or that's about other things.
+  claim is_cut_by_the_terms(result.lines, terms, cause)
+
   // After each step, the boxes of the next size up hold what's due for them.
   var lines = losses.map(loss => Line.assess(terms, cause, loss))
+  prove is_cut_by_the_terms(lines, terms, cause)
   prove every category: Category {
     paid_within(lines, :category(category))
       == losses.sum(it => if it.category == category { due_alone(terms, cause, it) } else { 0 })
   }
 
   apply_limits(edit lines, terms.limits, :category_caps)
+  prove is_cut_by_the_terms(lines, terms, cause)
   prove every category: Category {
     paid_within(lines, :category(category)) == due_for_category(terms, cause, losses, category)
   }
 
   proof boxes_add_up(lines)
   apply_limits(edit lines, terms.limits, :shared_caps)
+  prove is_cut_by_the_terms(lines, terms, cause)
   prove every group: Group {
     paid_within(lines, :group(group)) == due_for_group(terms, cause, losses, group)
   }
@@ -71,6 +83,7 @@ pub fn settle(terms: Terms, cause: Cause, losses: [Loss]) -> Settlement {
   }
 
   apply_limits(edit lines, terms.limits, :headline_limits)
+  prove is_cut_by_the_terms(lines, terms, cause)
   apply_deductibles(edit lines, terms.deductibles)
   proof boxes_add_up(lines)
   Settlement { lines }
@@ -99,9 +112,28 @@ spec fn is_trimmed(after: [Line], before: [Line]) -> Bool {
     and every scope: Scope { paid_within(after, scope) <= paid_within(before, scope) }
 }
 
+// Each cut that wasn't there before is under one of these clauses, and is to a line in its scope.
+spec fn is_cut_only_under(
+  after: [Line],
+  before: [Line],
+  limits: [Limit],
+  deductibles: [Deductible],
+) -> Bool {
+  after.size == before.size and every i, line in after {
+    every cut in line.cuts {
+      before[i].cuts.has(cut) or match cut.clause {
+        :limit(it) => limits.has(it) and lies_in(line.loss.category, it.scope)
+        :deductible(it) => deductibles.has(it) and lies_in(line.loss.category, :section(it.section))
+        else => false
+      }
+    }
+  }
+}
+
 // Applies the limits that belong to one step. Their boxes don't overlap, so any order will do.
 fn apply_limits(edit lines: List<Line>, limits: [Limit], step: Step) {
   claim is_trimmed(lines, old lines)
+  claim is_cut_only_under(lines, old lines, limits, [])
   claim every scope: Scope {
     if step_for(scope) == step {
       paid_within(lines, scope) == limited(paid_within(old lines, scope), limits, scope)
@@ -129,6 +161,7 @@ fn apply_limits(edit lines: List<Line>, limits: [Limit], step: Step) {
 
 fn apply_limit(edit lines: List<Line>, limit: Limit) {
   claim is_trimmed(lines, old lines)
+  claim is_cut_only_under(lines, old lines, [limit], [])
   claim paid_within(lines, limit.scope) == min(paid_within(old lines, limit.scope), limit.amount)
   claim every other: Scope {
     if are_apart(other, limit.scope) { paid_within(lines, other) == paid_within(old lines, other) }
@@ -140,6 +173,7 @@ fn apply_limit(edit lines: List<Line>, limit: Limit) {
 
 fn apply_deductibles(edit lines: List<Line>, deductibles: [Deductible]) {
   claim is_trimmed(lines, old lines)
+  claim is_cut_only_under(lines, old lines, [], deductibles)
   claim every section: Section {
     paid_within(lines, :section(section))
       == deducted(paid_within(old lines, :section(section)), deductibles, section)
@@ -159,6 +193,7 @@ fn apply_deductibles(edit lines: List<Line>, deductibles: [Deductible]) {
 fn apply_deductible(edit lines: List<Line>, deductible: Deductible) {
   spec section = Scope.section(deductible.section)
   claim is_trimmed(lines, old lines)
+  claim is_cut_only_under(lines, old lines, [], [deductible])
   claim paid_within(lines, section) == max(paid_within(old lines, section) - deductible.amount, 0)
   claim every other: Scope {
     if are_apart(other, section) { paid_within(lines, other) == paid_within(old lines, other) }
@@ -180,6 +215,17 @@ fn share_cut(edit lines: List<Line>, scope: Scope, clause: Clause, cut: Amount) 
     if are_apart(other, scope) { paid_within(lines, other) == paid_within(old lines, other) }
   }
 
+  claim every i, line in lines {
+    every made in line.cuts { (old lines)[i].cuts.has(made) or made.clause == clause }
+  }
+
+  // Each line's share is less than a cent from its exact proportion.
+  claim every i, line in old lines {
+    if cut > 0 and lies_in(line.loss.category, scope) {
+      is_fair_share(line.paid - lines[i].paid, cut, line.paid, paid_within(old lines, scope))
+    }
+  }
+
   if cut == 0 { return }
   whole = total_in(lines, scope)
   var seen: Amount = 0, taken: Amount = 0
@@ -194,6 +240,10 @@ fn share_cut(edit lines: List<Line>, scope: Scope, clause: Clause, cut: Amount) 
     lines[at].cut(clause, share)
     taken += share
   }
+}
+
+spec fn is_fair_share(share: Usd, cut: Usd, part: Usd, whole: Usd) -> Bool {
+  -whole.units < share.units * whole.units - cut.units * part.units < whole.units
 }
 
 fn portion(amount: Amount, part: Amount, whole: Amount) -> Amount {

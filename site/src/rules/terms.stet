@@ -39,7 +39,7 @@ pub data Terms {
   deductibles: List<Deductible> = [],
 }
 
-// The next two are the terms as the policy's sheet words them. They call none of the code below.
+// The next three are the terms as the policy's sheet words them. They call none of the code below.
 pub spec fn rules_out(exclusion: Exclusion, cause: Cause, category: Category) -> Bool {
   match exclusion.cause {
     some(named) => named == cause and lies_in(category, exclusion.scope)
@@ -47,8 +47,7 @@ pub spec fn rules_out(exclusion: Exclusion, cause: Cause, category: Category) ->
   }
 }
 
-// It's rounded up to a whole cent.
-pub spec fn depreciated_value(wear: Depreciation, loss: Loss) -> Usd {
+pub spec fn percent_lost(wear: Depreciation, loss: Loss) -> Int {
   yearly = match loss.category {
     :electronics | :cameras => wear.gadgets
     :clothing | :sports_gear | :other_things => wear.others
@@ -56,8 +55,12 @@ pub spec fn depreciated_value(wear: Depreciation, loss: Loss) -> Usd {
     :hospital | :dental | :rescue | :tickets | :lodging | :bookings => 0
   }
 
-  percent_left = max(100 - yearly * loss.age, 100 - wear.at_most)
-  Usd.units((loss.cost.units * percent_left).ceil_div(100))
+  if yearly * loss.age > wear.at_most { wear.at_most } else { yearly * loss.age }
+}
+
+// It's rounded up to a whole cent.
+pub spec fn depreciated_value(wear: Depreciation, loss: Loss) -> Usd {
+  Usd.units((loss.cost.units * (100 - percent_lost(wear, loss))).ceil_div(100))
 }
 
 pub fn Exclusion.applies_to(self, cause: Cause, category: Category) -> Bool {
@@ -75,6 +78,8 @@ pub fn Depreciation.yearly_rate(self, category: Category) -> Percent {
 }
 
 pub fn Depreciation.percent_off(self, loss: Loss) -> Percent {
+  claim result == percent_lost(self, loss)
+
   min(@yearly_rate(loss.category) * loss.age, @at_most)
 }
 
