@@ -1,9 +1,10 @@
 // Runs a traveler's plan through every policy, and picks out those that she could bear.
 import ./cover { Gap, covers_whole_trip }
+import ./due { due }
 import ./money { Amount, Usd }
-import ./plan { Plan }
+import ./plan { Plan, entered_cost, entered_losses }
 import ./policy { Policy }
-import ./settlement { Settlement, settle }
+import ./settlement { Settlement, cut_in_all, paid_in_all, settle }
 
 // There's a settlement for each of the plan's mishaps, in their order.
 pub data Quote { policy: Policy, price: Amount, settlements: List<Settlement> }
@@ -16,8 +17,18 @@ spec fn is_settled_for(quoted: Quote, plan: Plan) -> Bool {
   }
 }
 
+// It pays what's due for the belongings and bills that she entered, and she loses the rest of them.
+spec fn adds_up_for(quoted: Quote, plan: Plan) -> Bool {
+  quoted.settlements.size == plan.mishaps.size and every i, mishap in plan.mishaps {
+    lines = quoted.settlements[i].lines
+    paid_in_all(lines) == due(quoted.policy.terms, mishap.cause, entered_losses(plan, mishap))
+      and paid_in_all(lines) + cut_in_all(lines) == entered_cost(plan, mishap)
+  }
+}
+
 fn quote(policy: Policy, plan: Plan) -> Quote {
   claim result.policy == policy and is_settled_for(result, plan)
+  claim adds_up_for(result, plan)
 
   settlements = plan.mishaps.map(it => settle(policy.terms, it.cause, plan.losses_in(it)))
   Quote { policy, price: policy.price_for(plan.trip), settlements }
@@ -30,7 +41,7 @@ pub fn quotes_for(policies: [Policy], plan: Plan) -> List<Quote> {
     if covers_whole_trip(policy.cover, plan.trip) { result.any(quoted => quoted.policy == policy) }
   }
 
-  claim every quoted in result { is_settled_for(quoted, plan) }
+  claim every quoted in result { is_settled_for(quoted, plan) and adds_up_for(quoted, plan) }
   claim every i in 1..result.size { result[i - 1].price <= result[i].price }
 
   covering = policies.filter(policy => policy.cover.gaps(plan.trip).is_empty())

@@ -20,8 +20,28 @@ pub data Mishap {
 pub data Plan { trip: Trip, belongings: List<Belonging> = [], mishaps: List<Mishap> = [] }
 pub Plan is Json
 
+// What she has entered for a mishap, for the claims to go by.
+pub spec fn entered_losses(plan: Plan, mishap: Mishap) -> [Loss] {
+  things = plan.belongings.filter(thing => any id in mishap.belonging_ids { id == thing.id })
+  things.map(it => Loss { name: it.name, category: it.category, cost: it.cost, age: it.age })
+    + mishap.bills.map(it => Loss {
+      name: it.category.label,
+      category: it.category,
+      cost: it.cost,
+      age: 0,
+    })
+}
+
+pub spec fn entered_cost(plan: Plan, mishap: Mishap) -> Usd {
+  plan.belongings.sum(it => if mishap.belonging_ids.has(it.id) { it.cost } else { 0 })
+    + mishap.bills.sum(it => it.cost)
+}
+
 // A belonging counts once, even if the mishap names it twice.
 pub fn Plan.losses_in(self, mishap: Mishap) -> List<Loss> {
+  claim result == entered_losses(self, mishap)
+  claim result.sum(loss => loss.cost) == entered_cost(self, mishap)
+
   lost = @belongings.filter(it => mishap.belonging_ids.has(it.id))
   lost.map(it => Loss { name: it.name, category: it.category, cost: it.cost, age: it.age })
     + mishap.bills.map(it => Loss { name: it.category.label, category: it.category, cost: it.cost })
@@ -64,4 +84,8 @@ pub fn Plan.save_mishap(edit self, mishap: Mishap) {
   }
 }
 
-pub fn Plan.cost_of(self, mishap: Mishap) -> Usd { @losses_in(mishap).sum(loss => loss.cost) }
+pub fn Plan.cost_of(self, mishap: Mishap) -> Usd {
+  claim result == entered_cost(self, mishap)
+
+  @losses_in(mishap).sum(loss => loss.cost)
+}

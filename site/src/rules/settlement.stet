@@ -12,17 +12,26 @@ pub type Settlement { pub readonly lines: List<Line> }
 
 pub fn Settlement.cost(self) -> Usd { @lines.sum(line => line.loss.cost) }
 
-pub fn Settlement.payout(self) -> Usd { @lines.sum(line => line.paid) }
+pub fn Settlement.payout(self) -> Usd {
+  claim result == paid_in_all(@lines)
+
+  @lines.sum(line => line.paid)
+}
 
 // This adds up the cuts, and isn't just the cost less the payout.
 pub fn Settlement.own_loss(self) -> Usd {
   claim @payout() + result == @cost()
   claim 0 <= result <= @cost()
+  claim result == cut_in_all(@lines)
 
   @lines.sum(line => line.own_loss())
 }
 
 pub fn Settlement.cut_at(self, step: Step) -> Usd { @lines.sum(line => line.cut_at(step)) }
+
+pub spec fn paid_in_all(lines: [Line]) -> Usd { lines.sum(line => line.paid) }
+
+pub spec fn cut_in_all(lines: [Line]) -> Usd { lines.sum(line => line.cuts.sum(cut => cut.amount)) }
 
 // The total that a limit is judged by.
 pub spec fn paid_within(lines: [Line], scope: Scope) -> Usd {
@@ -43,6 +52,7 @@ pub spec fn is_cut_by_the_terms(lines: [Line], terms: Terms, cause: Cause) -> Bo
 
 pub fn settle(terms: Terms, cause: Cause, losses: [Loss]) -> Settlement {
   claim result.lines.map(line => line.loss) == losses
+  claim paid_in_all(result.lines) + cut_in_all(result.lines) == losses.sum(loss => loss.cost)
   claim every line in result.lines { is_allowed_alone(terms, cause, line.loss, line.paid) }
   claim every limit in terms.limits { paid_within(result.lines, limit.scope) <= limit.amount }
 
@@ -51,7 +61,7 @@ pub fn settle(terms: Terms, cause: Cause, losses: [Loss]) -> Settlement {
     paid_within(result.lines, :section(section)) == due_for_section(terms, cause, losses, section)
   }
 
-  claim result.lines.sum(line => line.paid) == due(terms, cause, losses)
+  claim paid_in_all(result.lines) == due(terms, cause, losses)
 
   // Nothing is cut from a thing under a clause that's made up, or that's about other things.
   claim is_cut_by_the_terms(result.lines, terms, cause)
@@ -86,6 +96,7 @@ pub fn settle(terms: Terms, cause: Cause, losses: [Loss]) -> Settlement {
   prove is_cut_by_the_terms(lines, terms, cause)
   apply_deductibles(edit lines, terms.deductibles)
   proof boxes_add_up(lines)
+  proof cents_add_up(lines, losses)
   Settlement { lines }
 }
 
@@ -263,5 +274,10 @@ proof fn boxes_add_up(lines: [Line]) {
         + ungrouped_in(section).sum(it => paid_within(lines, :category(it)))
   }
 
-  claim lines.sum(line => line.paid) == Section.all.sum(it => paid_within(lines, :section(it)))
+  claim paid_in_all(lines) == Section.all.sum(it => paid_within(lines, :section(it)))
+}
+
+proof fn cents_add_up(lines: [Line], losses: [Loss]) {
+  require lines.map(line => line.loss) == losses
+  claim paid_in_all(lines) + cut_in_all(lines) == losses.sum(loss => loss.cost)
 }
