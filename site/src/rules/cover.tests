@@ -49,3 +49,21 @@ test "each excluded activity is named, and a day is missed only once" {
   expect gaps.map(gap => gap.reason) == [:activity(:diving), :activity(:surfing)]
   expect missed_days(gaps).size == 2
 }
+
+test "runs hold the days in order, and no two of them could be joined" (days: List<u8>) {
+  runs = runs_of(Set.of(days.map(day => Int(day))))
+  listed = runs.flat_map(((first, last)) => List.filled_by(last - first + 1, i => first + i))
+  expect listed == List.filled_by(256, day => day).filter(day => days.has(u8(day)))
+  for i in 1..runs.size { expect runs[i - 1].1 + 1 < runs[i].0 }
+}
+
+test "every reason is given when a stop is late, out of season and not covered" {
+  cover = Cover { ..anywhere, regions: [:europe], max_days: 4, months: [12] }
+  trip = trip_from("2027-12-27", [stay(:spain, 2, [:diving]), stay(:peru, 4, [:diving])])
+  expect cover.gaps(trip) == [
+    Gap { reason: :too_long, days: [4, 5, 6] },
+    Gap { reason: :out_of_season, days: [5, 6] },
+    Gap { reason: :activity(:diving), days: [0, 1, 2] },
+    Gap { reason: :place(:peru), days: [2, 3, 4, 5, 6] },
+  ]
+}

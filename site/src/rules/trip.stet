@@ -36,6 +36,19 @@ pub fn Trip.date_of(self, day: Int) -> Date {
 pub fn Trip.arrival_day(self, position: Size) -> Int { @stops[..position].sum(stop => stop.nights) }
 
 // A day of moving on belongs to both stops, since she spends part of it at each.
+pub spec fn is_at(trip: Trip, position: Int, day: Int) -> Bool {
+  0 <= position < trip.stops.size
+    and trip.stops[..position].sum(stop => stop.nights) <= day
+    and day <= trip.stops[..position + 1].sum(stop => stop.nights)
+}
+
 pub fn Trip.days_at(self, position: Size) -> List<Int> {
-  List.filled_by(@stops[position].nights + 1, night => @arrival_day(position) + night)
+  claim not result.is_empty()
+  claim every day: Int { result.has(day) == is_at(self, position, day) }
+
+  arrival = @arrival_day(position)
+  days = List.filled_by(@stops[position].nights + 1, night => arrival + night)
+  prove @stops[..position + 1].sum(stop => stop.nights) == arrival + @stops[position].nights
+  prove every day in arrival..arrival + days.size { days[day - arrival] == day and days.has(day) }
+  days
 }
