@@ -1,5 +1,5 @@
 // Runs a traveler's plan through every policy, and picks out those that she could bear.
-import ./cover { Gap, covers_whole_trip }
+import ./cover { Gap, are_the_gaps, covers_whole_trip }
 import ./due { due }
 import ./money { Amount, Usd }
 import ./plan { Plan, entered_cost, entered_losses }
@@ -41,6 +41,11 @@ pub fn quotes_for(policies: [Policy], plan: Plan) -> List<Quote> {
     if covers_whole_trip(policy.cover, plan.trip) { result.any(quoted => quoted.policy == policy) }
   }
 
+  // None is made up, or quoted more often than it's offered.
+  claim every policy: Policy {
+    result.count(it => it.policy == policy) <= policies.count(it => it == policy)
+  }
+
   claim every quoted in result { is_settled_for(quoted, plan) and adds_up_for(quoted, plan) }
   claim every i in 1..result.size { result[i - 1].price <= result[i].price }
 
@@ -50,8 +55,29 @@ pub fn quotes_for(policies: [Policy], plan: Plan) -> List<Quote> {
 
 // The rest of the policies, with the nearest misses first.
 pub fn dropped_for(policies: [Policy], plan: Plan) -> List<Dropped> {
+  claim every dropped in result { not covers_whole_trip(dropped.policy.cover, plan.trip) }
+  claim every policy in policies {
+    covers_whole_trip(policy.cover, plan.trip) or result.any(dropped => dropped.policy == policy)
+  }
+
+  claim every policy: Policy {
+    result.count(it => it.policy == policy) <= policies.count(it => it == policy)
+  }
+
+  claim every dropped in result { are_the_gaps(dropped.gaps, dropped.policy.cover, plan.trip) }
+
   all = policies.map(policy => Dropped { policy, gaps: policy.cover.gaps(plan.trip) })
   all.filter(it => not it.gaps.is_empty()).sorted_by(it => cover.missed_days(it.gaps).size)
+}
+
+// Each policy is either quoted or dropped, and never both.
+pub proof fn each_is_quoted_or_dropped(policies: [Policy], plan: Plan) {
+  claim if quotes_for(policies, plan) returns quotes
+      and dropped_for(policies, plan) returns dropped {
+    every policy in policies {
+      quotes.any(it => it.policy == policy) != dropped.any(it => it.policy == policy)
+    }
+  }
 }
 
 pub fn Quote.worst_loss(self) -> Usd {
