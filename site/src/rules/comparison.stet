@@ -3,7 +3,7 @@ import ./cover { Gap, are_the_gaps, covers_whole_trip }
 import ./due { due }
 import ./money { Amount, Usd }
 import ./plan { Plan, entered_cost, entered_losses }
-import ./policy { Policy }
+import ./policy { Policy, listed_price }
 import ./settlement { Settlement, cut_in_all, paid_in_all, settle }
 
 // There's a settlement for each of the plan's mishaps, in their order.
@@ -26,9 +26,16 @@ spec fn adds_up_for(quoted: Quote, plan: Plan) -> Bool {
   }
 }
 
+spec fn is_cheapest_first(quotes: [Quote]) -> Bool {
+  every later in 0..quotes.size {
+    every earlier in 0..later { quotes[earlier].price <= quotes[later].price }
+  }
+}
+
 fn quote(policy: Policy, plan: Plan) -> Quote {
   claim result.policy == policy and is_settled_for(result, plan)
   claim adds_up_for(result, plan)
+  claim result.price == listed_price(policy, plan.trip)
 
   settlements = plan.mishaps.map(it => settle(policy.terms, it.cause, plan.losses_in(it)))
   Quote { policy, price: policy.price_for(plan.trip), settlements }
@@ -47,7 +54,8 @@ pub fn quotes_for(policies: [Policy], plan: Plan) -> List<Quote> {
   }
 
   claim every quoted in result { is_settled_for(quoted, plan) and adds_up_for(quoted, plan) }
-  claim every i in 1..result.size { result[i - 1].price <= result[i].price }
+  claim every quoted in result { quoted.price == listed_price(quoted.policy, plan.trip) }
+  claim is_cheapest_first(result)
 
   covering = policies.filter(policy => policy.cover.gaps(plan.trip).is_empty())
   covering.map(policy => quote(policy, plan)).sorted_by(quoted => quoted.price)
@@ -81,8 +89,8 @@ pub proof fn each_is_quoted_or_dropped(policies: [Policy], plan: Plan) {
 }
 
 pub fn Quote.worst_loss(self) -> Usd {
-  claim every settled in @settlements { settled.own_loss() <= result }
-  claim result == 0 or any settled in @settlements { settled.own_loss() == result }
+  claim every settled in @settlements { cut_in_all(settled.lines) <= result }
+  claim result == 0 or any settled in @settlements { cut_in_all(settled.lines) == result }
 
   var worst: Usd = 0
   for settled in @settlements { worst = max(worst, settled.own_loss()) }
@@ -92,23 +100,72 @@ pub fn Quote.worst_loss(self) -> Usd {
 pub fn shortlist(quotes: [Quote], bearable: Amount) -> List<Quote> {
   // Nothing on the list could leave her further out of pocket than she said.
   claim every quoted in result {
-    every settled in quoted.settlements { settled.own_loss() <= bearable }
+    every settled in quoted.settlements { cut_in_all(settled.lines) <= bearable }
   }
 
   // Nothing is left off without a mishap that would.
   claim every quoted in quotes {
-    result.has(quoted) or any settled in quoted.settlements { settled.own_loss() > bearable }
+    result.has(quoted) or any settled in quoted.settlements { cut_in_all(settled.lines) > bearable }
   }
 
   claim every quoted in result { quotes.has(quoted) }
+  claim if is_cheapest_first(quotes) { is_cheapest_first(result) }
 
   quotes.filter(quoted => quoted.worst_loss() <= bearable)
+}
+
+// It covers her whole trip, and what it owes for each mishap leaves her no more than she could
+// bear.
+spec fn would_suit(policy: Policy, plan: Plan, bearable: Amount) -> Bool {
+  covers_whole_trip(policy.cover, plan.trip) and every mishap in plan.mishaps {
+    entered_cost(plan, mishap) - due(policy.terms, mishap.cause, entered_losses(plan, mishap))
+      <= bearable
+  }
+}
+
+// The page's answer, from what she entered to the policy that it names.
+pub proof fn first_is_the_cheapest_she_could_bear(
+  policies: [Policy],
+  plan: Plan,
+  bearable: Amount,
+) {
+  claim if quotes_for(policies, plan) returns quotes
+      and shortlist(quotes, bearable) returns listed {
+    (every quoted in listed {
+      policies.has(quoted.policy) and would_suit(quoted.policy, plan, bearable)
+    })
+      and every policy in policies {
+        if would_suit(policy, plan, bearable) {
+          listed.any(quoted => quoted.policy == policy)
+            and listed[0].price <= listed_price(policy, plan.trip)
+        }
+      }
+  }
+}
+
+// What the page names instead, when the shortlist is empty.
+pub fn nearest(quotes: [Quote]) -> Quote? {
+  claim (result is none) == quotes.is_empty()
+  claim if result is some(best) {
+    quotes.has(best) and every quoted in quotes { best.worst_loss() <= quoted.worst_loss() }
+  }
+
+  quotes.min_by(quoted => quoted.worst_loss())
 }
 
 // The shortlisted policies that she has picked by name. The first three stand in until she picks,
 // and whenever all of her picks have fallen off the list.
 pub fn finalists(shortlisted: [Quote], picks: List<Text>?) -> List<Quote> {
+  spec names_picked = picks else []
+  spec is_by_default = picks is none
+    or (not names_picked.is_empty()
+      and every quoted in shortlisted { not names_picked.has(quoted.policy.name) })
   claim every quoted in result { shortlisted.has(quoted) }
+  claim if is_by_default {
+    result == shortlisted[..min(shortlisted.size, 3)]
+  } else {
+    every quoted in shortlisted { result.has(quoted) == names_picked.has(quoted.policy.name) }
+  }
 
   if picks is some(names) {
     picked = shortlisted.filter(quoted => names.has(quoted.policy.name))

@@ -68,3 +68,9 @@ test "a loss of exactly the bearable amount is bearable" {
 test "with no mishaps, there's nothing to lose" {
   expect shortlist(quotes_for(offers, Plan { ..ten_days, mishaps: [] }), 0).size == 2
 }
+
+test "policies at the same price keep the order that they're offered in" {
+  tied = [offer("Dear", 9, 10, 0), offer("Wren", 2, 10, 0), offer("Auk", 2, 10, 0)]
+  expect shortlist(quotes_for(tied, ten_days), 50).map(it => it.policy.name)
+    == ["Wren", "Auk", "Dear"]
+}

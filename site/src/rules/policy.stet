@@ -1,7 +1,7 @@
 // A policy that's for sale.
 import ./categories { Section }
 import ./cover { Cover }
-import ./money { Amount }
+import ./money { Amount, Usd }
 import ./terms { Terms }
 import ./trip { Trip }
 
@@ -14,7 +14,14 @@ pub data Policy {
   terms: Terms,
 }
 
+// She pays for the day she leaves, and for the day after each night away.
+pub spec fn listed_price(policy: Policy, trip: Trip) -> Usd {
+  policy.base_price + policy.daily_price + policy.daily_price * trip.stops.sum(stop => stop.nights)
+}
+
 pub fn Policy.price_for(self, trip: Trip) -> Amount {
+  claim result == listed_price(self, trip)
+
   @base_price + @daily_price * trip.day_count()
 }
 

@@ -2,6 +2,7 @@
 import ../choices
 import ../planner
 import ../rules/catalog
+import ../rules/comparison
 import ../rules/headline { check_biggest_headline }
 import ../rules/money { brief }
 import ./dropped { DroppedPolicies }
@@ -63,7 +64,7 @@ view Answer() {
       <em>{brief(cheapest.worst_loss())}</em>
       " out of pocket."
     }
-  } else if planner.quotes.min_by(quote => quote.worst_loss()) is some(nearest) {
+  } else if comparison.nearest(planner.quotes) is some(nearest) {
     "No policy keeps your loss within {brief(choices.bearable)}. The nearest is "
     <em>{nearest.policy.name}</em>
     ", which could leave you "

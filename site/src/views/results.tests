@@ -1,4 +1,5 @@
 import test_tabs { css, open_tab }
+import ../helpers { enter, open_example }
 
 with test_tabs
 
@@ -8,6 +9,22 @@ test "the summary names the cheapest policy that she could bear" {
     "Heron Classic is the cheapest you could bear, at $76. Your worst mishap would leave you $2,315 out of pocket.",
   ]
   expect tab.texts(css(".funnel b")) == ["12", "8", "5"]
+}
+
+test "the answer follows the price for her own trip, however the table is sorted" {
+  tab = open_example()
+  tab.click(css("#shortlist th button", text: "Worst loss"))
+  expect tab.texts(css(".answer em"))[0] == "Heron Classic"
+
+  // At 13 days she's home within the winter season, and Ptarmigan is $22 and $3.75 a day. Heron,
+  // at $24 and $3.25 a day, is still the cheaper.
+  enter(tab, "Nights at stop 1", "4")
+  expect tab.has_text(css(".answer"), "Heron Classic is the cheapest you could bear, at $66.25.")
+
+  // At 3 days it's the other way round, by 50 cents.
+  enter(tab, "Nights at stop 1", "1")
+  enter(tab, "Nights at stop 2", "1")
+  expect tab.has_text(css(".answer"), "Ptarmigan Winter is the cheapest you could bear, at $33.25.")
 }
 
 test "the biggest headline is set against what it pays for belongings alone" {
