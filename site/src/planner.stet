@@ -37,6 +37,10 @@ pub fn change(make_change: pure fn(edit Plan), continues_last: Bool = false) {
   if before != @plan and not continues_last { @history.record(before) }
 }
 
+// Another tab may still have a form open on something that's been removed here. So ids follow the
+// clock, and one that has been freed isn't given to anything else.
+pub fn new_id() -> Int { @plan.unused_id(at_least: Clock.now().ms()) }
+
 pub fn start_blank() {
   departure = @today
   change(it => it = Plan { trip: Trip { departure } })

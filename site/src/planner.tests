@@ -1,4 +1,4 @@
-import test_tabs { css, open_tab, role }
+import test_tabs { BrowserTab, css, open_tab, role, wait }
 import ./helpers { enter, open_example, shortlisted }
 
 with test_tabs
@@ -78,4 +78,64 @@ test "a saved plan that can't be read gives way to the example" {
   tab.store(:local, "plan", `{"trip":{"departure":"9999-12-31","stops":[]}}`)
   tab.reload()
   expect tab.is_visible("Example")
+}
+
+test "a belonging that another tab removes doesn't leave its place in a mishap to the next one" {
+  first = open_example()
+  first.click("Belongings")
+  add_belonging(first, "Hat", "20")
+
+  second = open_tab("/")
+  second.click("Mishaps")
+  second.click("Edit Suitcase lost")
+  second.click("Hat")
+  first.click("Remove Hat")
+  second.click("Save")
+
+  add_belonging(first, "Violin", "9000")
+  expect second.texts(css(".entries small"))[1] == "Laptop, Ski jacket, Dive computer"
+}
+
+test "saving a belonging that another tab has removed doesn't erase the one that was added next" {
+  first = open_example()
+  first.click("Belongings")
+  add_belonging(first, "Hat", "20")
+
+  second = open_tab("/")
+  second.click("Belongings")
+  second.click("Edit Hat")
+  first.click("Remove Hat")
+  add_belonging(first, "Violin", "9000")
+  second.click("Save")
+  expect first.texts(css(".entries b"))[8..] == ["Violin", "Hat"]
+}
+
+test "saving a mishap that another tab has undone doesn't erase the one that was added next" {
+  first = open_example()
+  first.click("Mishaps")
+  add_mishap(first, "Grounded by a storm")
+
+  second = open_tab("/")
+  second.click("Mishaps")
+  second.click("Edit Grounded by a storm")
+  first.click("Undo")
+  add_mishap(first, "Stranded by a strike")
+  second.click("Save")
+  expect first.texts(css(".entries b"))[3..] == ["Stranded by a strike", "Grounded by a storm"]
+}
+
+// A form takes her a moment to fill in, and the simulated clock moves only while a test waits.
+fn add_mishap(tab: BrowserTab, idea: Str) {
+  tab.click("Add a mishap")
+  tab.click(role(:menuitem, idea))
+  wait(1s)
+  tab.click("Save")
+}
+
+fn add_belonging(tab: BrowserTab, name: Str, cost: Str) {
+  tab.click("Add a belonging")
+  wait(1s)
+  tab.type("Name", name)
+  tab.type("Cost to replace, in dollars", cost)
+  tab.click("Save")
 }

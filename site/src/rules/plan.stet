@@ -48,9 +48,14 @@ pub fn Plan.losses_in(self, mishap: Mishap) -> List<Loss> {
 }
 
 // Ids are shared by stops, belongings and mishaps.
-pub fn Plan.unused_id(self) -> Int {
+pub fn Plan.unused_id(self, at_least: Int = 1) -> Int {
+  claim result >= at_least
+  claim every stop in @trip.stops { stop.id < result }
+  claim every belonging in @belongings { belonging.id < result }
+  claim every mishap in @mishaps { mishap.id < result }
+
   ids = @trip.stops.map(it => it.id) + @belongings.map(it => it.id) + @mishaps.map(it => it.id)
-  (ids.max() else 0) + 1
+  max((ids.max() else 0) + 1, at_least)
 }
 
 // A new stop starts out where the last one was, which is likely to be nearer than any other guess.
@@ -70,7 +75,6 @@ pub fn Plan.save_belonging(edit self, belonging: Belonging) {
   }
 }
 
-// Its id may be used again, so no mishap can be left holding it.
 pub fn Plan.remove_belonging(edit self, id: Int) {
   @belongings.retain(it => it.id != id)
   for edit mishap in @mishaps { mishap.belonging_ids.retain(it => it != id) }

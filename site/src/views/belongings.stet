@@ -74,7 +74,7 @@ view BelongingForm(original: Belonging?, on.close) {
     if trimmed.is_empty() {
       @problem = "Give it a name."
     } else if @cost is some(typed) and Cost.of(typed) is some(price) {
-      id = original?.id else planner.plan.unused_id()
+      id = original?.id else planner.new_id()
       belonging = Belonging {
         id,
         name: trimmed,

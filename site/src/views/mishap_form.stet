@@ -31,7 +31,7 @@ pub view MishapForm(original: Mishap, on.close) {
 
   live heading = if original.id == 0 { "Add a mishap" } else { "Edit a mishap" }
   live mishap = Mishap {
-    id: if original.id == 0 { planner.plan.unused_id() } else { original.id },
+    id: original.id,
     title: unicode.trim(@title),
     cause: @cause,
     belonging_ids: @belonging_ids,
@@ -52,7 +52,11 @@ pub view MishapForm(original: Mishap, on.close) {
   fn save() {
     @was_sent = true
     if @problem is not none { return }
-    finished = @mishap
+    finished = Mishap {
+      ..@mishap,
+      id: if original.id == 0 { planner.new_id() } else { original.id },
+    }
+
     planner.change(plan => plan.save_mishap(finished))
     on.close()
   }
