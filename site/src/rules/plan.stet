@@ -69,6 +69,13 @@ pub fn Plan.add_stop(edit self) {
 
 // One that isn't in the plan is added at the end.
 pub fn Plan.save_belonging(edit self, belonging: Belonging) {
+  claim @belongings.has(belonging)
+  claim every other in old @belongings { other.id == belonging.id or @belongings.has(other) }
+  claim @belongings.size
+    == (old @belongings).size
+      + if (old @belongings).any(it => it.id == belonging.id) { 0 } else { 1 }
+  claim @trip == old @trip and @mishaps == old @mishaps
+
   match @belongings.find_where(it => it.id == belonging.id) {
     some(position) => @belongings[position] = belonging
     none => @belongings.push(belonging)
@@ -76,12 +83,24 @@ pub fn Plan.save_belonging(edit self, belonging: Belonging) {
 }
 
 pub fn Plan.remove_belonging(edit self, id: Int) {
+  claim @belongings == (old @belongings).filter(it => it.id != id)
+  claim @trip == old @trip and @mishaps.size == (old @mishaps).size
+  claim every i, before in old @mishaps {
+    @mishaps[i] == Mishap { ..before, belonging_ids: before.belonging_ids.filter(it => it != id) }
+  }
+
   @belongings.retain(it => it.id != id)
   for edit mishap in @mishaps { mishap.belonging_ids.retain(it => it != id) }
 }
 
 // One that isn't in the plan is added at the end.
 pub fn Plan.save_mishap(edit self, mishap: Mishap) {
+  claim @mishaps.has(mishap)
+  claim every other in old @mishaps { other.id == mishap.id or @mishaps.has(other) }
+  claim @mishaps.size
+    == (old @mishaps).size + if (old @mishaps).any(it => it.id == mishap.id) { 0 } else { 1 }
+  claim @trip == old @trip and @belongings == old @belongings
+
   match @mishaps.find_where(it => it.id == mishap.id) {
     some(position) => @mishaps[position] = mishap
     none => @mishaps.push(mishap)
