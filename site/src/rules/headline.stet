@@ -1,9 +1,10 @@
 // Sets the biggest baggage limit on offer against what that policy would pay for her own things.
+import ./categories { lies_in }
 import ./comparison { Quote }
 import ./money { Amount, Usd }
-import ./plan { Plan }
+import ./plan { Mishap, Plan, entered_losses }
 import ./policy { Policy }
-import ./settlement { total_in }
+import ./settlement { paid_within, total_in }
 
 pub data HeadlineCheck {
   policy: Policy,
@@ -13,8 +14,26 @@ pub data HeadlineCheck {
   paid: Usd,
 }
 
+spec fn baggage_cost(plan: Plan, mishap: Mishap) -> Usd {
+  entered_losses(plan, mishap)
+    .filter(it => lies_in(it.category, :section(:baggage)))
+    .sum(it => it.cost)
+}
+
 // It takes the mishap in which she loses the most belongings, and leaves out that mishap's bills.
 pub fn check_biggest_headline(quotes: [Quote], plan: Plan) -> HeadlineCheck? {
+  // The cost and the payout are for the same things, under the policy that's named.
+  claim if result is some(found) {
+    any quote in quotes {
+      quote.policy == found.policy and any i, mishap in plan.mishaps {
+        mishap.title == found.mishap_title
+          and found.cost == baggage_cost(plan, mishap)
+          and i < quote.settlements.size
+          and found.paid == paid_within(quote.settlements[i].lines, :section(:baggage))
+      }
+    }
+  }
+
   boldest = try quotes.max_by(quote => quote.policy.headline(:baggage) else 0)
   costs = plan.mishaps.map(mishap => {
     plan.losses_in(mishap).filter(loss => loss.category.section == :baggage).sum(loss => loss.cost)
