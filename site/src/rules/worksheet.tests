@@ -21,3 +21,32 @@ test "every column adds up, whatever is lost" (cause: Cause, things: List<(Categ
 fn total(rows: [Row], column: Size, kind: Kind) -> Usd {
   rows.sum(row => if row.kind == kind { row.cells[column].amount } else { 0 })
 }
+
+test "each figure is in its own policy's column, and each step's cuts add up to it" (
+  cause: Cause,
+  things: List<(Category, Price, Age)>,
+) {
+  losses = things.map(((category, cost, age)) => Loss { name: "Same name", category, cost, age })
+  settlements = policies.map(policy => settle(policy.terms, cause, losses))
+  rows = worksheet(losses, settlements)
+  for column, settled in settlements {
+    expect figures(rows, column, :payout) == [settled.payout()]
+    expect figures(rows, column, :share) == settled.lines.map(line => line.paid)
+    expect figures(rows, column, :step) == Step.all.map(step => settled.cut_at(step))
+
+    var left = settled.cost()
+    for at, row in rows {
+      if row.kind != :step { continue }
+      below = rows[at + 1..]
+      parts = below[..below.find_where(it => it.kind != :cut) else below.size]
+      cell = row.cells[column]
+      expect total(parts, column, :cut) == cell.amount
+      left -= cell.amount
+      expect cell.note == if cell.amount == 0 { "" } else { "leaves {exact(left)}" }
+    }
+  }
+}
+
+fn figures(rows: [Row], column: Size, kind: Kind) -> List<Usd> {
+  rows.filter(row => row.kind == kind).map(row => row.cells[column].amount)
+}
