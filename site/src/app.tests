@@ -1,4 +1,16 @@
+import json
 import test_tabs { css, open_tab }
+import time { Date }
+import ./helpers { shortlisted }
+import ./rules/catalog { policies }
+import ./rules/categories { Category }
+import ./rules/comparison
+import ./rules/cover { missed_days }
+import ./rules/money { Usd, brief }
+import ./rules/places { Place }
+import ./rules/plan { Belonging, Bill, Mishap, Plan }
+import ./rules/terms { Age, Cause }
+import ./rules/trip { Activity, Stop, Trip }
 
 with test_tabs
 
@@ -17,4 +29,73 @@ test "the page fits a phone" {
   tab.click("Mishaps")
   tab.click("Edit Ski crash")
   expect not tab.overflows_horizontally(css("dialog"))
+}
+
+// These are sized so that a trip is covered by some of the policies, and not by all.
+type Month = Int where 1 <= it <= 12
+type Stay = Int where 0 <= it <= 20
+type Price = Usd where 0 < it <= 5000
+type Stops = List<(Place, Stay, Activity?)> where 1 <= it.size <= 3
+type Things = List<(Category, Price, Age)> where it.size <= 4
+type Troubles = List<(Cause, Category, Price)> where 1 <= it.size <= 3
+
+// Each mishap has one bill, and one belonging fewer than the mishap before it.
+fn plan_of(month: Month, stops: Stops, things: Things, troubles: Troubles) -> Plan {
+  var made = Plan { trip: Trip { departure: Date { year: 2031, month, day: 20 } } }
+  for (place, nights, activity) in stops {
+    activities: List<Activity> = if activity is some(it) { [it] } else { [] }
+    made.trip.stops.push(Stop { id: made.unused_id(), place, nights, activities })
+  }
+
+  for (category, cost, age) in things {
+    made.save_belonging(Belonging { id: made.unused_id(), name: "Thing", category, cost, age })
+  }
+
+  for i, (cause, category, cost) in troubles {
+    made.save_mishap(Mishap {
+      id: made.unused_id(),
+      title: "Mishap {i}",
+      cause,
+      belonging_ids: made.belongings[min(i, things.size)..].map(it => it.id),
+      bills: [Bill { category, cost }],
+    })
+  }
+
+  made
+}
+
+// The rules' answers are proved, so this checks that they're the ones that reach the screen.
+test "the page shows what the rules work out, for any plan" (
+  month: Month,
+  stops: Stops,
+  things: Things,
+  troubles: Troubles,
+  bearable: Price,
+) {
+  set_time_limit(5m)
+  entered = plan_of(month, stops, things, troubles)
+  tab = open_tab("/")
+  tab.store(:local, "plan", json.encode(entered))
+  tab.store(:local, "choices", "\{\"bearable\":\"{bearable}\"}")
+  tab.reload()
+
+  quotes = comparison.quotes_for(policies, entered)
+  listed = comparison.shortlist(quotes, bearable)
+  expect tab.texts(css(".funnel b")) == ["12", "{quotes.size}", "{listed.size}"]
+  expect tab.texts(css(".chart .most b")) == quotes.map(it => brief(it.worst_loss()))
+  if (listed.first() else comparison.nearest(quotes)) is some(named) {
+    expect tab.texts(css(".answer em")) == [named.policy.name, brief(named.worst_loss())]
+  }
+
+  settlements = listed.flat_map(it => it.settlements)
+  expect shortlisted(tab) == listed.map(it => it.policy.name)
+  expect tab.texts(css("#shortlist .price")) == listed.map(it => brief(it.price))
+  expect tab.texts(css("#shortlist .loss")) == settlements.map(it => brief(it.own_loss()))
+  expect tab.texts(css("#shortlist .paid")) == settlements.map(it => "pays {brief(it.payout())}")
+
+  dropped = comparison.dropped_for(policies, entered)
+  length = entered.trip.day_count().with_noun("day", "days")
+  expect tab.texts(css("#dropped h3")) == dropped.map(it => it.policy.name)
+  expect tab.texts(css("#dropped .count"))
+    == dropped.map(it => "Misses {missed_days(it.gaps).size} of {length}")
 }
