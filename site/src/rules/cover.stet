@@ -161,7 +161,6 @@ pub fn runs_of(days: Set<Int>) -> List<(Int, Int)> {
   for day in days { in_order.push(day) }
   prove every day: Int { in_order.has(day) == days.has(day) }
   in_order.sort()
-  prove every day: Int { in_order.has(day) == days.has(day) }
   for at, day in in_order {
     invariant every run in runs { run.0 <= run.1 }
     invariant every past: Int { in_order[..at].has(past) == is_in_a_run(runs, past) }

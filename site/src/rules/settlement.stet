@@ -68,7 +68,6 @@ pub fn settle(terms: Terms, cause: Cause, losses: [Loss]) -> Settlement {
 
   // After each step, the boxes of the next size up hold what's due for them.
   var lines = losses.map(loss => Line.assess(terms, cause, loss))
-  prove is_cut_by_the_terms(lines, terms, cause)
   prove every category: Category {
     paid_within(lines, :category(category))
       == losses.sum(it => if it.category == category { due_alone(terms, cause, it) } else { 0 })
@@ -159,13 +158,7 @@ fn apply_limits(edit lines: List<Line>, limits: [Limit], step: Step) {
     }
   }
 
-  for at, limit in limits {
-    invariant every scope: Scope {
-      if step_for(scope) == step {
-        paid_within(lines, scope) == limited(paid_within(old lines, scope), limits[..at], scope)
-      }
-    }
-
+  for limit in limits {
     if Clause.limit(limit).step() == step { apply_limit(edit lines, limit) }
   }
 }

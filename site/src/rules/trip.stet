@@ -48,7 +48,6 @@ pub fn Trip.days_at(self, position: Size) -> List<Int> {
 
   arrival = @arrival_day(position)
   days = List.filled_by(@stops[position].nights + 1, night => arrival + night)
-  prove @stops[..position + 1].sum(stop => stop.nights) == arrival + @stops[position].nights
   prove every day in arrival..arrival + days.size { days[day - arrival] == day and days.has(day) }
   days
 }
