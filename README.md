@@ -17,32 +17,45 @@ A policy's name opens its small print. Policies that miss part of the trip are l
 
 ## The rules it keeps
 
-These are proved for any plan and any policy, in site/src/rules/. The proofs are about calls that return, so they don't rule out a panic.
+These are proved for any plan and any policy, in site/src/rules/:
 
-- **The payout and your own loss add up to the cost, to the cent,** for each mishap and for each thing in it. Neither is ever negative (line.stet, settlement.stet).
+- **The payout and your own loss add up, to the cent, to the belongings and bills that you entered,** for each mishap and for each thing in it. Neither is ever negative (plan.stet, line.stet, settlement.stet, comparison.stet).
 - **No payout exceeds a limit that applies to it.** An excluded thing gets nothing, and nothing gets more than its depreciated value or an item cap. Things that share a category cap, a shared cap or a headline limit never get more than that together (settlement.stet).
-- **No single step cuts more than it has to.** A thing starts with the most that the exclusions, depreciation and item caps allow. Applying a limit cuts just the excess, and applying a deductible cuts just the deductible, or all that's left if that's less (line.stet, settlement.stet).
-- **A policy that misses even one day, place or activity of the trip is never quoted,** and every other policy is (cover.stet, comparison.stet).
-- **A policy is on the shortlist just when no mishap would lose you more than you could bear** (comparison.stet).
+- **A policy pays just what it owes, and no less.** For baggage, medical and disruption, that's what is left after every step in order, the deductible included. due.stet defines it (settlement.stet, comparison.stet).
+- **Every cut is made under one of the policy's own clauses,** and to a thing that the clause applies to (line.stet, settlement.stet).
+- **A policy that misses even one day, place or activity of the trip is dropped, and every other is quoted.** None is both, and none is listed twice (cover.stet, comparison.stet).
+- **The days listed as missed are just the days without cover,** each under a reason that's true of it (trip.stet, cover.stet, comparison.stet).
+- **A quoted policy is on the shortlist just when no mishap would lose you more than you could bear.** Its price is the policy's price for this trip, and the list is in order of price, so the first is the cheapest you could bear. If the list is empty, the "nearest" has the smallest worst loss (policy.stet, comparison.stet).
+- **The finalists are your picks that are on the shortlist,** or its first three when those stand in (comparison.stet).
+- **Saving or removing a belonging, or saving a mishap, leaves the other entries as they were,** except that a removed belonging leaves its mishaps (plan.stet).
+
+Where the proofs stop:
+
+- They're about calls that return, so they don't rule out a panic. Overflow, indexes and a trip that runs past the end of the calendar are checked at run time.
+- They take the catalog's policies and each country's region as given. What a limit takes in, when an exclusion applies and how things lose value are each written twice, once for the code and once for the claims (categories.stet, terms.stet), so only the same slip in both would pass.
+- What's owed is proved for each section's total. The function that shares a cut among several things is proved to keep each within a cent of its exact proportion, but that every limit and deductible goes through it is only tested.
+- The summary's cost and payout under "the biggest baggage limit" are proved to be for the same things (headline.stet). Choosing that policy and that mishap is only tested.
 
 These are only tested:
 
-- That the steps are all taken, once each and in the right order, so that a policy doesn't pay too little, and that the deductibles are among them. The total is compared with a plain model on generated claims, and with claims worked out by hand.
-- Which things a limit or an exclusion applies to, and the rate at which each loses value. The proofs take these from the same code as the page does.
-- Gathering a mishap's belongings and bills, sharing a cut in proportion, and the prices.
-- Which days and reasons are shown for a dropped policy.
-- That the columns of the line-by-line table add up, and everything else that the page draws, saves or undoes.
+- How much of a loss is put down to each step. That's compared with a plain model, on generated terms and on the catalog's, and with claims worked out by hand.
+- That the rows and columns of the line-by-line table add up.
+- That a dropped policy is given all of its reasons, and that the nearest misses come first.
+- That the page shows what the rules work out, which is read back for generated plans and for the example.
+- Everything else that the page draws, saves or undoes, including edits in two tabs at once.
 
 ## Where the brief was silent
 
 - A claim goes through exclusions, depreciation, item caps, category caps, shared caps, headline limits and deductibles, in that order. So a deductible comes off the capped amount. Some real policies take it first.
 - Baggage, medical and disruption each have their own deductible, which is taken once for a mishap.
+- Depreciation is by whole years, and a fraction of a cent is rounded in your favor.
 - Things that share a cap or a deductible share its cut in proportion to what each has left.
 - Each mishap is tried by itself, with fresh limits. To see two troubles share a limit, put them in one mishap.
 - The most you could bear to lose is for any one mishap, and doesn't include the policy's price.
 - The day you leave and the day you're back both need cover. A day of moving on belongs to both stops.
 - A policy that excludes a place or an activity is dropped. One that excludes a cause or a kind of thing stays, and pays nothing for it.
 - The three cheapest on the shortlist are the finalists until you pick your own, and again whenever none of your picks is on it.
+- If you save a form after another tab has removed its belonging or mishap, that entry is added back.
 - Money is in US dollars. One thing can cost up to $1,000,000 and be up to 99 years old, a stop lasts up to 365 nights, and a trip starts in the years 2000 to 2999.
 
 ## The code
