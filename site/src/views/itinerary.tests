@@ -70,3 +70,16 @@ test "giving up the risky activities brings a policy back" {
   tab.click(css(".chip:first-of-type .chip-remove"))
   expect not tab.texts(css("#dropped h3")).has("Dove City Break")
 }
+
+test "an activity that she types and then leaves is counted" {
+  tab = open_example()
+  tab.type("Activities at stop 1", "Paragliding")
+  tab.focus("Add a stop")
+  expect shortlisted(tab) == ["Kestrel Adventure", "Condor Complete"]
+}
+
+test "an activity is offered even with the space that a phone's keyboard adds" {
+  tab = open_example()
+  tab.type("Activities at stop 1", "rafting ")
+  expect tab.texts(css("[role=option]")) == ["Rafting"]
+}
