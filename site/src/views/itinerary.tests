@@ -1,4 +1,4 @@
-import test_tabs { css, role }
+import test_tabs { BrowserTab, css, role }
 import ../helpers { enter, open_example, shortlisted }
 
 with test_tabs
@@ -82,4 +82,53 @@ test "an activity is offered even with the space that a phone's keyboard adds" {
   tab = open_example()
   tab.type("Activities at stop 1", "rafting ")
   expect tab.texts(css("[role=option]")) == ["Rafting"]
+}
+
+type Exit = enter | tab_key | click_outside | other_part
+
+fn type_activity(tab: BrowserTab, text: Str, exit: Exit) {
+  tab.type("Activities at stop 1", text)
+  match exit {
+    :enter => tab.press("enter")
+    :tab_key => tab.press("tab")
+    :click_outside => tab.click(css("h1"))
+    :other_part => for part in ["Mishaps", "Trip"] { tab.click(part) }
+  }
+}
+
+fn first_activities(tab: BrowserTab) -> List<Text> {
+  tab.texts(css(".stops li:first-of-type .chip")).map(it => it.replace(" ×", ""))
+}
+
+test "every activity is counted, however she spells it and leaves the field" {
+  set_time_limit(5m)
+  exit = each(Exit.enter, :tab_key, :click_outside, :other_part)
+  tab = open_example()
+  tab.click(css(".stops li:first-of-type .chip-remove"))
+  for i, activity in Activity.all {
+    label = activity.label
+    spellings: List<Text> = [
+      label,
+      "{label.lower_ascii()} ",
+      " {label.upper_ascii()}.",
+      if label.has('-') { label.replace("-", " ") } else { label.replace(" ", "-") },
+    ]
+
+    type_activity(tab, spellings[(i + Int(exit)) % spellings.size], exit)
+    expect first_activities(tab) == Activity.all[..i + 1].map(it => Text(it.label))
+  }
+}
+
+test "words that name no one activity don't stay in the field as if they were counted" {
+  set_time_limit(2m)
+  exit = each(Exit.enter, :tab_key, :click_outside)
+  tab = open_example()
+  for text in ["skydiving", "sky diving", "ing", "?"] {
+    type_activity(tab, text, exit)
+    expect first_activities(tab) == ["Skiing"] and tab.value("Activities at stop 1") == ""
+    expect tab.is_visible("“{text}” isn't counted. Pick an activity from the list.")
+  }
+
+  type_activity(tab, "ski", exit)
+  expect first_activities(tab) == ["Skiing"] and tab.count(css(".uncounted")) == 0
 }
