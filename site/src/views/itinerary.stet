@@ -153,24 +153,53 @@ view PlaceOptions() {
   }
 }
 
+// With `allows_custom`, what she has typed is handed over when she leaves the field. Otherwise it
+// would stay there, looking as if it were counted.
 view ActivityPicker(stop: Stop, number: Int) {
   var search = ""
-  live matches = Activity.all.filter(it => text_search.contains(it.label, @search))
+  var uncounted = List<Text>()
+  live matches = activities_matching(@search)
 
   fn choose(options: [Option]) {
-    chosen = options.filter_map(option => Activity.from_name(option.value))
+    var chosen = List<Activity>()
+    @uncounted = []
+    for option in options {
+      match Activity.from_name(option.value) else only_match(option.label) {
+        some(activity) => if not chosen.has(activity) { chosen.push(activity) }
+        none => @uncounted.push(option.label)
+      }
+    }
+
     change_stop(stop.id, it => it.activities = chosen)
   }
 
   <MultiSelect
     aria-label="Activities at stop {number}"
     placeholder={if stop.activities.is_empty() { "Add an activity" } else { "Add" }}
+    allows_custom={true}
     chosen={stop.activities.map(option_for)}
     options={@matches.map(option_for)}
-    no_options="No policy here has a rule about that."
+    no_options={if @matches.is_empty() { "This page can't check that." } else { "Already added." }}
     on.search={@search = value}
     on.change={choose(value)}
   />
+  for i, text in @uncounted key i {
+    <small class="uncounted" role="alert">
+      "“{text}” isn't counted. Pick an activity from the list."
+    </small>
+  }
+}
+
+// Those whose label has each of the words, whatever spaces, hyphens and periods are around them.
+fn activities_matching(typed: Str) -> List<Activity> {
+  spaced = typed.replace("-", " ").replace(".", " ")
+  words = spaced.split(' ').list()
+  Activity.all.filter(it => words.all(word => text_search.contains(it.label, word)))
+}
+
+fn only_match(typed: Str) -> Activity? {
+  [activity] = activities_matching(typed) else return none
+  activity
 }
 
 fn option_for(activity: Activity) -> Option {

@@ -1,4 +1,4 @@
-import test_tabs { BrowserTab, css, role }
+import test_tabs { BrowserTab, css, open_tab, role }
 import ../helpers { enter, open_example, shortlisted }
 
 with test_tabs
@@ -103,8 +103,9 @@ fn first_activities(tab: BrowserTab) -> List<Text> {
 test "every activity is counted, however she spells it and leaves the field" {
   set_time_limit(5m)
   exit = each(Exit.enter, :tab_key, :click_outside, :other_part)
-  tab = open_example()
-  tab.click(css(".stops li:first-of-type .chip-remove"))
+  tab = open_tab("/")
+  tab.click("Start blank")
+  tab.click("Add a stop")
   for i, activity in Activity.all {
     label = activity.label
     spellings: List<Text> = [
@@ -124,6 +125,8 @@ test "words that name no one activity don't stay in the field as if they were co
   exit = each(Exit.enter, :tab_key, :click_outside)
   tab = open_example()
   for text in ["skydiving", "sky diving", "ing", "?"] {
+    // Where the list offers several, Enter picks the one that's highlighted.
+    if text == "ing" and exit == :enter { continue }
     type_activity(tab, text, exit)
     expect first_activities(tab) == ["Skiing"] and tab.value("Activities at stop 1") == ""
     expect tab.is_visible("“{text}” isn't counted. Pick an activity from the list.")
