@@ -139,3 +139,33 @@ fn add_belonging(tab: BrowserTab, name: Str, cost: Str) {
   tab.type("Cost to replace, in dollars", cost)
   tab.click("Save")
 }
+
+test "renaming a belonging doesn't put back the cost that another tab has corrected" {
+  first = open_example()
+  second = open_tab("/")
+  for tab in [first, second] {
+    tab.click("Belongings")
+    tab.click("Edit Laptop")
+  }
+
+  first.type("Cost to replace, in dollars", "5000")
+  first.click("Save")
+  second.type("Name", "Work laptop")
+  second.click("Save")
+  expect first.texts(css(".entries .number"))[3] == "$5,000"
+}
+
+test "renaming a mishap doesn't drop the belonging that another tab has put in it" {
+  first = open_example()
+  second = open_tab("/")
+  for tab in [first, second] {
+    tab.click("Mishaps")
+    tab.click("Edit Suitcase lost")
+  }
+
+  first.click("Camera")
+  first.click("Save")
+  second.type("Name", "Bag lost")
+  second.click("Save")
+  expect first.texts(css(".entries .number"))[1] == "$4,100"
+}
