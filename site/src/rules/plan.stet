@@ -67,10 +67,15 @@ pub fn Plan.add_stop(edit self) {
   })
 }
 
-// One that isn't in the plan is added at the end.
-pub fn Plan.save_belonging(edit self, belonging: Belonging) {
+// One that isn't in the plan is added at the end. `seen` is what her form began with.
+pub fn Plan.save_belonging(edit self, belonging: Belonging, seen: Belonging? = none) {
   claim @belongings.has(belonging)
-  claim every other in old @belongings { other.id == belonging.id or @belongings.has(other) }
+
+  // Nothing is replaced that she hasn't seen.
+  claim every other in old @belongings {
+    @belongings.has(other) or (other == seen and other.id == belonging.id)
+  }
+
   claim @belongings.size
     == (old @belongings).size
       + if (old @belongings).any(it => it.id == belonging.id) { 0 } else { 1 }
@@ -93,10 +98,15 @@ pub fn Plan.remove_belonging(edit self, id: Int) {
   for edit mishap in @mishaps { mishap.belonging_ids.retain(it => it != id) }
 }
 
-// One that isn't in the plan is added at the end.
-pub fn Plan.save_mishap(edit self, mishap: Mishap) {
+// One that isn't in the plan is added at the end. `seen` is what her form began with.
+pub fn Plan.save_mishap(edit self, mishap: Mishap, seen: Mishap? = none) {
   claim @mishaps.has(mishap)
-  claim every other in old @mishaps { other.id == mishap.id or @mishaps.has(other) }
+
+  // Nothing is replaced that she hasn't seen.
+  claim every other in old @mishaps {
+    @mishaps.has(other) or (other == seen and other.id == mishap.id)
+  }
+
   claim @mishaps.size
     == (old @mishaps).size + if (old @mishaps).any(it => it.id == mishap.id) { 0 } else { 1 }
   claim @trip == old @trip and @belongings == old @belongings
