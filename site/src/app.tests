@@ -48,11 +48,11 @@ fn plan_of(month: Month, stops: Stops, things: Things, troubles: Troubles) -> Pl
   }
 
   for (category, cost, age) in things {
-    made.save_belonging(Belonging { id: made.unused_id(), name: "Thing", category, cost, age })
+    expect made.save_belonging(Belonging { id: made.unused_id(), name: "Thing", category, cost, age })
   }
 
   for i, (cause, category, cost) in troubles {
-    made.save_mishap(Mishap {
+    expect made.save_mishap(Mishap {
       id: made.unused_id(),
       title: "Mishap {i}",
       cause,

@@ -27,14 +27,14 @@ pub live dropped = comparison.dropped_for(catalog.policies, @plan)
 
 // Other files change the plan only through here. Another tab may have changed it since it was
 // drawn, so find a row by its id. A change that continues the last one is undone along with it.
-pub fn change(make_change: pure fn(edit Plan), continues_last: Bool = false) {
-  before = @saved.change(it => {
+pub fn change<R: Owned>(make_change: pure fn(edit Plan) -> R, continues_last: Bool = false) -> R {
+  (before, answer) = @saved.change(it => {
     old_plan = copy it
-    make_change(edit it)
-    old_plan
+    (old_plan, make_change(edit it))
   })
 
   if before != @plan and not continues_last { @history.record(before) }
+  answer
 }
 
 // Another tab may still have a form open on something that's been removed here. So ids follow the

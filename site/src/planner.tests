@@ -153,6 +153,13 @@ test "renaming a belonging doesn't put back the cost that another tab has correc
   second.type("Name", "Work laptop")
   second.click("Save")
   expect first.texts(css(".entries .number"))[3] == "$5,000"
+
+  // Her own typing is kept too, and she can choose it.
+  second.click("Save")
+  expect second.value("Name") == "Work laptop"
+  second.click("replace it with this one")
+  expect first.texts(css(".entries li:nth-child(4) :is(b, .number)")) == ["Work laptop", "$1,400"]
+  expect second.count(css("dialog")) == 0
 }
 
 test "renaming a mishap doesn't drop the belonging that another tab has put in it" {
@@ -168,4 +175,8 @@ test "renaming a mishap doesn't drop the belonging that another tab has put in i
   second.type("Name", "Bag lost")
   second.click("Save")
   expect first.texts(css(".entries .number"))[1] == "$4,100"
+
+  second.click("replace it with this one")
+  expect first.texts(css(".entries li:nth-child(2) :is(b, .number)")) == ["Bag lost", "$2,300"]
+  expect second.count(css("dialog")) == 0
 }

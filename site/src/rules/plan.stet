@@ -67,24 +67,32 @@ pub fn Plan.add_stop(edit self) {
   })
 }
 
-// One that isn't in the plan is added at the end. `seen` is what her form began with.
-pub fn Plan.save_belonging(edit self, belonging: Belonging, seen: Belonging? = none) {
-  claim @belongings.has(belonging)
+// One that isn't in the plan is added at the end. `seen` is what her form began with, and it
+// returns false if another tab has changed that since.
+pub fn Plan.save_belonging(edit self, belonging: Belonging, seen: Belonging? = none) -> Bool {
+  spec before = old @belongings
+  claim if result { @belongings.has(belonging) } else { @belongings == before }
 
-  // Nothing is replaced that she hasn't seen.
-  claim every other in old @belongings {
+  // Nothing is replaced that she hasn't seen, and nothing else stops her from saving.
+  claim every other in before {
     @belongings.has(other) or (other == seen and other.id == belonging.id)
   }
 
+  claim result or any other in before {
+    other.id == belonging.id and other != seen and other != belonging
+  }
+
   claim @belongings.size
-    == (old @belongings).size
-      + if (old @belongings).any(it => it.id == belonging.id) { 0 } else { 1 }
+    == before.size + if before.any(it => it.id == belonging.id) { 0 } else { 1 }
   claim @trip == old @trip and @mishaps == old @mishaps
 
   match @belongings.find_where(it => it.id == belonging.id) {
-    some(position) => @belongings[position] = belonging
+    some(at) if @belongings[at] == seen => @belongings[at] = belonging
+    some(at) => return @belongings[at] == belonging
     none => @belongings.push(belonging)
   }
+
+  true
 }
 
 pub fn Plan.remove_belonging(edit self, id: Int) {
@@ -98,23 +106,30 @@ pub fn Plan.remove_belonging(edit self, id: Int) {
   for edit mishap in @mishaps { mishap.belonging_ids.retain(it => it != id) }
 }
 
-// One that isn't in the plan is added at the end. `seen` is what her form began with.
-pub fn Plan.save_mishap(edit self, mishap: Mishap, seen: Mishap? = none) {
-  claim @mishaps.has(mishap)
+// One that isn't in the plan is added at the end. `seen` is what her form began with, and it
+// returns false if another tab has changed that since.
+pub fn Plan.save_mishap(edit self, mishap: Mishap, seen: Mishap? = none) -> Bool {
+  spec before = old @mishaps
+  claim if result { @mishaps.has(mishap) } else { @mishaps == before }
 
-  // Nothing is replaced that she hasn't seen.
-  claim every other in old @mishaps {
+  // Nothing is replaced that she hasn't seen, and nothing else stops her from saving.
+  claim every other in before {
     @mishaps.has(other) or (other == seen and other.id == mishap.id)
   }
 
-  claim @mishaps.size
-    == (old @mishaps).size + if (old @mishaps).any(it => it.id == mishap.id) { 0 } else { 1 }
+  claim result
+    or any other in before { other.id == mishap.id and other != seen and other != mishap }
+
+  claim @mishaps.size == before.size + if before.any(it => it.id == mishap.id) { 0 } else { 1 }
   claim @trip == old @trip and @belongings == old @belongings
 
   match @mishaps.find_where(it => it.id == mishap.id) {
-    some(position) => @mishaps[position] = mishap
+    some(at) if @mishaps[at] == seen => @mishaps[at] = mishap
+    some(at) => return @mishaps[at] == mishap
     none => @mishaps.push(mishap)
   }
+
+  true
 }
 
 pub fn Plan.cost_of(self, mishap: Mishap) -> Usd {

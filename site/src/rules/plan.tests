@@ -3,14 +3,14 @@ import ./example { example_plan }
 
 test "a new belonging doesn't inherit the mishaps of one that was removed" {
   var plan = Plan { ..example_plan(Date { year: 2027, month: 1, day: 1 }), mishaps: [] }
-  plan.save_mishap(Mishap { id: plan.unused_id(), title: "Theft", cause: :theft })
+  expect plan.save_mishap(Mishap { id: plan.unused_id(), title: "Theft", cause: :theft })
   id = plan.unused_id()
   hat = Belonging { id, name: "Hat", category: :clothing, cost: 20 }
-  plan.save_belonging(hat)
+  expect plan.save_belonging(hat)
   plan.mishaps[0].belonging_ids.push(id)
   expect plan.cost_of(plan.mishaps[0]) == 20
 
   plan.remove_belonging(id)
-  plan.save_belonging(Belonging { ..hat, id: plan.unused_id() })
+  expect plan.save_belonging(Belonging { ..hat, id: plan.unused_id() })
   expect plan.cost_of(plan.mishaps[0]) == 0
 }

@@ -7,6 +7,7 @@ import ../rules/categories { Category }
 import ../rules/money { Cost, Usd, brief, cost_range }
 import ../rules/plan { Belonging }
 import ../rules/terms { Age }
+import ./forms { ChangedElsewhere }
 import ./pictures { CategoryIcon }
 
 pub view Belongings() {
@@ -67,9 +68,10 @@ view BelongingForm(original: Belonging?, on.close) {
   var cost: Usd? = original?.cost
   var age: Age? = original?.age
   var problem: Text? = none
+  var is_outdated = false
   live title = if original is none { "Add a belonging" } else { "Edit a belonging" }
 
-  fn save() {
+  fn save(seen: Belonging?) {
     trimmed: Text = unicode.trim(@name)
     if trimmed.is_empty() {
       @problem = "Give it a name."
@@ -83,15 +85,16 @@ view BelongingForm(original: Belonging?, on.close) {
         age: @age else 0,
       }
 
-      planner.change(plan => plan.save_belonging(belonging))
-      on.close()
+      @problem = none
+      @is_outdated = not planner.change(plan => plan.save_belonging(belonging, seen))
+      if not @is_outdated { on.close() }
     } else {
       @problem = "Say what it would cost to replace, {cost_range}."
     }
   }
 
   <AlertDialog aria-label={@title} on.close={on.close()}>
-    <form on.submit={save()}>
+    <form on.submit={save(original)}>
       <h2>{@title}</h2>
       <label>
         "Name" <input autofocus maxlength="40" placeholder="Headphones" value={edit @name}/>
@@ -111,6 +114,11 @@ view BelongingForm(original: Belonging?, on.close) {
         </label>
       </div>
       if @problem is some(message) { <p class="alert danger" role="alert">{message}</p> }
+      if @is_outdated {
+        <ChangedElsewhere
+          on.replace={save(planner.plan.belongings.first_where(it => it.id == original?.id))}
+        />
+      }
       <footer>
         <button type="button" on.click={on.close()}>"Cancel"</button>
         <button class="primary">"Save"</button>

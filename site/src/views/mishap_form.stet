@@ -7,6 +7,7 @@ import ../rules/categories { Category }
 import ../rules/money { Cost, Usd, brief, cost_range }
 import ../rules/plan { Bill, Mishap }
 import ../rules/terms { Cause }
+import ./forms { ChangedElsewhere }
 
 // A row of the form, whose amount may still be blank or out of range.
 data BillDraft { key id: Int, category: Category, cost: Usd? }
@@ -28,6 +29,7 @@ pub view MishapForm(original: Mishap, on.close) {
   var belonging_ids = original.belonging_ids
   var bills = drafts_of(original.bills)
   var was_sent = false
+  var is_outdated = false
 
   live heading = if original.id == 0 { "Add a mishap" } else { "Edit a mishap" }
   live mishap = Mishap {
@@ -49,7 +51,7 @@ pub view MishapForm(original: Mishap, on.close) {
     none
   }
 
-  fn save() {
+  fn save(seen: Mishap?) {
     @was_sent = true
     if @problem is not none { return }
     finished = Mishap {
@@ -57,12 +59,12 @@ pub view MishapForm(original: Mishap, on.close) {
       id: if original.id == 0 { planner.new_id() } else { original.id },
     }
 
-    planner.change(plan => plan.save_mishap(finished))
-    on.close()
+    @is_outdated = not planner.change(plan => plan.save_mishap(finished, seen))
+    if not @is_outdated { on.close() }
   }
 
   <AlertDialog class="wide-form" aria-label={@heading} on.close={on.close()}>
-    <form on.submit={save()}>
+    <form on.submit={save(original)}>
       <h2>{@heading}</h2>
       <div class="pair">
         <label>"Name" <input autofocus maxlength="40" value={edit @title}/></label>
@@ -77,6 +79,11 @@ pub view MishapForm(original: Mishap, on.close) {
       <Bills bills={edit @bills}/>
       if @was_sent and @problem is some(message) {
         <p class="alert danger" role="alert">{message}</p>
+      }
+      if @is_outdated {
+        <ChangedElsewhere
+          on.replace={save(planner.plan.mishaps.first_where(it => it.id == original.id))}
+        />
       }
       <footer>
         <p class="total">"It would cost " <b>{brief(@cost)}</b></p>
