@@ -1,5 +1,7 @@
+import json
 import test_tabs { BrowserTab, css, open_tab, role, wait }
 import ./helpers { enter, open_example, shortlisted }
+import ./rules/plan { Belonging }
 
 with test_tabs
 
@@ -179,4 +181,25 @@ test "renaming a mishap doesn't drop the belonging that another tab has put in i
   second.click("replace it with this one")
   expect first.texts(css(".entries li:nth-child(2) :is(b, .number)")) == ["Bag lost", "$2,300"]
   expect second.count(css("dialog")) == 0
+}
+
+// A tab that's frozen, or kept for the Back button, doesn't hear of another tab's saves.
+fn change_unheard(tab: BrowserTab, make_change: fn(edit Plan)) {
+  var theirs = stored_plan(tab)
+  make_change(edit theirs)
+  tab.store(:local, "plan", json.encode(theirs), is_heard: false)
+}
+
+fn stored_plan(tab: BrowserTab) -> Plan {
+  json.try_decode<Plan>(tab.stored(:local, "plan") else "") else panic("no plan has been saved")
+}
+
+const violin = Belonging { id: 99, name: "Violin", category: :other_things, cost: 9000 }
+
+test "Undo in a tab that was asleep doesn't erase what was added meanwhile" {
+  tab = open_example()
+  change_unheard(tab, it => it.belongings.push(violin))
+  tab.click("Undo")
+  expect stored_plan(tab).belongings.has(violin)
+  expect tab.is_disabled("Undo") and tab.is_disabled("Redo")
 }
