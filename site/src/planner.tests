@@ -1,7 +1,6 @@
 import json
 import test_tabs { BrowserTab, css, open_tab, role, wait }
 import ./helpers { enter, open_example, shortlisted }
-import ./rules/plan { Belonging }
 
 with test_tabs
 
@@ -184,22 +183,84 @@ test "renaming a mishap doesn't drop the belonging that another tab has put in i
 }
 
 // A tab that's frozen, or kept for the Back button, doesn't hear of another tab's saves.
-fn change_unheard(tab: BrowserTab, make_change: fn(edit Plan)) {
-  var theirs = stored_plan(tab)
-  make_change(edit theirs)
-  tab.store(:local, "plan", json.encode(theirs), is_heard: false)
+fn while_asleep(tab: BrowserTab, steps: fn(BrowserTab)) {
+  other = open_tab("/", browser: "other")
+  other.store(:local, "plan", tab.stored(:local, "plan"))
+  steps(other)
+  tab.store(:local, "plan", other.stored(:local, "plan"), is_heard: false)
 }
-
-fn stored_plan(tab: BrowserTab) -> Plan {
-  json.try_decode<Plan>(tab.stored(:local, "plan") else "") else panic("no plan has been saved")
-}
-
-const violin = Belonging { id: 99, name: "Violin", category: :other_things, cost: 9000 }
 
 test "Undo in a tab that was asleep doesn't erase what was added meanwhile" {
   tab = open_example()
-  change_unheard(tab, it => it.belongings.push(violin))
+  while_asleep(tab, other => {
+    other.click("Belongings")
+    add_belonging(other, "Violin", "9000")
+  })
+
   tab.click("Undo")
-  expect stored_plan(tab).belongings.has(violin)
+  tab.click("Belongings")
+  expect tab.texts(css(".entries b")).last() == "Violin"
   expect tab.is_disabled("Undo") and tab.is_disabled("Redo")
+}
+
+type Control =
+  | undo
+  | redo
+  | departure
+  | add_stop
+  | country
+  | nights
+  | remove_stop
+  | add_activity
+  | remove_activity
+  | belongings
+  | mishaps
+
+// Stop 3 is the one that the other tab removes.
+fn use_control(tab: BrowserTab, control: Control) {
+  match control {
+    :undo => tab.click(role(:button, "Undo"))
+    :redo => tab.click(role(:button, "Redo"))
+    :departure => enter(tab, "Leave home", "2031-05-19")
+    :add_stop => tab.click("Add a stop")
+    :country => tab.type("Country for stop 3", "Cuba")
+    :nights => enter(tab, "Nights at stop 3", "1")
+    :remove_stop => tab.click("Remove stop 3")
+    :add_activity => enter(tab, "Activities at stop 1", "Cycling")
+    :remove_activity => tab.click(css(".stops li:first-of-type .chip-remove"))
+    :belongings => {
+      tab.click("Belongings")
+      add_belonging(tab, "Hat", "20")
+      tab.click("Remove Camera")
+    }
+    :mishaps => {
+      tab.click("Mishaps")
+      add_mishap(tab, "Stranded by a strike")
+      tab.click("Remove Ski crash")
+    }
+  }
+}
+
+test "no control in a tab that was asleep erases what was entered meanwhile" {
+  set_time_limit(5m)
+  tab = open_example()
+  for button in ["Add a stop", "Add a stop", "Undo"] { tab.click(button) }
+  while_asleep(tab, other => {
+    wait(1s)
+    other.click("Remove stop 3")
+    other.click("Add a stop")
+    other.type("Country for stop 3", "Nepal")
+    enter(other, "Activities at stop 1", "Paragliding")
+    other.click("Belongings")
+    add_belonging(other, "Violin", "9000")
+    other.click("Mishaps")
+    add_mishap(other, "Grounded by a storm")
+  })
+
+  use_control(tab, each(Control.all))
+  kept = json.decode<Plan>(tab.stored(:local, "plan") else "")
+  expect kept.trip.stops.any(it => it.place == :nepal and it.nights == 3)
+  expect kept.trip.stops[0].activities.has(:paragliding)
+  expect kept.belongings.any(it => it.name == "Violin")
+  expect kept.mishaps.any(it => it.title == "Grounded by a storm")
 }
