@@ -53,10 +53,16 @@ pub fn load_example() {
 
 pub fn undo_change() {
   var restored = copy @plan
-  if @history.undo(edit restored) { @saved.set(restored) }
+  if @history.undo(edit restored) { restore(restored) }
 }
 
 pub fn redo_change() {
   var restored = copy @plan
-  if @history.redo(edit restored) { @saved.set(restored) }
+  if @history.redo(edit restored) { restore(restored) }
+}
+
+// A tab that was frozen may only now find that another has changed the plan, which then stands.
+fn restore(restored: Plan) {
+  last_seen = copy @plan
+  @saved.change(it => if it == last_seen { it = copy restored })
 }

@@ -264,3 +264,11 @@ test "no control in a tab that was asleep erases what was entered meanwhile" {
   expect kept.belongings.any(it => it.name == "Violin")
   expect kept.mishaps.any(it => it.title == "Grounded by a storm")
 }
+
+test "Undo still works while the browser has no room to save" {
+  tab = open_example()
+  tab.set_storage_full(true)
+  for button in ["Add a stop", "Add a stop", "Undo"] { tab.click(button) }
+  expect tab.count(css(".stop")) == 3
+  expect tab.has_text(role(:alert), "couldn't be saved")
+}

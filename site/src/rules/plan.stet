@@ -59,9 +59,9 @@ pub fn Plan.unused_id(self, at_least: Int = 1) -> Int {
 }
 
 // A new stop starts out where the last one was, which is likely to be nearer than any other guess.
-pub fn Plan.add_stop(edit self) {
+pub fn Plan.add_stop(edit self, least_id: Int) {
   @trip.stops.push(Stop {
-    id: @unused_id(),
+    id: @unused_id(at_least: least_id),
     place: @trip.stops.last()?.place else :france,
     nights: 3,
   })

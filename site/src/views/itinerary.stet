@@ -43,7 +43,8 @@ view Stops() {
 }
 
 fn add_stop() {
-  planner.change(plan => plan.add_stop())
+  id = planner.new_id()
+  planner.change(plan => plan.add_stop(id))
   Window.focus("place-{planner.plan.trip.stops.size}")
 }
 
@@ -165,12 +166,20 @@ view ActivityPicker(stop: Stop, number: Int) {
     @uncounted = []
     for option in options {
       match Activity.from_name(option.value) else only_match(option.label) {
-        some(activity) => if not chosen.has(activity) { chosen.push(activity) }
+        some(activity) => chosen.push(activity)
         none => @uncounted.push(option.label)
       }
     }
 
-    change_stop(stop.id, it => it.activities = chosen)
+    // Another tab may have added some that aren't drawn here yet.
+    removed = stop.activities.filter(it => not chosen.has(it))
+    added = chosen.filter(it => not stop.activities.has(it))
+    change_stop(stop.id, saved => {
+      saved.activities.retain(it => not removed.has(it))
+      for activity in added {
+        if not saved.activities.has(activity) { saved.activities.push(activity) }
+      }
+    })
   }
 
   <MultiSelect
