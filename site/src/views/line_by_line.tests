@@ -104,3 +104,14 @@ test "each thing's share of the payout is shown beside its cost" {
   tab.click(role(:tab, "Suitcase lost"))
   expect tab.texts(css(".label.kind-share small")) == ["costs $1,400", "costs $420", "costs $480"]
 }
+
+test "a finalist that the filter hides is still hers after she swaps another" {
+  tab = open_example()
+  tab.click("Compare Magpie Gadget")
+  enter(tab, "Most you could lose, in dollars", "1500")
+  tab.click("Compare Kestrel Adventure")
+  expect finalists(tab).is_empty()
+  tab.click("Compare Condor Complete")
+  enter(tab, "Most you could lose, in dollars", "2500")
+  expect finalists(tab) == ["Heron Classic", "Condor Complete"]
+}
