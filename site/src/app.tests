@@ -48,7 +48,13 @@ fn plan_of(month: Month, stops: Stops, things: Things, troubles: Troubles) -> Pl
   }
 
   for (category, cost, age) in things {
-    expect made.save_belonging(Belonging { id: made.unused_id(), name: "Thing", category, cost, age })
+    expect made.save_belonging(Belonging {
+      id: made.unused_id(),
+      name: "Thing",
+      category,
+      cost,
+      age,
+    })
   }
 
   for i, (cause, category, cost) in troubles {

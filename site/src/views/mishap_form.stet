@@ -64,7 +64,7 @@ pub view MishapForm(original: Mishap, on.close) {
   }
 
   <AlertDialog class="wide-form" aria-label={@heading} on.close={on.close()}>
-    <form on.submit={save(original)}>
+    <form on.submit={save(copy original)}>
       <h2>{@heading}</h2>
       <div class="pair">
         <label>"Name" <input autofocus maxlength="40" value={edit @title}/></label>
