@@ -152,25 +152,3 @@ pub fn nearest(quotes: [Quote]) -> Quote? {
 
   quotes.min_by(quoted => quoted.worst_loss())
 }
-
-// The shortlisted policies that she has picked by name. The first three stand in until she picks,
-// and whenever all of her picks have fallen off the list.
-pub fn finalists(shortlisted: [Quote], picks: List<Text>?) -> List<Quote> {
-  spec names_picked = picks else []
-  spec is_by_default = picks is none
-    or (not names_picked.is_empty()
-      and every quoted in shortlisted { not names_picked.has(quoted.policy.name) })
-  claim every quoted in result { shortlisted.has(quoted) }
-  claim if is_by_default {
-    result == shortlisted[..min(shortlisted.size, 3)]
-  } else {
-    every quoted in shortlisted { result.has(quoted) == names_picked.has(quoted.policy.name) }
-  }
-
-  if picks is some(names) {
-    picked = shortlisted.filter(quoted => names.has(quoted.policy.name))
-    if names.is_empty() or not picked.is_empty() { return picked }
-  }
-
-  shortlisted[..min(shortlisted.size, 3)]
-}
