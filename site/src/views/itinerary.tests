@@ -135,3 +135,11 @@ test "words that name no one activity don't stay in the field as if they were co
   type_activity(tab, "ski", exit)
   expect first_activities(tab) == ["Skiing"] and tab.count(css(".uncounted")) == 0
 }
+
+test "typing February 30 doesn't leave her on February 3" {
+  tab = open_example()
+  tab.focus("Add a stop")
+  tab.focus("Leave home")
+  for key in ["0", "2", "3", "0", "enter"] { tab.press(key) }
+  expect tab.value("Leave home") == "2031-03-19"
+}
