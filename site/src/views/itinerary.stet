@@ -63,7 +63,7 @@ fn change_stop(id: Int, make_change: pure fn(edit Stop)) {
 // The field has a var of its own, since typing a year goes through dates such as 0002-03-19.
 view DepartureField() {
   var typed: Date? = @itinerary.departure
-  var is_midway = false
+  var before_typing: Departure? = none
   live last_day = @itinerary.day_count() - 1
 
   task follow_plan {
@@ -76,13 +76,18 @@ view DepartureField() {
   fn save() {
     departure = Departure.of(@typed else return) else return
     if departure == @itinerary.departure { return }
-    planner.change(plan => plan.trip.departure = departure, continues_last: @is_midway)
-    @is_midway = true
+    is_midway = @before_typing is not none
+    if not is_midway { @before_typing = @itinerary.departure }
+    planner.change(plan => plan.trip.departure = departure, continues_last: is_midway)
   }
 
+  // On the way to February 30, she has passed through February 3, which she never meant.
   fn finish() {
+    if @before_typing.take() is some(departure) and @typed != @itinerary.departure {
+      planner.change(plan => plan.trip.departure = departure, continues_last: true)
+    }
+
     @typed = @itinerary.departure
-    @is_midway = false
   }
 
   <div class="dates">

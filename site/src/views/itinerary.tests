@@ -144,21 +144,19 @@ test "typing February 30 doesn't leave her on February 3" {
   expect tab.value("Leave home") == "2031-03-19"
 }
 
-type Year = Int where 1 <= it <= 3100
-type Month = Int where 1 <= it <= 12
-type Day = Int where 1 <= it <= 28
-
-test "she leaves on the date that she typed, or else on the one that she had" (
-  year: Year,
-  month: Month,
-  day: Day,
-  exit_by_enter: Bool,
-) {
-  set_time_limit(5m)
+test "she leaves on the date that she typed, or else on the one that she had" {
+  set_time_limit(2m)
+  exit_by_enter = each(true, false)
   tab = open_example()
-  date = "{year.zero_pad(4)}-{month.zero_pad(2)}-{day.zero_pad(2)}"
-  tab.type("Leave home", date)
-  if exit_by_enter { tab.press("enter") } else { tab.focus("Add a stop") }
+  var expected = "2031-03-19"
+  for i, year in [1, 999, 1999, 2000, 1, 2028, 3000, 2999, 9999] {
+    date = "{year.zero_pad(4)}-{(i + 1).zero_pad(2)}-{(3 * i + 1).zero_pad(2)}"
+    tab.type("Leave home", date)
+    if exit_by_enter { tab.press("enter") } else { tab.focus("Add a stop") }
+    if 2000 <= year <= 2999 { expected = date }
+    expect tab.value("Leave home") == expected
+  }
+
   tab.reload()
-  expect tab.value("Leave home") == if 2000 <= year <= 2999 { date } else { "2031-03-19" }
+  expect tab.value("Leave home") == expected
 }
