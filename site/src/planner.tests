@@ -272,3 +272,12 @@ test "Undo still works while the browser has no room to save" {
   expect tab.count(css(".stop")) == 3
   expect tab.has_text(role(:alert), "couldn't be saved")
 }
+
+test "a reload asks before it throws away a half-filled mishap" {
+  tab = open_tab("/")
+  tab.click("Mishaps")
+  tab.click("Edit Ski crash")
+  tab.type("Amount of bill 1", "9000")
+  tab.reload()
+  expect tab.browser_messages() == ["Leave site?"]
+}
