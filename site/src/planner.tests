@@ -281,3 +281,14 @@ test "a reload asks before it throws away a half-filled mishap" {
   tab.reload()
   expect tab.browser_messages() == ["Leave site?"]
 }
+
+test "a reload asks while a belonging's form is open, and not once it has closed" {
+  tab = open_tab("/")
+  tab.click("Belongings")
+  tab.click("Edit Phone")
+  tab.type("Name", "Old phone")
+  closer: Str? = each(none, "Save", "Cancel")
+  if closer is some(button) { tab.click(button) }
+  tab.reload()
+  expect tab.browser_messages().size == if closer is none { 1 } else { 0 }
+}

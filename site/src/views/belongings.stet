@@ -7,7 +7,7 @@ import ../rules/categories { Category }
 import ../rules/money { Cost, Usd, brief, cost_range }
 import ../rules/plan { Belonging }
 import ../rules/terms { Age }
-import ./forms { ChangedElsewhere }
+import ./forms { AskBeforeLeaving, ChangedElsewhere }
 import ./pictures { CategoryIcon }
 
 pub view Belongings() {
@@ -124,5 +124,6 @@ view BelongingForm(original: Belonging?, on.close) {
         <button class="primary">"Save"</button>
       </footer>
     </form>
+    <AskBeforeLeaving/>
   </AlertDialog>
 }

@@ -7,7 +7,7 @@ import ../rules/categories { Category }
 import ../rules/money { Cost, Usd, brief, cost_range }
 import ../rules/plan { Bill, Mishap }
 import ../rules/terms { Cause }
-import ./forms { ChangedElsewhere }
+import ./forms { AskBeforeLeaving, ChangedElsewhere }
 
 // A row of the form, whose amount may still be blank or out of range.
 data BillDraft { key id: Int, category: Category, cost: Usd? }
@@ -91,6 +91,7 @@ pub view MishapForm(original: Mishap, on.close) {
         <button class="primary">"Save"</button>
       </footer>
     </form>
+    <AskBeforeLeaving/>
   </AlertDialog>
 }
 
