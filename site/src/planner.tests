@@ -292,3 +292,17 @@ test "a reload asks while a belonging's form is open, and not once it has closed
   tab.reload()
   expect tab.browser_messages().size == if closer is none { 1 } else { 0 }
 }
+
+test "she's told when her saved plan can't be read" {
+  tab = open_example()
+  expect tab.count(css(".unreadable")) == 0
+  newer = (tab.stored(:local, "plan") else "").replace("japan", "bhutan")
+  tab.store(:local, "plan", newer)
+  tab.reload()
+  expect tab.texts(css(".unreadable")) == [
+    "Your saved plan couldn't be read, so this is the example. Any change here will take its place.",
+  ]
+
+  tab.click("Add a stop")
+  expect tab.count(css(".unreadable")) == 0 and tab.stored(:local, "plan.unread") == newer
+}
