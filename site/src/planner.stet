@@ -19,6 +19,7 @@ live saved = storage.slot("plan", @example, on.outside_change: @history.clear())
 
 pub live plan = @saved.value
 pub live is_example = @plan == @example
+pub live is_unreadable = @saved.is_unreadable
 pub live can_undo = @history.can_undo()
 pub live can_redo = @history.can_redo()
 

@@ -46,6 +46,11 @@ pub view PlanPanel() {
         <Icon name={icons.redo_2}/>
       </button>
     </header>
+    if planner.is_unreadable {
+      <p class="alert warning unreadable" role="alert">
+        "Your saved plan couldn't be read, so this is the example. Any change here will take its place."
+      </p>
+    }
     <tabs.Tabs
       id="plan"
       aria-label="Your plan"
