@@ -306,3 +306,10 @@ test "she's told when her saved plan can't be read" {
   tab.click("Add a stop")
   expect tab.count(css(".unreadable")) == 0 and tab.stored(:local, "plan.unread") == newer
 }
+
+// A test can't kill the browser, so this looks at where the plan is kept.
+test "the plan is saved where it outlasts a killed browser" {
+  tab = open_tab("/")
+  tab.click("Add a stop")
+  expect tab.stored_keys(:unsent) == ["plan"]
+}
