@@ -81,7 +81,7 @@ test "the page shows what the rules work out, for any plan" (
   set_time_limit(5m)
   entered = plan_of(month, stops, things, troubles)
   tab = open_tab("/")
-  tab.store(:local, "plan", json.encode(entered))
+  tab.store(:unsent, "plan", json.encode(entered))
   tab.store(:local, "choices", "\{\"bearable\":\"{bearable}\"}")
   tab.reload()
 

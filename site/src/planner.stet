@@ -14,12 +14,17 @@ var history = undo.History<Plan>.new(100)
 
 live example = example_plan(@today)
 
-// After another tab's change, an Undo here would erase that tab's work.
-live saved = storage.slot("plan", @example, on.outside_change: @history.clear())
+// Earlier versions of the page kept the plan here. It stands in until her next change.
+live earlier = storage.slot("plan", @example)
+
+// This area outlasts a killed browser. After another tab's change, an Undo here would erase that
+// tab's work.
+live saved =
+  storage.slot("plan", @earlier.value, area: :unsent, on.outside_change: @history.clear())
 
 pub live plan = @saved.value
 pub live is_example = @plan == @example
-pub live is_unreadable = @saved.is_unreadable
+pub live is_unreadable = @saved.is_unreadable or (@earlier.is_unreadable and @saved.found is none)
 pub live can_undo = @history.can_undo()
 pub live can_redo = @history.can_redo()
 

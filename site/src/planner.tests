@@ -76,7 +76,7 @@ test "a plan from nothing" {
 
 test "a saved plan that can't be read gives way to the example" {
   tab = open_tab("/")
-  tab.store(:local, "plan", `{"trip":{"departure":"9999-12-31","stops":[]}}`)
+  tab.store(:unsent, "plan", `{"trip":{"departure":"9999-12-31","stops":[]}}`)
   tab.reload()
   expect tab.is_visible("Example")
 }
@@ -185,9 +185,9 @@ test "renaming a mishap doesn't drop the belonging that another tab has put in i
 // A tab that's frozen, or kept for the Back button, doesn't hear of another tab's saves.
 fn while_asleep(tab: BrowserTab, steps: fn(BrowserTab)) {
   other = open_tab("/", browser: "other")
-  other.store(:local, "plan", tab.stored(:local, "plan"))
+  other.store(:unsent, "plan", tab.stored(:unsent, "plan"))
   steps(other)
-  tab.store(:local, "plan", other.stored(:local, "plan"), is_heard: false)
+  tab.store(:unsent, "plan", other.stored(:unsent, "plan"), is_heard: false)
 }
 
 test "Undo in a tab that was asleep doesn't erase what was added meanwhile" {
@@ -258,7 +258,7 @@ test "no control in a tab that was asleep erases what was entered meanwhile" {
   })
 
   use_control(tab, each(Control.all))
-  kept = json.decode<Plan>(tab.stored(:local, "plan") else "")
+  kept = json.decode<Plan>(tab.stored(:unsent, "plan") else "")
   expect kept.trip.stops.any(it => it.place == :nepal and it.nights == 3)
   expect kept.trip.stops[0].activities.has(:paragliding)
   expect kept.belongings.any(it => it.name == "Violin")
@@ -296,15 +296,15 @@ test "a reload asks while a belonging's form is open, and not once it has closed
 test "she's told when her saved plan can't be read" {
   tab = open_example()
   expect tab.count(css(".unreadable")) == 0
-  newer = (tab.stored(:local, "plan") else "").replace("japan", "bhutan")
-  tab.store(:local, "plan", newer)
+  newer = (tab.stored(:unsent, "plan") else "").replace("japan", "bhutan")
+  tab.store(:unsent, "plan", newer)
   tab.reload()
   expect tab.texts(css(".unreadable")) == [
     "Your saved plan couldn't be read, so this is the example. Any change here will take its place.",
   ]
 
   tab.click("Add a stop")
-  expect tab.count(css(".unreadable")) == 0 and tab.stored(:local, "plan.unread") == newer
+  expect tab.count(css(".unreadable")) == 0 and tab.stored(:unsent, "plan.unread") == newer
 }
 
 // A test can't kill the browser, so this looks at where the plan is kept.
@@ -312,4 +312,24 @@ test "the plan is saved where it outlasts a killed browser" {
   tab = open_tab("/")
   tab.click("Add a stop")
   expect tab.stored_keys(:unsent) == ["plan"]
+}
+
+test "a plan that an earlier version saved is still there, until she changes it" {
+  tab = open_tab("/")
+  stop = `{"id":1,"place":"peru","nights":4}`
+  tab.store(:local, "plan", "\{\"trip\":\{\"departure\":\"2031-05-01\",\"stops\":[{stop}]}}")
+  tab.reload()
+  expect tab.texts(css(".when")) == ["May 1 – May 5"]
+  tab.click("Add a stop")
+  tab.reload()
+  expect tab.texts(css(".when")) == ["May 1 – May 5", "May 5 – May 8"]
+}
+
+test "she's told when an earlier version's plan can't be read, until she has a new one" {
+  tab = open_tab("/")
+  tab.store(:local, "plan", `{"trip":`)
+  tab.reload()
+  expect tab.count(css(".unreadable")) == 1
+  tab.click("Add a stop")
+  expect tab.count(css(".unreadable")) == 0
 }
