@@ -1,3 +1,4 @@
+import clock { FakeClock }
 import json
 import test_tabs { BrowserTab, css, open_tab, role, wait }
 import ./helpers { enter, open_example, shortlisted }
@@ -332,4 +333,12 @@ test "she's told when an earlier version's plan can't be read, until she has a n
   expect tab.count(css(".unreadable")) == 1
   tab.click("Add a stop")
   expect tab.count(css(".unreadable")) == 0
+}
+
+test "the page works on a device whose clock has been reset to 1970"
+    with Clock = FakeClock { ms: 86_400_000 } {
+  tab = open_tab("/")
+  expect shortlisted(tab).size == 5
+  tab.click("Start blank")
+  expect tab.is_visible("Where are you going? Add your first stop.")
 }
