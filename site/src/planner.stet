@@ -7,7 +7,7 @@ import ./rules/catalog
 import ./rules/comparison
 import ./rules/example { example_plan }
 import ./rules/plan { Plan }
-import ./rules/trip { Trip }
+import ./rules/trip { Departure, Trip }
 
 var today = locale.local_date(Clock.now()) else time.date(Clock.now())
 var history = undo.History<Plan>.new(100)
@@ -48,7 +48,7 @@ pub fn change<R: Owned>(make_change: pure fn(edit Plan) -> R, continues_last: Bo
 pub fn new_id() -> Int { @plan.unused_id(at_least: Clock.now().ms()) }
 
 pub fn start_blank() {
-  departure = @today
+  departure = Departure.of(@today) else @example.trip.departure
   change(it => it = Plan { trip: Trip { departure } })
 }
 

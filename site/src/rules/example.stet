@@ -6,7 +6,8 @@ import ./trip { Departure, Stop, Trip }
 // The trip leaves on the next March 19 and lasts 16 days. That makes it one day too long for the
 // card's cover, and takes it just past the end of the winter policy's season.
 pub fn example_plan(today: Date) -> Plan {
-  year = if (today.month, today.day) < (3, 19) { today.year } else { today.year + 1 }
+  next = if (today.month, today.day) < (3, 19) { today.year } else { today.year + 1 }
+  year = next.clamp(2000, 2999)  // A device's clock can be wrong by decades.
   stops: List<Stop> = [
     Stop { id: 1, place: :japan, nights: 7, activities: [:skiing] },
     Stop { id: 2, place: :indonesia, nights: 8, activities: [:diving, :hiking] },
