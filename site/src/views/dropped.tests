@@ -34,3 +34,9 @@ test "a trip that nothing covers says so" {
   expect tab.count(css("#dropped h3")) == 12
   expect tab.texts(css("#dropped .count"))[0] == "Misses 8 of 374 days"
 }
+
+test "on a trip of over a year, the missed days can't be taken for its first week" {
+  tab = open_example()
+  enter(tab, "Nights at stop 1", "365")
+  expect tab.texts(css("#dropped .reasons small"))[0] == "Mar 19, 2032 – Mar 26, 2032"
+}
