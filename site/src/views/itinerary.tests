@@ -160,3 +160,15 @@ test "she leaves on the date that she typed, or else on the one that she had" {
   tab.reload()
   expect tab.value("Leave home") == expected
 }
+
+test "the first and last days of a trip are never written alike, with or without a leap day" {
+  set_time_limit(2m)
+  tab = open_example()
+  enter(tab, "Leave home", each("2031-03-19", "2032-03-19"))
+  enter(tab, "Nights at stop 1", "300")
+  for nights in 63..=67 {
+    enter(tab, "Nights at stop 2", "{nights}")
+    dates = tab.texts(css(".when")).flat_map(span => span.split_text(" – ").map(it => Text(it)))
+    expect dates.size == 4 and dates[0] != dates[3]
+  }
+}
