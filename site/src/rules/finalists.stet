@@ -18,7 +18,8 @@ pub Choices is Json
 pub fn Choices.finalists(self, shortlisted: [Quote]) -> List<Quote> {
   spec names_picked = @picks else []
   spec is_by_default = @picks is none
-    or (not names_picked.is_empty() and not @has_unticked_all
+    or (not names_picked.is_empty()
+      and not @has_unticked_all
       and every quoted in shortlisted { not names_picked.has(quoted.policy.name) })
   claim every quoted in result { shortlisted.has(quoted) }
   claim if is_by_default {
@@ -43,11 +44,12 @@ pub fn Choices.pick(edit self, shortlisted: [Quote], name: Str, is_finalist: Boo
 
   // The box that she pressed does as she asked, and no other box changes.
   claim every quoted in shortlisted {
-    is_ticked(self, shortlisted, quoted.policy.name) == if quoted.policy.name == name {
-      is_finalist
-    } else {
-      is_ticked(old self, shortlisted, quoted.policy.name)
-    }
+    is_ticked(self, shortlisted, quoted.policy.name)
+      == if quoted.policy.name == name {
+        is_finalist
+      } else {
+        is_ticked(old self, shortlisted, quoted.policy.name)
+      }
   }
 
   var names: List<Text> = @picks else []

@@ -20,7 +20,7 @@ spec fn baggage_cost(plan: Plan, mishap: Mishap) -> Usd {
     .sum(it => it.cost)
 }
 
-// It takes the mishap in which she loses the most belongings, and leaves out that mishap's bills.
+// It takes the mishap in which her lost belongings cost the most, and leaves out its bills.
 pub fn check_biggest_headline(quotes: [Quote], plan: Plan) -> HeadlineCheck? {
   // The cost and the payout are for the same things, under the policy that's named.
   claim if result is some(found) {
@@ -33,6 +33,18 @@ pub fn check_biggest_headline(quotes: [Quote], plan: Plan) -> HeadlineCheck? {
       }
     }
   }
+
+  // No policy on offer has a bigger baggage limit, and no mishap has dearer belongings.
+  claim if result is some(found) {
+    found.policy.headline(:baggage) == found.headline
+      and (every quote in quotes { (quote.policy.headline(:baggage) else 0) <= found.headline })
+      and every mishap in plan.mishaps { baggage_cost(plan, mishap) <= found.cost }
+  }
+
+  // It's left out only when there's no limit to quote, or nothing to set against it.
+  claim result is not none
+    or (every quote in quotes { (quote.policy.headline(:baggage) else 0) == 0 })
+    or every mishap in plan.mishaps { baggage_cost(plan, mishap) == 0 }
 
   boldest = try quotes.max_by(quote => quote.policy.headline(:baggage) else 0)
   costs = plan.mishaps.map(mishap => {

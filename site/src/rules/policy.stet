@@ -2,7 +2,7 @@
 import ./categories { Section }
 import ./cover { Cover }
 import ./money { Amount, Usd }
-import ./terms { Terms }
+import ./terms { Limit, Terms }
 import ./trip { Trip }
 
 pub data Policy {
@@ -26,4 +26,11 @@ pub fn Policy.price_for(self, trip: Trip) -> Amount {
 }
 
 // The figure that the insurer advertises, if it covers the section at all.
-pub fn Policy.headline(self, section: Section) -> Amount? { @terms.limit_on(:section(section)) }
+pub fn Policy.headline(self, section: Section) -> Amount? {
+  claim match result {
+    some(amount) => @terms.limits.has(Limit { scope: :section(section), amount })
+    none => every limit in @terms.limits { limit.scope != :section(section) }
+  }
+
+  @terms.limit_on(:section(section))
+}
