@@ -342,3 +342,19 @@ test "the page works on a device whose clock has been reset to 1970"
   tab.click("Start blank")
   expect tab.is_visible("Where are you going? Add your first stop.")
 }
+
+test "replacing another tab's version doesn't save an age that makes no sense as 0" {
+  first = open_example()
+  second = open_tab("/")
+  for tab in [first, second] {
+    tab.click("Belongings")
+    tab.click("Edit Laptop")
+  }
+
+  first.type("Name", "Work laptop")
+  first.click("Save")
+  second.click("Save")
+  second.type("Age in whole years", "3.5")
+  second.click("replace it with this one")
+  expect first.texts(css(".entries small"))[3] == "Electronics, 3 years old"
+}
