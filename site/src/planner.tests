@@ -159,7 +159,8 @@ test "renaming a belonging doesn't put back the cost that another tab has correc
   // Her own typing is kept too, and she can choose it.
   second.click("Save")
   expect second.value("Name") == "Work laptop"
-  second.click("replace it with this one")
+  second.click("Replace it when I save")
+  second.click("Save")
   expect first.texts(css(".entries li:nth-child(4) :is(b, .number)")) == ["Work laptop", "$1,400"]
   expect second.count(css("dialog")) == 0
 }
@@ -178,7 +179,8 @@ test "renaming a mishap doesn't drop the belonging that another tab has put in i
   second.click("Save")
   expect first.texts(css(".entries .number"))[1] == "$4,100"
 
-  second.click("replace it with this one")
+  second.click("Replace it when I save")
+  second.click("Save")
   expect first.texts(css(".entries li:nth-child(2) :is(b, .number)")) == ["Bag lost", "$2,300"]
   expect second.count(css("dialog")) == 0
 }
@@ -355,6 +357,7 @@ test "replacing another tab's version doesn't save an age that makes no sense as
   first.click("Save")
   second.click("Save")
   second.type("Age in whole years", "3.5")
-  second.click("replace it with this one")
+  second.click("Replace it when I save")
+  second.click("Save")
   expect first.texts(css(".entries small"))[3] == "Electronics, 3 years old"
 }

@@ -69,9 +69,10 @@ view BelongingForm(original: Belonging?, on.close) {
   var age: Age? = original?.age
   var problem: Text? = none
   var is_outdated = false
+  var may_replace = false
   live title = if original is none { "Add a belonging" } else { "Edit a belonging" }
 
-  fn save(seen: Belonging?) {
+  fn save() {
     trimmed: Text = unicode.trim(@name)
     if trimmed.is_empty() {
       @problem = "Give it a name."
@@ -86,6 +87,8 @@ view BelongingForm(original: Belonging?, on.close) {
       }
 
       @problem = none
+      newest = planner.plan.belongings.first_where(it => it.id == id)
+      seen = if @may_replace { newest } else { original }
       @is_outdated = not planner.change(plan => plan.save_belonging(belonging, seen))
       if not @is_outdated { on.close() }
     } else {
@@ -94,7 +97,7 @@ view BelongingForm(original: Belonging?, on.close) {
   }
 
   <AlertDialog aria-label={@title} on.close={on.close()}>
-    <form on.submit={save(original)}>
+    <form on.submit={save()}>
       <h2>{@title}</h2>
       <label>
         "Name" <input autofocus maxlength="40" placeholder="Headphones" value={edit @name}/>
@@ -114,11 +117,7 @@ view BelongingForm(original: Belonging?, on.close) {
         </label>
       </div>
       if @problem is some(message) { <p class="alert danger" role="alert">{message}</p> }
-      if @is_outdated {
-        <ChangedElsewhere
-          on.replace={save(planner.plan.belongings.first_where(it => it.id == original?.id))}
-        />
-      }
+      if @is_outdated { <ChangedElsewhere may_replace={edit @may_replace}/> }
       <footer>
         <button type="button" on.click={on.close()}>"Cancel"</button>
         <button class="primary">"Save"</button>

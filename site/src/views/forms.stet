@@ -6,13 +6,12 @@ pub view AskBeforeLeaving() {
   task ask { await router.ask_before_leaving("Leave without saving?") }
 }
 
-// It has a button of its own, so that a second press of Save can't erase the other tab's work.
-pub view ChangedElsewhere(on.replace) {
+// She has to tick this, so that a second press of Save can't erase the other tab's work.
+pub view ChangedElsewhere(edit may_replace: Bool) {
   <div class="alert warning" role="alert">
-    <p>
-      "Another tab has changed this since you opened it. Cancel to keep that version, or "
-      <button type="button" class="link" on.click={on.replace()}>"replace it with this one"</button>
-      "."
-    </p>
+    <div>
+      <p>"Another tab has changed this since you opened it. Cancel to keep that version."</p>
+      <label><input type="checkbox" checked={edit @may_replace}/>"Replace it when I save"</label>
+    </div>
   </div>
 }

@@ -30,6 +30,7 @@ pub view MishapForm(original: Mishap, on.close) {
   var bills = drafts_of(original.bills)
   var was_sent = false
   var is_outdated = false
+  var may_replace = false
 
   live heading = if original.id == 0 { "Add a mishap" } else { "Edit a mishap" }
   live mishap = Mishap {
@@ -51,7 +52,7 @@ pub view MishapForm(original: Mishap, on.close) {
     none
   }
 
-  fn save(seen: Mishap?) {
+  fn save() {
     @was_sent = true
     if @problem is not none { return }
     finished = Mishap {
@@ -59,12 +60,14 @@ pub view MishapForm(original: Mishap, on.close) {
       id: if original.id == 0 { planner.new_id() } else { original.id },
     }
 
+    newest = copy planner.plan.mishaps.first_where(it => it.id == finished.id)
+    seen = if @may_replace { newest } else { original }
     @is_outdated = not planner.change(plan => plan.save_mishap(finished, seen))
     if not @is_outdated { on.close() }
   }
 
   <AlertDialog class="wide-form" aria-label={@heading} on.close={on.close()}>
-    <form on.submit={save(copy original)}>
+    <form on.submit={save()}>
       <h2>{@heading}</h2>
       <div class="pair">
         <label>"Name" <input autofocus maxlength="40" value={edit @title}/></label>
@@ -80,11 +83,7 @@ pub view MishapForm(original: Mishap, on.close) {
       if @was_sent and @problem is some(message) {
         <p class="alert danger" role="alert">{message}</p>
       }
-      if @is_outdated {
-        <ChangedElsewhere
-          on.replace={save(planner.plan.mishaps.first_where(it => it.id == original.id))}
-        />
-      }
+      if @is_outdated { <ChangedElsewhere may_replace={edit @may_replace}/> }
       <footer>
         <p class="total">"It would cost " <b>{brief(@cost)}</b></p>
         <button type="button" on.click={on.close()}>"Cancel"</button>
