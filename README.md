@@ -15,6 +15,17 @@ A policy's name opens its small print. Policies that miss part of the trip are l
     stet prove          # proves the claims
     stet release        # writes the site to site/dist
 
+## Questions for the owner
+
+The brief doesn't settle these, and each can mislead or cost a traveler something.
+
+- **Should a deductible come before the caps?** It comes after, so a policy with a deductible never pays its full limit. For the example's daypack, Heron Classic pays $1,800, and taking it first could pay up to $1,900.
+- **Should the most you could bear include the policy's price?** It doesn't, so a limit of $2,315 admits Heron Classic, though with its price you'd be $2,391 down.
+- **Should an activity that the page doesn't know, such as skydiving, rule policies out?** The page says that it isn't counted, and goes on recommending policies whose small print doesn't list it.
+- **Should a dropped policy list its excluded activities at a stop whose country it excludes too?** It names only the country, so changing that may not bring it back.
+- **Should Escape ask before it closes a half-filled form?** It acts as Cancel, and Undo can't bring the typing back.
+- **Should a form be able to add back an entry that another tab has removed?** It can, and a belonging then comes back outside the mishaps that it was in.
+
 ## The rules it keeps
 
 These are proved for any plan and any policy, in site/src/rules/:
@@ -26,23 +37,24 @@ These are proved for any plan and any policy, in site/src/rules/:
 - **A policy that misses even one day, place or activity of the trip is dropped, and every other is quoted.** None is both, and none is listed twice (cover.stet, comparison.stet).
 - **The days listed as missed are just the days without cover,** each under a reason that's true of it (trip.stet, cover.stet, comparison.stet).
 - **A quoted policy is on the shortlist just when no mishap would lose you more than you could bear.** Its price is the policy's price for this trip, and the list is in order of price, so the first is the cheapest you could bear. If the list is empty, the "nearest" has the smallest worst loss (policy.stet, comparison.stet).
-- **The finalists are your picks that are on the shortlist,** or its first three when those stand in (comparison.stet).
-- **Saving or removing a belonging, or saving a mishap, leaves the other entries as they were,** except that a removed belonging leaves its mishaps (plan.stet).
+- **The finalists are your picks that are on the shortlist,** or its first three when those stand in. Ticking one changes no other box, and keeps the picks that the filter is hiding (finalists.stet).
+- **"The biggest baggage limit" is the biggest of the quoted policies'.** It's set against the mishap whose belongings cost the most, and the cost and the payout are for the same things (headline.stet, policy.stet).
+- **Saving or removing a belonging, or saving a mishap, leaves the other entries as they were,** except that a removed belonging leaves its mishaps. A save replaces an entry only if it's the version that the form says you saw, and is refused for no other reason (plan.stet).
 
 Where the proofs stop:
 
 - They're about calls that return, so they don't rule out a panic. Overflow, indexes and a trip that runs past the end of the calendar are checked at run time.
 - They take the catalog's policies and each country's region as given. What a limit takes in, when an exclusion applies and how things lose value are each written twice, once for the code and once for the claims (categories.stet, terms.stet), so only the same slip in both would pass.
 - What's owed is proved for each section's total. The function that shares a cut among several things is proved to keep each within a cent of its exact proportion, but that every limit and deductible goes through it is only tested.
-- The summary's cost and payout under "the biggest baggage limit" are proved to be for the same things (headline.stet). Choosing that policy and that mishap is only tested.
 
 These are only tested:
 
 - How much of a loss is put down to each step. That's compared with a plain model, on generated terms and on the catalog's, and with claims worked out by hand.
 - That the rows and columns of the line-by-line table add up.
-- That a dropped policy is given all of its reasons, and that the nearest misses come first.
+- That a dropped policy is given each of its reasons, apart from activities in a country that it excludes, and that the nearest misses come first.
+- That the activities and dates that you type are the ones that reach the plan.
 - That the page shows what the rules work out, which is read back for generated plans and for the example.
-- Everything else that the page draws, saves or undoes, including edits in two tabs at once.
+- Everything else that the page draws, saves or undoes, including edits in two tabs at once or in a tab that was asleep. That the plan outlasts a killed browser was tried by hand.
 
 ## Where the brief was silent
 
@@ -54,8 +66,11 @@ These are only tested:
 - The most you could bear to lose is for any one mishap, and doesn't include the policy's price.
 - The day you leave and the day you're back both need cover. A day of moving on belongs to both stops.
 - A policy that excludes a place or an activity is dropped. One that excludes a cause or a kind of thing stays, and pays nothing for it.
-- The three cheapest on the shortlist are the finalists until you pick your own, and again whenever none of your picks is on it.
-- If you save a form after another tab has removed its belonging or mishap, that entry is added back.
+- The three cheapest on the shortlist are the finalists until you pick your own, and again whenever none of your picks is on it, unless you unticked the last one yourself.
+- An activity that you type is added when you leave the field, if the words fit just one. A date that's impossible or out of range leaves the departure as it was.
+- If another tab has changed an entry while its form was open, Save asks which version to keep. The browser asks before you leave the page with a form open.
+- If the saved plan can't be read, the page says so and shows the example. Your next change takes its place, and the old text stays in the browser's storage.
+- A killed browser can lose the last minute's changes to the filter and the finalists, but keeps the plan.
 - Money is in US dollars. One thing can cost up to $1,000,000 and be up to 99 years old, a stop lasts up to 365 nights, and a trip starts in the years 2000 to 2999.
 
 ## The code
