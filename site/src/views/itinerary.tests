@@ -172,3 +172,11 @@ test "the first and last days of a trip are never written alike, with or without
     expect dates.size == 4 and dates[0] != dates[3]
   }
 }
+
+// If the trip went back only as she left the field, the results would move under her click.
+test "the trip is back on its old dates while the field still holds a bad one" {
+  tab = open_example()
+  tab.type("Leave home", "1999-12-31")
+  expect tab.value("Leave home") == "1999-12-31"
+  expect tab.texts(css(".return b")) == ["Apr 3, 2031"]
+}
