@@ -69,25 +69,23 @@ view DepartureField() {
   task follow_plan {
     restart on @itinerary.departure
 
-    @typed = @itinerary.departure
+    if @before_typing is none { @typed = @itinerary.departure }
   }
 
-  // The month, the day and the year arrive one at a time, but make one step for Undo.
+  // The month, the day and the year arrive one at a time, but make one step for Undo. At a date
+  // such as February 30, the trip goes back to where it was, and doesn't stay on February 3.
   fn save() {
-    departure = Departure.of(@typed else return) else return
+    valid = if @typed is some(date) { Departure.of(date) } else { none }
+    departure = valid else (@before_typing else return)
     if departure == @itinerary.departure { return }
     is_midway = @before_typing is not none
     if not is_midway { @before_typing = @itinerary.departure }
     planner.change(plan => plan.trip.departure = departure, continues_last: is_midway)
   }
 
-  // On the way to February 30, she has passed through February 3, which she never meant.
   fn finish() {
-    if @before_typing.take() is some(departure) and @typed != @itinerary.departure {
-      planner.change(plan => plan.trip.departure = departure, continues_last: true)
-    }
-
     @typed = @itinerary.departure
+    @before_typing = none
   }
 
   <div class="dates">
