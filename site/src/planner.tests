@@ -361,3 +361,26 @@ test "replacing another tab's version doesn't save an age that makes no sense as
   second.click("Save")
   expect first.texts(css(".entries small"))[3] == "Electronics, 3 years old"
 }
+
+// The page wrote this form of plan before a stop could have activities of her own.
+const old_plan = [
+  `{"trip":{"departure":"2031-03-19","stops":[`,
+  `{"id":1,"place":"japan","nights":7,"activities":["skiing","hiking","cycling","surfing"]},`,
+  `{"id":2,"place":"indonesia","nights":8,"activities":["diving","rafting","scooter"]}]},`,
+  `"belongings":[{"id":3,"name":"Camera","category":"cameras","cost":1800.00,"age":2}],`,
+  `"mishaps":[{"id":4,"title":"Fall","cause":"accident","belonging_ids":[3],`,
+  `"bills":[{"category":"dental","cost":1200.00}]}]}`,
+].join("")
+
+test "a plan that's already saved opens with the same prices, payouts and shortlist" {
+  tab = open_tab("/")
+  tab.store(each(test_tabs.TabStorageArea.unsent, :local), "plan", old_plan)
+  tab.store(:local, "choices", `{"bearable":1700.00,"has_unticked_all":false}`)
+  tab.reload()
+  expect tab.count(css(".chip")) == 7 and tab.texts(css(".funnel b")) == ["12", "5", "4"]
+  expect shortlisted(tab)
+    == ["Heron Classic", "Kestrel Adventure", "Tern Pole to Pole", "Condor Complete"]
+  expect tab.texts(css("#shortlist .price")) == ["$76", "$118", "$164", "$237"]
+  expect tab.texts(css("#shortlist .paid"))
+    == ["pays $1,300", "pays $2,300", "pays $2,250", "pays $2,950"]
+}
