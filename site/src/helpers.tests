@@ -14,3 +14,9 @@ pub fn enter(tab: BrowserTab, field: Str, text: Str) {
 }
 
 pub fn shortlisted(tab: BrowserTab) -> List<Text> { tab.texts(css("#shortlist .policy b")) }
+
+// How many days a dropped policy misses, and then each reason with its dates.
+pub fn dropped_card(tab: BrowserTab, policy: Str) -> List<Text> {
+  at = tab.texts(css("#dropped h3")).find(policy) else return []
+  tab.texts(css("#dropped .cards > li:nth-child({at + 1}) :is(.count, .reasons li > *)"))
+}

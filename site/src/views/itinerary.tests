@@ -1,5 +1,5 @@
 import test_tabs { BrowserTab, css, open_tab, role }
-import ../helpers { enter, open_example, shortlisted }
+import ../helpers { dropped_card, enter, open_example, shortlisted }
 
 with test_tabs
 
@@ -179,4 +179,25 @@ test "the trip is back on its old dates while the field still holds a bad one" {
   tab.type("Leave home", "1999-12-31")
   expect tab.value("Leave home") == "1999-12-31"
   expect tab.texts(css(".return b")) == ["Apr 3, 2031"]
+}
+
+test "skydiving rules out the policies that don't cover it, until she removes it" {
+  tab = open_example()
+  type_activity(tab, "skydiving", :tab_key)
+  for is_reloaded in [false, true] {
+    if is_reloaded { tab.reload() }
+    expect tab.texts(css(".answer")) == [
+      "Kestrel Adventure is the cheapest you could bear, at $118. Your worst mishap would leave you $1,450 out of pocket.",
+    ]
+    expect tab.texts(css(".funnel b")) == ["12", "2", "2"]
+    expect shortlisted(tab) == ["Kestrel Adventure", "Condor Complete"]
+    expect dropped_card(tab, "Heron Classic")
+      == ["Misses 8 of 16 days", "skydiving isn't covered", "Mar 19 – Mar 26"]
+    expect dropped_card(tab, "Goldfinch Card")[0] == "Misses 9 of 16 days"
+    expect dropped_card(tab, "Ptarmigan Winter")[0] == "Misses 11 of 16 days"
+  }
+
+  tab.click("Remove: skydiving")
+  expect tab.texts(css(".funnel b")) == ["12", "8", "5"]
+  expect (shortlisted(tab)[0], tab.texts(css("#shortlist .price"))[0]) == ("Heron Classic", "$76")
 }
