@@ -1,3 +1,4 @@
+import random
 import test_tabs { BrowserTab, css, open_tab, role }
 import ../helpers { dropped_card, enter, open_example, shortlisted }
 
@@ -200,4 +201,26 @@ test "skydiving rules out the policies that don't cover it, until she removes it
   tab.click("Remove: skydiving")
   expect tab.texts(css(".funnel b")) == ["12", "8", "5"]
   expect (shortlisted(tab)[0], tab.texts(css("#shortlist .price"))[0]) == ("Heron Classic", "$76")
+}
+
+const keys: List<Text> = ["a", "S", "ski", "diving", "é", "ж", "滑", "4", " ", "-", ".", "'", "<"]
+
+// No listed activity has a z, so these words fit none. They're drawn in a loop, since a new tab for
+// each would take minutes.
+test "whatever else she says she'll do, only the policies for any activity are offered" {
+  set_time_limit(5m)
+  exit = each(Exit.all)
+  var rng = random.new(Int(exit))
+  tab = open_example()
+  for size in 1..=6 {
+    var parts = List.filled_by(size, i => if i == 0 { "z" } else { keys[rng.below(keys.size)] })
+    rng.shuffle(edit parts)
+    type_activity(tab, parts.join(""), exit)
+    tab.reload()
+    expect tab.texts(css(".chart .name b")) == ["Kestrel Adventure", "Condor Complete"]
+
+    shown = parts.join("").words().list().join(" ")
+    expect dropped_card(tab, "Heron Classic")[1..] == ["{shown} isn't covered", "Mar 19 – Mar 26"]
+    tab.click("Remove: {shown}")
+  }
 }
