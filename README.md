@@ -21,7 +21,6 @@ The brief doesn't settle these, and each can mislead or cost a traveler somethin
 
 - **Should a deductible come before the caps?** It comes after, so a policy with a deductible never pays its full limit. For the example's daypack, Heron Classic pays $1,800, and taking it first could pay up to $1,900.
 - **Should the most you could bear include the policy's price?** It doesn't, so a limit of $2,315 admits Heron Classic, though with its price you'd be $2,391 down.
-- **Should an activity that the page doesn't know, such as skydiving, rule policies out?** The page says that it isn't counted, and goes on recommending policies whose small print doesn't list it.
 - **Should a dropped policy list its excluded activities at a stop whose country it excludes too?** It names only the country, so changing that may not bring it back.
 - **Should Escape ask before it closes a half-filled form?** It acts as Cancel, and Undo can't bring the typing back.
 - **Should a form be able to add back an entry that another tab has removed?** It can, and a belonging then comes back outside the mishaps that it was in.
@@ -67,7 +66,9 @@ These are only tested:
 - The day you leave and the day you're back both need cover. A day of moving on belongs to both stops.
 - A policy that excludes a place or an activity is dropped. One that excludes a cause or a kind of thing stays, and pays nothing for it.
 - The three cheapest on the shortlist are the finalists until you pick your own, and again whenever none of your picks is on it, unless you unticked the last one yourself.
-- An activity that you type is added when you leave the field, if the words fit just one. A date that's impossible or out of range leaves the departure as it was.
+- An activity that you type is added when you leave the field. Words that fit one listed activity add that one, and words that fit none add an activity of your own, marked as not on the list. Words that fit several, text with no letter and text of over 40 characters get a note instead.
+- An activity of your own keeps your spelling, and a stop has it once, whatever the capitals. Click it to correct it. Only Kestrel Adventure and Condor Complete cover it.
+- A date that's impossible or out of range leaves the departure as it was.
 - If another tab has changed an entry while its form was open, Save asks which version to keep. The browser asks before you leave the page with a form open.
 - If the saved plan can't be read, the page says so and shows the example. Your next change takes its place, and the old text stays in the browser's storage.
 - A killed browser can lose the last minute's changes to the filter and the finalists, but keeps the plan.

@@ -2,6 +2,7 @@ import json
 import test_tabs { css, open_tab }
 import time { Date }
 import ./helpers { shortlisted }
+import ./rules/activities { Activity }
 import ./rules/catalog { policies }
 import ./rules/categories { Category }
 import ./rules/comparison
@@ -10,7 +11,7 @@ import ./rules/money { Usd, brief }
 import ./rules/places { Place }
 import ./rules/plan { Belonging, Bill, Mishap, Plan }
 import ./rules/terms { Age, Cause }
-import ./rules/trip { Activity, Stop, Trip }
+import ./rules/trip { Stop, Trip }
 
 with test_tabs
 

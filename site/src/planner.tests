@@ -384,3 +384,23 @@ test "a plan that's already saved opens with the same prices, payouts and shortl
   expect tab.texts(css("#shortlist .paid"))
     == ["pays $1,300", "pays $2,300", "pays $2,250", "pays $2,950"]
 }
+
+test "an activity of her own is shared between tabs" {
+  first = open_example()
+  second = open_tab("/")
+  enter(first, "Activities at stop 1", "skydiving")
+  expect shortlisted(second) == ["Kestrel Adventure", "Condor Complete"]
+  second.click("Remove: skydiving")
+  expect shortlisted(first).size == 5
+}
+
+test "a tab that was asleep neither erases nor repeats the activities of her own from meanwhile" {
+  tab = open_example()
+  while_asleep(tab, other => {
+    for words in ["caving", "Skydiving"] { enter(other, "Activities at stop 1", words) }
+  })
+
+  enter(tab, "Activities at stop 1", "skydiving")
+  kept = json.decode<Plan>(tab.stored(:unsent, "plan") else "")
+  expect kept.trip.stops[0].activities == [:skiing, :own("caving"), :own("Skydiving")]
+}

@@ -1,11 +1,11 @@
 // The policies on offer. All of them are made up, and named after birds.
+import ./activities { Activity }
 import ./categories { Category, Group, Section }
 import ./cover { Cover }
 import ./money { Amount }
 import ./places { Region }
 import ./policy { Policy }
 import ./terms { Deductible, Depreciation, Exclusion, Limit, Terms }
-import ./trip { Activity }
 
 pub const policies: List<Policy> = [
   sparrow, swift, magpie, heron, kestrel, albatross, tern, condor,
@@ -55,7 +55,7 @@ const sparrow = Policy {
   cover: Cover {
     regions: inhabited,
     except_places: [:cuba],
-    activities: holiday_sports,
+    activities: :only(holiday_sports),
     max_days: 31,
   },
   terms: Terms {
@@ -78,7 +78,7 @@ const swift = Policy {
   daily_price: 2.5,
   cover: Cover {
     regions: inhabited,
-    activities: holiday_sports + [:scooter, :trekking],
+    activities: :only(holiday_sports + [:scooter, :trekking]),
     max_days: 365,
   },
   terms: Terms {
@@ -99,7 +99,7 @@ const magpie = Policy {
   pitch: "Made for people who carry shiny things.",
   base_price: 32,
   daily_price: 3.5,
-  cover: Cover { regions: inhabited, activities: holiday_sports, max_days: 60 },
+  cover: Cover { regions: inhabited, activities: :only(holiday_sports), max_days: 60 },
   terms: Terms {
     exclusions: [checked_cash, old_illness, old_illness_delays, strikes],
     depreciation: Depreciation { gadgets: 5, others: 15, at_most: 50 },
@@ -122,7 +122,7 @@ const heron = Policy {
   cover: Cover {
     regions: inhabited,
     except_places: [:cuba, :nepal],
-    activities: holiday_sports + [:scooter],
+    activities: :only(holiday_sports + [:scooter]),
     max_days: 90,
   },
   terms: Terms {
@@ -144,7 +144,7 @@ const kestrel = Policy {
   pitch: "Any sport you like, and a helicopter to fetch you.",
   base_price: 38,
   daily_price: 5,
-  cover: Cover { regions: inhabited, activities: Activity.all, max_days: 180 },
+  cover: Cover { regions: inhabited, activities: :anything, max_days: 180 },
   terms: Terms {
     exclusions: [unattended_bags, checked_cash, old_illness, old_illness_delays],
     depreciation: Depreciation { gadgets: 10, others: 5, at_most: 40 },
@@ -164,7 +164,7 @@ const albatross = Policy {
   pitch: "The biggest numbers in the business.",
   base_price: 49,
   daily_price: 6.25,
-  cover: Cover { activities: holiday_sports, max_days: 120 },
+  cover: Cover { activities: :only(holiday_sports), max_days: 120 },
   terms: Terms {
     exclusions: usual_exclusions,
     depreciation: Depreciation { gadgets: 25, others: 20, at_most: 75 },
@@ -184,7 +184,10 @@ const tern = Policy {
   pitch: "Anywhere on Earth, for up to a year.",
   base_price: 60,
   daily_price: 6.5,
-  cover: Cover { activities: holiday_sports + [:scooter, :trekking, :climbing], max_days: 366 },
+  cover: Cover {
+    activities: :only(holiday_sports + [:scooter, :trekking, :climbing]),
+    max_days: 366,
+  },
   terms: Terms {
     exclusions: [unattended_bags, checked_cash, old_illness],
     depreciation: Depreciation { gadgets: 10, others: 10, at_most: 30 },
@@ -203,7 +206,7 @@ const condor = Policy {
   pitch: "New for old, and hardly any small print.",
   base_price: 85,
   daily_price: 9.5,
-  cover: Cover { activities: Activity.all, max_days: 45 },
+  cover: Cover { activities: :anything, max_days: 45 },
   terms: Terms {
     exclusions: [checked_cash],
     item_caps: [section(:baggage, 2500)],
@@ -221,7 +224,7 @@ const goldfinch = Policy {
   pitch: "Comes free with the credit card.",
   base_price: 0,
   daily_price: 0,
-  cover: Cover { regions: inhabited, activities: holiday_sports, max_days: 15 },
+  cover: Cover { regions: inhabited, activities: :only(holiday_sports), max_days: 15 },
   terms: Terms {
     exclusions: usual_exclusions + [strikes],
     depreciation: Depreciation { gadgets: 20, others: 15, at_most: 70 },
@@ -242,7 +245,7 @@ const ptarmigan = Policy {
   daily_price: 3.75,
   cover: Cover {
     regions: inhabited,
-    activities: holiday_sports + [:climbing],
+    activities: :only(holiday_sports + [:climbing]),
     max_days: 45,
     months: [11, 12, 1, 2, 3],
   },
@@ -266,7 +269,7 @@ const stork = Policy {
   daily_price: 2.25,
   cover: Cover {
     regions: [:europe],
-    activities: holiday_sports + [:scooter, :climbing],
+    activities: :only(holiday_sports + [:scooter, :climbing]),
     max_days: 90,
   },
   terms: Terms {
@@ -287,7 +290,7 @@ const dove = Policy {
   pitch: "For museums and long lunches.",
   base_price: 8,
   daily_price: 2,
-  cover: Cover { regions: inhabited, activities: gentle_sports, max_days: 21 },
+  cover: Cover { regions: inhabited, activities: :only(gentle_sports), max_days: 21 },
   terms: Terms {
     exclusions: usual_exclusions + [Exclusion { scope: :category(:sports_gear) }],
     depreciation: Depreciation { gadgets: 15, others: 10, at_most: 50 },

@@ -1,3 +1,7 @@
+import time { Date }
+import ./activities { Words }
+import ./trip { Stop, Trip }
+
 test "each policy has a name of its own, and a headline limit for every section" {
   expect Set.of(policies.map(policy => policy.name)).size == policies.size
   for policy in policies {
@@ -17,4 +21,11 @@ test "a limit is the only one for its scope, and is smaller than those around it
       }
     }
   }
+}
+
+test "only Kestrel and Condor cover an activity of her own" (words: Words) {
+  stop = Stop { id: 1, place: :france, nights: 1, activities: [:own(words)] }
+  trip = Trip { departure: Date { year: 2031, month: 1, day: 1 }, stops: [stop] }
+  expect policies.filter(it => it.cover.gaps(trip).is_empty()).map(it => it.name)
+    == ["Kestrel Adventure", "Condor Complete"]
 }

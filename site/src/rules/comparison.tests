@@ -31,7 +31,7 @@ fn offer(name: Str, daily_price: Amount, max_days: Size, deductible: Amount) -> 
     pitch: "",
     base_price: 5,
     daily_price,
-    cover: Cover { activities: [], max_days },
+    cover: Cover { activities: :only([]), max_days },
     terms: Terms {
       limits: [Limit { scope: :section(:baggage), amount: 250 }],
       deductibles: [Deductible { section: :medical, amount: deductible }],

@@ -1,12 +1,15 @@
 // Whether a policy covers the whole of a trip, and if it doesn't, which days it misses and why.
+import ./activities { Activity }
 import ./places { Place, Region }
-import ./trip { Activity, Stop, Trip, is_at }
+import ./trip { Stop, Trip, is_at }
+
+pub type Allowed = anything | only(List<Activity>)
 
 // Where, when and doing what a policy is in force. Months are numbered from 1.
 pub data Cover {
   regions: List<Region> = Region.all,
   except_places: List<Place> = [],
-  activities: List<Activity>,
+  activities: Allowed,
   max_days: Size,
   months: List<Int> = [1, 2, 3, 4, 5, 6, 7, 8, 9, 10, 11, 12],
 }
@@ -31,7 +34,14 @@ spec fn is_in_force(cover: Cover, trip: Trip, day: Int) -> Bool {
 
 spec fn covers_stop(cover: Cover, stop: Stop) -> Bool {
   covers_place = cover.regions.has(stop.place.region) and not cover.except_places.has(stop.place)
-  covers_place and every activity in stop.activities { cover.activities.has(activity) }
+  covers_place and every activity in stop.activities { covers_activity(cover, activity) }
+}
+
+spec fn covers_activity(cover: Cover, activity: Activity) -> Bool {
+  match cover.activities {
+    :anything => true
+    :only(named) => any one in named { one == activity }
+  }
 }
 
 spec fn is_off_calendar(cover: Cover, trip: Trip, day: Int) -> Bool {
@@ -61,7 +71,7 @@ spec fn is_objection(reason: Reason, cover: Cover, stop: Stop) -> Bool {
   match reason {
     :place(place) => place == stop.place
       and (not cover.regions.has(place.region) or cover.except_places.has(place))
-    :activity(activity) => stop.activities.has(activity) and not cover.activities.has(activity)
+    :activity(activity) => stop.activities.has(activity) and not covers_activity(cover, activity)
     else => false
   }
 }
@@ -140,6 +150,11 @@ fn Cover.objections_to(self, stop: Stop) -> List<Reason> {
   }
 
   stop.activities.filter(it => not @activities.has(it)).map(it => Reason.activity(it))
+}
+
+fn Allowed.has(self, activity: Activity) -> Bool {
+  :only(named) = self else return true
+  named.has(activity)
 }
 
 // Each day once, however many gaps it falls in.

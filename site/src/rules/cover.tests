@@ -1,6 +1,6 @@
 import time { Date }
 
-const anywhere = Cover { activities: [:hiking], max_days: 30 }
+const anywhere = Cover { activities: :only([:hiking]), max_days: 30 }
 
 fn trip_from(date: Str, take stops: List<Stop>) -> Trip {
   Trip { departure: Date.parse(date) else panic("not a date"), stops }

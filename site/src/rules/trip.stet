@@ -1,28 +1,24 @@
 // An itinerary. It's a first day and a number of nights at each stop, so it can't have holes or
 // overlaps. Days are counted from 0, which is the day she leaves home.
 import time { Date }
+import ./activities { Activity }
 import ./places { Place }
 
 pub const max_nights = 365
-
-pub table Activity | label: Str {
-  hiking           | "Hiking"
-  cycling          | "Cycling"
-  surfing          | "Surfing"
-  rafting          | "Rafting"
-  skiing           | "Skiing"
-  diving           | "Scuba diving"
-  scooter          | "Riding a scooter"
-  trekking         | "High-altitude trekking"
-  climbing         | "Rock climbing"
-  paragliding      | "Paragliding"
-}
 
 pub type Nights = Int where 0 <= it <= max_nights, "Enter from 0 to 365 nights."
 pub type Departure = Date where 2000 <= it.year <= 2999
 
 pub data Stop { key id: Int, place: Place, nights: Nights, activities: List<Activity> = [] }
 pub data Trip { departure: Departure, stops: List<Stop> = [] }
+
+// The spelling that she gave first is the one that stays.
+pub fn Stop.add_activity(edit self, activity: Activity) {
+  spec was_there = (old @activities).any(it => it.is_same_as(activity))
+  claim @activities == if was_there { old @activities } else { old @activities + [activity] }
+
+  if not @activities.any(it => it.is_same_as(activity)) { @activities.push(activity) }
+}
 
 // Both the day she leaves and the day she comes home count.
 pub fn Trip.day_count(self) -> Int { @stops.sum(stop => stop.nights) + 1 }

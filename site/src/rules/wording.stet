@@ -38,13 +38,20 @@ pub fn reason_text(reason: Reason, cover: Cover) -> Text {
     :too_long => "Stops after day {cover.max_days}"
     :out_of_season => "Out of season"
     :place(place) => "{place.label} isn't covered"
-    :activity(activity) => "{activity.label} isn't covered"
+    :activity(activity) => "{activity.label()} isn't covered"
   }
 }
 
 pub fn depreciation_text(wear: Depreciation) -> Text {
   if wear.at_most == 0 { return "None. Your things are valued as new." }
   "Electronics and cameras lose {wear.gadgets}% a year. Clothes, sports gear and other things lose {wear.others}%. Nothing loses more than {wear.at_most}% in all."
+}
+
+pub fn activities_text(cover: Cover) -> Text {
+  match cover.activities {
+    :anything => "Any activity, even one that isn't on the list"
+    :only(named) => named.map(it => it.label()).join(", ")
+  }
 }
 
 pub fn places_text(cover: Cover) -> Text {

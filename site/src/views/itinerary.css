@@ -17,3 +17,4 @@
 .when { color: var(--muted-foreground); font-weight: 600 }
 .activities { grid-column: 1 / -1 }
 .uncounted { display: block; margin-top: 0.25rem; color: var(--lost-text); overflow-wrap: anywhere }
+.unlisted { color: var(--muted-foreground); font-weight: 400 }

@@ -1,13 +1,13 @@
 // The editor for the trip: when she leaves, where she stops and what she does there.
 import icons { Icon }
 import locale
-import text_search
 import time { Date }
 import extra/sortable { Sortable }
 import widgets/combobox { MultiSelect, Option }
 import ../planner
+import ../rules/activities { Activity, Refusal }
 import ../rules/places { Place, Region }
-import ../rules/trip { Activity, Departure, Stop }
+import ../rules/trip { Departure, Stop }
 import ./dates { date_span }
 
 live itinerary = planner.plan.trip
@@ -161,27 +161,28 @@ view PlaceOptions() {
 // would stay there, looking as if it were counted.
 view ActivityPicker(stop: Stop, number: Int) {
   var search = ""
-  var uncounted = List<Text>()
-  live matches = activities_matching(@search)
+  var notes = List<Text>()
 
   fn choose(options: [Option]) {
     var chosen = List<Activity>()
-    @uncounted = []
+    @notes = []
     for option in options {
-      match Activity.from_name(option.value) else only_match(option.label) {
-        some(activity) => chosen.push(activity)
-        none => @uncounted.push(option.label)
+      drawn = stop.activities.first_where(it => option_for(it) == option)
+      activity = (drawn else activities.read(option.label)) catch refusal {
+        @notes.push(refusal_text(refusal, option.label))
+        continue
       }
+
+      chosen.push(activity)
     }
 
-    // Another tab may have added some that aren't drawn here yet.
-    removed = stop.activities.filter(it => not chosen.has(it))
+    // Another tab may have added some that aren't drawn here yet. An activity stays if her
+    // correction to it is refused.
+    removed = stop.activities.filter(it => @notes.is_empty() and not chosen.has(it))
     added = chosen.filter(it => not stop.activities.has(it))
     change_stop(stop.id, saved => {
       saved.activities.retain(it => not removed.has(it))
-      for activity in added {
-        if not saved.activities.has(activity) { saved.activities.push(activity) }
-      }
+      for activity in added { saved.add_activity(activity) }
     })
   }
 
@@ -190,30 +191,45 @@ view ActivityPicker(stop: Stop, number: Int) {
     placeholder={if stop.activities.is_empty() { "Add an activity" } else { "Add" }}
     allows_custom={true}
     chosen={stop.activities.map(option_for)}
-    options={@matches.map(option_for)}
-    no_options={if @matches.is_empty() { "This page can't check that." } else { "Already added." }}
+    options={activities.matching(@search).map(option_for)}
+    no_options={hint_for(@search, stop)}
     on.search={@search = value}
     on.change={choose(value)}
-  />
-  for i, text in @uncounted key i {
-    <small class="uncounted" role="alert">
-      "“{text}” isn't counted. Pick an activity from the list."
-    </small>
+  >
+    view chip(option) {
+      {option.label}
+      if stop.activities.any(it => it is :own(_) and option_for(it) == option) {
+        " " <small class="unlisted">"(not on the list)"</small>
+      }
+    }
+  </MultiSelect>
+  for i, note in @notes key i { <small class="uncounted" role="alert">{note}</small> }
+}
+
+// What the list says when it has nothing to offer.
+fn hint_for(typed: Str, stop: Stop) -> Text {
+  activity = activities.read(typed) catch refusal {
+    return if refusal == :fits_several { "Already added." } else { advice_for(refusal) }
+  }
+
+  if stop.activities.any(it => it.is_same_as(activity)) { return "Already added." }
+  "Not on the list. It will be added as your own."
+}
+
+fn refusal_text(refusal: Refusal, typed: Str) -> Text {
+  "“{typed}” isn't counted. {advice_for(refusal)}"
+}
+
+fn advice_for(refusal: Refusal) -> Text {
+  match refusal {
+    :fits_several => "Pick an activity from the list."
+    :no_letter => "An activity needs at least one letter."
+    :too_long => "An activity can have up to {activities.max_length} characters."
   }
 }
 
-// Those whose label has each of the words, whatever spaces, hyphens and periods are around them.
-fn activities_matching(typed: Str) -> List<Activity> {
-  spaced = typed.replace("-", " ").replace(".", " ")
-  words = spaced.split(' ').list()
-  Activity.all.filter(it => words.all(word => text_search.contains(it.label, word)))
-}
-
-fn only_match(typed: Str) -> Activity? {
-  [activity] = activities_matching(typed) else return none
-  activity
-}
-
+// MultiSelect lets her correct a chip whose value is its label, which suits only her own.
 fn option_for(activity: Activity) -> Option {
-  Option { value: activity.name, label: activity.label }
+  label = activity.label()
+  Option { value: if activity is :own(_) { label } else { label.lower_ascii() }, label }
 }

@@ -107,8 +107,8 @@ test "every activity is counted, however she spells it and leaves the field" {
   tab = open_tab("/")
   tab.click("Start blank")
   tab.click("Add a stop")
-  for i, activity in Activity.all {
-    label = activity.label
+  for i, activity in activities.listed {
+    label = activity.label()
     spellings: List<Text> = [
       label,
       "{label.lower_ascii()} ",
@@ -117,24 +117,57 @@ test "every activity is counted, however she spells it and leaves the field" {
     ]
 
     type_activity(tab, spellings[(i + Int(exit)) % spellings.size], exit)
-    expect first_activities(tab) == Activity.all[..i + 1].map(it => Text(it.label))
+    expect first_activities(tab) == activities.listed[..i + 1].map(it => Text(it.label()))
   }
 }
 
-test "words that name no one activity don't stay in the field as if they were counted" {
+test "words that are refused get a note, and don't stay in the field as if they were counted" {
   set_time_limit(2m)
   exit = each(Exit.enter, :tab_key, :click_outside)
   tab = open_example()
-  for text in ["skydiving", "sky diving", "ing", "?"] {
+  for (text, advice) in [
+    ("ing", "Pick an activity from the list."),
+    ("?", "An activity needs at least one letter."),
+    ("42", "An activity needs at least one letter."),
+    ("W".repeat(41), "An activity can have up to 40 characters."),
+  ] {
     // Where the list offers several, Enter picks the one that's highlighted.
     if text == "ing" and exit == :enter { continue }
     type_activity(tab, text, exit)
     expect first_activities(tab) == ["Skiing"] and tab.value("Activities at stop 1") == ""
-    expect tab.is_visible("“{text}” isn't counted. Pick an activity from the list.")
+    expect tab.is_visible("“{text}” isn't counted. {advice}")
   }
 
   type_activity(tab, "ski", exit)
   expect first_activities(tab) == ["Skiing"] and tab.count(css(".uncounted")) == 0
+}
+
+test "an activity of her own is marked, added once and undone like any other" {
+  set_time_limit(2m)
+  exit = each(Exit.enter, :tab_key, :click_outside)
+  tab = open_example()
+  for text in ["skydiving", " SKYDIVING ", "?"] { type_activity(tab, text, exit) }
+  expect tab.count(css(".uncounted")) == 1
+  type_activity(tab, "rafting ", exit)
+  expect first_activities(tab) == ["Skiing", "skydiving (not on the list)", "Rafting"]
+  for _ in 0..2 { tab.click("Undo") }
+  expect first_activities(tab) == ["Skiing"]
+}
+
+test "she can correct an activity of her own, and it stays if the correction is refused" {
+  tab = open_example()
+  type_activity(tab, "skydivng", :enter)
+  for (text, left) in [("skydiving", "skydiving"), ("Skydiving", "Skydiving"), ("?", "Skydiving")] {
+    tab.press("backspace")
+    type_activity(tab, text, :enter)
+    expect first_activities(tab) == ["Skiing", "{left} (not on the list)"]
+  }
+}
+
+test "a period or a hyphen isn't taken for the first activity on the list" {
+  tab = open_example()
+  type_activity(tab, each(".", "-"), :enter)
+  expect first_activities(tab) == ["Skiing"] and tab.count(css(".uncounted")) == 1
 }
 
 test "typing February 30 doesn't leave her on February 3" {

@@ -64,7 +64,7 @@ view Facts(policy: Policy) {
     <dt>"When"</dt>
     <dd>{when_text(policy.cover)}</dd>
     <dt>"Activities"</dt>
-    <dd>{policy.cover.activities.map(it => it.label).join(", ")}</dd>
+    <dd>{wording.activities_text(policy.cover)}</dd>
     <dt>"Depreciation"</dt>
     <dd>{wording.depreciation_text(policy.terms.depreciation)}</dd>
   </dl>

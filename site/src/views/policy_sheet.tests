@@ -56,3 +56,9 @@ test "the small print gives the activities and the rates of depreciation" {
     "Electronics and cameras lose 15% a year. Clothes, sports gear and other things lose 10%. Nothing loses more than 50% in all.",
   ]
 }
+
+test "the small print says when any activity is covered" {
+  tab = open_example()
+  tab.click(css(".chart button", text: each("Kestrel Adventure", "Condor Complete")))
+  expect tab.texts(css("dialog dd"))[3] == "Any activity, even one that isn't on the list"
+}
