@@ -20,3 +20,12 @@ pub fn dropped_card(tab: BrowserTab, policy: Str) -> List<Text> {
   at = tab.texts(css("#dropped h3")).find(policy) else return []
   tab.texts(css("#dropped .cards > li:nth-child({at + 1}) :is(.count, .reasons li > *)"))
 }
+
+// The example, with one stop of seven nights and no activities in place of its trip.
+pub fn open_week_in(country: Str) -> BrowserTab {
+  tab = open_example()
+  tab.click("Remove stop 2")
+  tab.click("Remove: Skiing")
+  tab.type("Country for stop 1", country)
+  tab
+}

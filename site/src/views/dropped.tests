@@ -1,5 +1,5 @@
 import test_tabs { css }
-import ../helpers { enter, open_example, shortlisted }
+import ../helpers { dropped_card, enter, open_example, open_week_in, shortlisted }
 
 with test_tabs
 
@@ -39,4 +39,17 @@ test "on a trip of over a year, the missed days can't be taken for its first wee
   tab = open_example()
   enter(tab, "Nights at stop 1", "365")
   expect tab.texts(css("#dropped .reasons small"))[0] == "Mar 19, 2032 – Mar 26, 2032"
+}
+
+test "a policy that excludes the country names the activities that it excludes too" {
+  tab = open_week_in("Nepal")
+  enter(tab, "Activities at stop 1", "High-altitude trekking")
+  week = "Mar 19 – Mar 26"
+  trekking = "High-altitude trekking isn't covered"
+  for policy in ["Heron Classic", "Stork Europe"] {
+    expect dropped_card(tab, policy)
+      == ["Misses 8 of 8 days", "Nepal isn't covered", week, trekking, week]
+  }
+
+  expect dropped_card(tab, "Magpie Gadget") == ["Misses 8 of 8 days", trekking, week]
 }
