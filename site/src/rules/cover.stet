@@ -80,10 +80,24 @@ spec fn is_in_a_gap(gaps: [Gap], day: Int) -> Bool {
   any gap in gaps { gap.days.has(day) }
 }
 
-// The gaps hold just the days without cover, each under a reason that's true of it.
+spec fn is_given(gaps: [Gap], reason: Reason, day: Int) -> Bool {
+  any gap in gaps { gap.reason == reason and gap.days.has(day) }
+}
+
+// The gaps hold just the days without cover, each under every reason that's true of it, and no
+// other.
 pub spec fn are_the_gaps(gaps: [Gap], cover: Cover, trip: Trip) -> Bool {
   (every day: Int { is_in_a_gap(gaps, day) == is_uncovered(cover, trip, day) })
     and are_explained(gaps, cover, trip)
+    and hide_no_reason(gaps, cover, trip)
+}
+
+spec fn hide_no_reason(gaps: [Gap], cover: Cover, trip: Trip) -> Bool {
+  every reason: Reason {
+    every day: Int {
+      if is_true_of(reason, day, cover, trip) { is_given(gaps, reason, day) }
+    }
+  }
 }
 
 spec fn are_explained(gaps: [Gap], cover: Cover, trip: Trip) -> Bool {
@@ -143,7 +157,7 @@ fn Cover.calendar_gaps(self, trip: Trip) -> List<Gap> {
 // If the place itself isn't covered, what she does there is beside the point.
 fn Cover.objections_to(self, stop: Stop) -> List<Reason> {
   claim result.is_empty() == covers_stop(self, stop)
-  claim every reason in result { is_objection(reason, self, stop) }
+  claim every reason: Reason { result.has(reason) == is_objection(reason, self, stop) }
 
   if not @regions.has(stop.place.region) or @except_places.has(stop.place) {
     return [:place(stop.place)]
