@@ -21,7 +21,6 @@ The brief doesn't settle these, and each can mislead or cost a traveler somethin
 
 - **Should a deductible come before the caps?** It comes after, so a policy with a deductible never pays its full limit. For the example's daypack, Heron Classic pays $1,800, and taking it first could pay up to $1,900.
 - **Should the most you could bear include the policy's price?** It doesn't, so a limit of $2,315 admits Heron Classic, though with its price you'd be $2,391 down.
-- **Should a dropped policy list its excluded activities at a stop whose country it excludes too?** It names only the country, so changing that may not bring it back.
 - **Should Escape ask before it closes a half-filled form?** It acts as Cancel, and Undo can't bring the typing back.
 - **Should a form be able to add back an entry that another tab has removed?** It can, and a belonging then comes back outside the mishaps that it was in.
 
@@ -34,7 +33,7 @@ These are proved for any plan and any policy, in site/src/rules/:
 - **A policy pays just what it owes, and no less.** For baggage, medical and disruption, that's what is left after every step in order, the deductible included. due.stet defines it (settlement.stet, comparison.stet).
 - **Every cut is made under one of the policy's own clauses,** and to a thing that the clause applies to (line.stet, settlement.stet).
 - **A policy that misses even one day, place or activity of the trip is dropped, and every other is quoted.** None is both, and none is listed twice (cover.stet, comparison.stet).
-- **The days listed as missed are just the days without cover,** each under a reason that's true of it (trip.stet, cover.stet, comparison.stet).
+- **The days listed as missed are just the days without cover,** each under every reason that's true of it, and no other (trip.stet, cover.stet, comparison.stet).
 - **A quoted policy is on the shortlist just when no mishap would lose you more than you could bear.** Its price is the policy's price for this trip, and the list is in order of price, so the first is the cheapest you could bear. If the list is empty, the "nearest" has the smallest worst loss (policy.stet, comparison.stet).
 - **The finalists are your picks that are on the shortlist,** or its first three when those stand in. Ticking one changes no other box, and keeps the picks that the filter is hiding (finalists.stet).
 - **"The biggest baggage limit" is the biggest of the quoted policies'.** It's set against the mishap whose belongings cost the most, and the cost and the payout are for the same things (headline.stet, policy.stet).
@@ -50,7 +49,7 @@ These are only tested:
 
 - How much of a loss is put down to each step. That's compared with a plain model, on generated terms and on the catalog's, and with claims worked out by hand.
 - That the rows and columns of the line-by-line table add up.
-- That a dropped policy is given each of its reasons, apart from activities in a country that it excludes, and that the nearest misses come first.
+- That a stop's country is listed before its activities, and that the nearest misses come first.
 - That the activities and dates that you type are the ones that reach the plan.
 - That the page shows what the rules work out, which is read back for generated plans and for the example.
 - Everything else that the page draws, saves or undoes, including edits in two tabs at once or in a tab that was asleep. That the plan outlasts a killed browser was tried by hand.

@@ -106,6 +106,23 @@ spec fn are_explained(gaps: [Gap], cover: Cover, trip: Trip) -> Bool {
   }
 }
 
+spec fn gives_calendar_reasons(gaps: [Gap], cover: Cover, trip: Trip) -> Bool {
+  every day: Int {
+    (if is_true_of(:too_long, day, cover, trip) { is_given(gaps, :too_long, day) })
+      and if is_true_of(:out_of_season, day, cover, trip) { is_given(gaps, :out_of_season, day) }
+  }
+}
+
+spec fn gives_objections(gaps: [Gap], cover: Cover, trip: Trip, position: Int) -> Bool {
+  every reason: Reason {
+    every day: Int {
+      if is_at(trip, position, day) and is_objection(reason, cover, trip.stops[position]) {
+        is_given(gaps, reason, day)
+      }
+    }
+  }
+}
+
 pub fn Cover.gaps(self, trip: Trip) -> List<Gap> {
   claim result.is_empty() == covers_whole_trip(self, trip)
   claim are_the_gaps(result, self, trip)
@@ -122,6 +139,9 @@ pub fn Cover.gaps(self, trip: Trip) -> List<Gap> {
           or any i in 0..position { is_at(trip, i, day) and not covers_stop(self, trip.stops[i]) })
     }
 
+    invariant gives_calendar_reasons(gaps, self, trip)
+    invariant every i in 0..position { gives_objections(gaps, self, trip, i) }
+
     days = trip.days_at(position)
     gaps += @objections_to(stop).map(reason => Gap { reason, days })
   }
@@ -131,7 +151,7 @@ pub fn Cover.gaps(self, trip: Trip) -> List<Gap> {
 
 fn Cover.calendar_gaps(self, trip: Trip) -> List<Gap> {
   claim result.is_empty() == covers_every_day(self, trip)
-  claim are_explained(result, self, trip)
+  claim are_explained(result, self, trip) and gives_calendar_reasons(result, self, trip)
   claim every day: Int { is_in_a_gap(result, day) == is_off_calendar(self, trip, day) }
 
   var late_days = List<Int>(), closed_days = List<Int>()
@@ -154,16 +174,17 @@ fn Cover.calendar_gaps(self, trip: Trip) -> List<Gap> {
   gaps
 }
 
-// If the place itself isn't covered, what she does there is beside the point.
+// The place comes first, and then the activities in her own order.
 fn Cover.objections_to(self, stop: Stop) -> List<Reason> {
   claim result.is_empty() == covers_stop(self, stop)
   claim every reason: Reason { result.has(reason) == is_objection(reason, self, stop) }
 
+  var reasons = List<Reason>()
   if not @regions.has(stop.place.region) or @except_places.has(stop.place) {
-    return [:place(stop.place)]
+    reasons.push(:place(stop.place))
   }
 
-  stop.activities.filter(it => not @activities.has(it)).map(it => Reason.activity(it))
+  reasons + stop.activities.filter(it => not @activities.has(it)).map(it => Reason.activity(it))
 }
 
 fn Allowed.has(self, activity: Activity) -> Bool {

@@ -65,5 +65,6 @@ test "every reason is given when a stop is late, out of season and not covered" 
     Gap { reason: :out_of_season, days: [5, 6] },
     Gap { reason: :activity(:diving), days: [0, 1, 2] },
     Gap { reason: :place(:peru), days: [2, 3, 4, 5, 6] },
+    Gap { reason: :activity(:diving), days: [2, 3, 4, 5, 6] },
   ]
 }
