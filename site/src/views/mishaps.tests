@@ -102,3 +102,23 @@ test "each idea starts with the belongings and bills that suit it" {
     tab.click("Cancel")
   }
 }
+
+test "Escape asks before it throws away a half-filled mishap" {
+  tab = open_mishaps()
+  start(tab, "Something else")
+  tab.type("Name", "Bike crash")
+  tab.click("Phone")
+  tab.press("escape")
+  tab.click("Keep editing")
+  expect tab.value("Name") == "Bike crash" and tab.is_checked("Phone")
+
+  tab.press("escape")
+  tab.click("Discard")
+  expect tab.count(css("dialog")) == 0
+  expect tab.texts(css(".entries b")) == ["Daypack snatched", "Suitcase lost", "Ski crash"]
+
+  tab.click("Belongings")
+  tab.click("Edit Camera")
+  tab.press("escape")
+  expect tab.count(css("dialog")) == 0
+}
