@@ -1,0 +1,85 @@
+import test_tabs { BrowserTab, browser_only, css, open_tab, role }
+
+with test_tabs
+
+type Form = new_belonging | old_belonging | new_mishap | old_mishap
+
+fn open_form(tab: BrowserTab, form: Form) {
+  tab.click(if form is :new_belonging | :old_belonging { "Belongings" } else { "Mishaps" })
+  match form {
+    :new_belonging => tab.click("Add a belonging")
+    :old_belonging => tab.click("Edit Camera")
+    :new_mishap => for item in ["Add a mishap", "Grounded by a storm"] { tab.click(item) }
+    :old_mishap => tab.click("Edit Ski crash")
+  }
+}
+
+// Something to type in each field, including text that couldn't be saved.
+fn entries_for(form: Form) -> List<(Text, Text)> {
+  cost = "Cost to replace, in dollars"
+  age = "Age in whole years"
+  if form is :new_belonging | :old_belonging {
+    [("Name", "Hat"), ("Category", "cash"), (cost, "20"), (cost, "lots"), (age, "7"), (age, "3.5")]
+  } else {
+    [
+      ("Name", ""), ("What happened", "strike"), ("Kind of bill 1", "bookings"),
+      ("Amount of bill 2", "20"), ("Amount of bill 2", "lots"),
+    ]
+  }
+}
+
+fn decline_escape(tab: BrowserTab) {
+  tab.press("escape")
+  tab.click("Keep editing")
+}
+
+test "Escape asks if any one field is changed, and not once it's changed back" {
+  set_time_limit(2m)
+  form = each(Form.all)
+  tab = open_tab("/")
+  for (field, text) in entries_for(form) {
+    open_form(tab, form)
+    before = tab.value(field)
+    tab.type(field, text)
+    decline_escape(tab)
+    expect tab.value(field) == text
+    tab.type(field, before)
+    tab.press("escape")
+    expect tab.count(css("dialog")) == 0
+  }
+}
+
+test "Escape asks if a tick or a bill is added or removed, and Cancel doesn't" {
+  tab = open_tab("/")
+  open_form(tab, each(Form.new_mishap, :old_mishap))
+  tab.click(each("Phone", "Add a bill", "Remove bill 1"))
+  changed = tab.screen()
+  decline_escape(tab)
+  expect tab.screen() == changed
+  tab.click("Cancel")
+  expect tab.count(css("dialog")) == 0 and tab.is_disabled("Undo")
+}
+
+test "a belonging that's unticked and ticked again is no change" {
+  tab = open_tab("/")
+  for target in ["Mishaps", "Edit Daypack snatched", "Camera", "Camera"] { tab.click(target) }
+  tab.press("escape")
+  expect tab.count(css("dialog")) == 0
+}
+
+// A browser lets a page refuse only so many presses of Escape in a row.
+test "the form outlasts any number of presses of Escape" {
+  browser_only()
+  tab = open_tab("/")
+  open_form(tab, each(Form.old_belonging, :old_mishap))
+  tab.type("Name", "Changed")
+  for _ in 0..3 {
+    tab.press("escape")
+    expect tab.is_visible("Keep editing")
+    tab.press("escape")
+    expect tab.count(css("dialog:modal")) == 1 and tab.value("Name") == "Changed"
+  }
+
+  tab.click("Save")
+  expect tab.texts(css(".entries b")).has("Changed")
+}
