@@ -21,7 +21,6 @@ The brief doesn't settle these, and each can mislead or cost a traveler somethin
 
 - **Should a deductible come before the caps?** It comes after, so a policy with a deductible never pays its full limit. For the example's daypack, Heron Classic pays $1,800, and taking it first could pay up to $1,900.
 - **Should the most you could bear include the policy's price?** It doesn't, so a limit of $2,315 admits Heron Classic, though with its price you'd be $2,391 down.
-- **Should Escape ask before it closes a half-filled form?** It acts as Cancel, and Undo can't bring the typing back.
 - **Should a form be able to add back an entry that another tab has removed?** It can, and a belonging then comes back outside the mishaps that it was in.
 
 ## The rules it keeps
@@ -69,6 +68,7 @@ These are only tested:
 - An activity of your own keeps your spelling, and a stop has it once, whatever the capitals. Click it to correct it. Only Kestrel Adventure and Condor Complete cover it.
 - A date that's impossible or out of range leaves the departure as it was.
 - If another tab has changed an entry while its form was open, Save asks which version to keep. The browser asks before you leave the page with a form open.
+- Escape asks before it closes a form whose fields differ from how it opened. Cancel doesn't ask.
 - If the saved plan can't be read, the page says so and shows the example. Your next change takes its place, and the old text stays in the browser's storage.
 - A killed browser can lose the last minute's changes to the filter and the finalists, but keeps the plan.
 - Money is in US dollars. One thing can cost up to $1,000,000 and be up to 99 years old, a stop lasts up to 365 nights, and a trip starts in the years 2000 to 2999.

@@ -1,13 +1,14 @@
 // The list of what she's taking, and the form for one thing on it.
 import icons { Icon }
 import unicode
-import widgets/dialog { AlertDialog }
 import ../planner
 import ../rules/categories { Category }
-import ../rules/money { Cost, Usd, brief, cost_range }
+import ../rules/money { brief, cost_range }
 import ../rules/plan { Belonging }
-import ../rules/terms { Age }
-import ./forms { AskBeforeLeaving, ChangedElsewhere }
+import ../rules/terms { max_age }
+import ../rules/typed { read_age }
+import ./amounts { cost_in }
+import ./forms { ChangedElsewhere, FormDialog }
 import ./pictures { CategoryIcon }
 
 pub view Belongings() {
@@ -61,59 +62,60 @@ view BelongingRow(belonging: Belonging, on.open) {
   </li>
 }
 
-// It's an AlertDialog so that a stray click outside doesn't throw away a half-filled form.
+// What's in the form's fields, as she typed it.
+data Fields { name: Text = "", category: Category = :electronics, cost: Text = "", age: Text = "" }
+
+fn fields_for(original: Belonging?) -> Fields {
+  thing = original else return Fields {}
+  Fields { name: thing.name, category: thing.category, cost: "{thing.cost}", age: "{thing.age}" }
+}
+
 view BelongingForm(original: Belonging?, on.close) {
-  var name: Text = original?.name else ""
-  var category: Category = original?.category else :electronics
-  var cost: Usd? = original?.cost
-  var age: Age? = original?.age
+  var fields = fields_for(original)
   var problem: Text? = none
   var is_outdated = false
   var may_replace = false
   live title = if original is none { "Add a belonging" } else { "Edit a belonging" }
+  live is_changed = @fields != fields_for(original)
 
   fn save() {
-    trimmed: Text = unicode.trim(@name)
-    if trimmed.is_empty() {
-      @problem = "Give it a name."
-    } else if @cost is some(typed) and Cost.of(typed) is some(price) {
-      id = original?.id else planner.new_id()
-      belonging = Belonging {
-        id,
-        name: trimmed,
-        category: @category,
-        cost: price,
-        age: @age else 0,
-      }
+    name: Text = unicode.trim(@fields.name)
+    if name.is_empty() { return refuse("Give it a name.") }
+    cost =
+      cost_in(@fields.cost) else return refuse("Say what it would cost to replace, {cost_range}.")
+    age = read_age(@fields.age) else return refuse("Enter from 0 to {max_age} whole years.")
+    id = original?.id else planner.new_id()
+    belonging = Belonging { id, name, category: @fields.category, cost, age }
 
-      @problem = none
-      newest = planner.plan.belongings.first_where(it => it.id == id)
-      seen = if @may_replace { newest } else { original }
-      @is_outdated = not planner.change(plan => plan.save_belonging(belonging, seen))
-      if not @is_outdated { on.close() }
-    } else {
-      @problem = "Say what it would cost to replace, {cost_range}."
-    }
+    @problem = none
+    newest = planner.plan.belongings.first_where(it => it.id == id)
+    seen = if @may_replace { newest } else { original }
+    @is_outdated = not planner.change(plan => plan.save_belonging(belonging, seen))
+    if not @is_outdated { on.close() }
   }
 
-  <AlertDialog aria-label={@title} on.close={on.close()}>
+  fn refuse(message: Str) { @problem = message }
+
+  <FormDialog is_changed={@is_changed} aria-label={@title} on.close={on.close()}>
     <form on.submit={save()}>
       <h2>{@title}</h2>
       <label>
-        "Name" <input autofocus maxlength="40" placeholder="Headphones" value={edit @name}/>
+        "Name" <input autofocus maxlength="40" placeholder="Headphones" value={edit @fields.name}/>
       </label>
       <label>
         "Category"
-        <select value={edit @category}>
+        <select value={edit @fields.category}>
           for choice in Category.all if choice.section == :baggage {
             <option value={choice.name}>{choice.label}</option>
           }
         </select>
       </label>
       <div class="pair">
-        <label>"Cost to replace, in dollars" <input inputmode="decimal" value={edit @cost}/></label>
         <label>
-          "Age in whole years" <input inputmode="numeric" placeholder="0" value={edit @age}/>
+          "Cost to replace, in dollars" <input inputmode="decimal" value={edit @fields.cost}/>
+        </label>
+        <label>
+          "Age in whole years" <input inputmode="numeric" placeholder="0" value={edit @fields.age}/>
         </label>
       </div>
       if @problem is some(message) { <p class="alert danger" role="alert">{message}</p> }
@@ -123,6 +125,5 @@ view BelongingForm(original: Belonging?, on.close) {
         <button class="primary">"Save"</button>
       </footer>
     </form>
-    <AskBeforeLeaving/>
-  </AlertDialog>
+  </FormDialog>
 }

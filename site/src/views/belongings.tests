@@ -1,4 +1,4 @@
-import test_tabs { BrowserTab, css, role }
+import test_tabs { BrowserTab, css, open_blank_tab, role }
 import ../helpers { open_example }
 
 with test_tabs
@@ -65,4 +65,23 @@ test "a removed belonging leaves its mishaps" {
   tab = open_belongings()
   tab.click("Remove Laptop")
   expect tab.texts(css("#shortlist .loss"))[1] == "$376"
+}
+
+test "cents can follow a comma on a device that writes them so" {
+  tab = open_blank_tab()
+  language = each("de", "en-US")
+  tab.set_language(language)
+  tab.visit("/")
+  for target in ["Belongings", "Edit Camera"] { tab.click(target) }
+  tab.type("Cost to replace, in dollars", "12,50")
+  tab.click("Save")
+  expect tab.texts(css(".entries .number"))[0] == if language == "de" { "$12.50" } else { "$1,800" }
+}
+
+test "an age that makes no sense gets a sentence" {
+  tab = open_belongings()
+  tab.click("Edit Phone")
+  tab.type("Age in whole years", each("3.5", "-1", "100"))
+  tab.click("Save")
+  expect tab.is_visible("Enter from 0 to 99 whole years.")
 }

@@ -1,24 +1,24 @@
 // The form in which she assembles a mishap from her belongings and some bills.
 import icons { Icon }
 import unicode
-import widgets/dialog { AlertDialog }
 import ../planner
 import ../rules/categories { Category }
-import ../rules/money { Cost, Usd, brief, cost_range }
+import ../rules/money { brief, cost_range }
 import ../rules/plan { Bill, Mishap }
 import ../rules/terms { Cause }
-import ./forms { AskBeforeLeaving, ChangedElsewhere }
+import ./amounts { cost_in }
+import ./forms { ChangedElsewhere, FormDialog }
 
 // A row of the form, whose amount may still be blank or out of range.
-data BillDraft { key id: Int, category: Category, cost: Usd? }
+data BillDraft { key id: Int, category: Category, cost: Text }
 
-fn BillDraft.finished(self) -> Bill? { Bill { category: @category, cost: try Cost.of(try @cost) } }
+fn BillDraft.finished(self) -> Bill? { Bill { category: @category, cost: try cost_in(@cost) } }
 
 fn drafts_of(bills: [Bill]) -> List<BillDraft> {
   List.filled_by(bills.size, i => BillDraft {
     id: i,
     category: bills[i].category,
-    cost: bills[i].cost,
+    cost: "{bills[i].cost}",
   })
 }
 
@@ -40,6 +40,11 @@ pub view MishapForm(original: Mishap, on.close) {
     belonging_ids: @belonging_ids,
     bills: @bills.filter_map(bill => bill.finished()),
   }
+
+  live is_changed = @title != original.title
+    or @cause != original.cause
+    or @belonging_ids.sorted() != original.belonging_ids.sorted()
+    or @bills != drafts_of(original.bills)
 
   live cost = planner.plan.cost_of(@mishap)
   live problem: Text? = if @mishap.title.is_empty() {
@@ -66,7 +71,12 @@ pub view MishapForm(original: Mishap, on.close) {
     if not @is_outdated { on.close() }
   }
 
-  <AlertDialog class="wide-form" aria-label={@heading} on.close={on.close()}>
+  <FormDialog
+    is_changed={@is_changed}
+    class="wide-form"
+    aria-label={@heading}
+    on.close={on.close()}
+  >
     <form on.submit={save()}>
       <h2>{@heading}</h2>
       <div class="pair">
@@ -90,8 +100,7 @@ pub view MishapForm(original: Mishap, on.close) {
         <button class="primary">"Save"</button>
       </footer>
     </form>
-    <AskBeforeLeaving/>
-  </AlertDialog>
+  </FormDialog>
 }
 
 view LostBelongings(edit ids: List<Int>) {
@@ -123,7 +132,7 @@ view LostBelongings(edit ids: List<Int>) {
 view Bills(edit bills: List<BillDraft>) {
   fn add_bill() {
     id = (@bills.map(bill => bill.id).max() else 0) + 1
-    @bills.push(BillDraft { id, category: :hospital, cost: none })
+    @bills.push(BillDraft { id, category: :hospital, cost: "" })
     Window.focus("bill-{id}")
   }
 

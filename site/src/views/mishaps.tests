@@ -73,6 +73,7 @@ test "removing a bill keeps the others, and only Save changes the plan" {
   tab.click("Edit Ski crash")
   tab.click("Remove bill 1")
   tab.press("escape")
+  tab.click("Discard")
   expect tab.texts(css(".entries .number"))[2] == "$12,500"
 
   tab.click("Edit Ski crash")
