@@ -1,4 +1,4 @@
-import test_tabs { css }
+import test_tabs { css, role }
 import ../helpers { enter, open_example, shortlisted }
 
 with test_tabs
@@ -63,4 +63,15 @@ test "a row has the policy's price, and a dot for a mishap that isn't its worst"
   expect tab.attribute(css("{swift} .dot", text: "3"), "style") == "left: 38.75%;"
   expect tab.texts(css(".legend .dot")) == ["1", "2", "3"]
   expect tab.has_text(css(".legend li:last-child"), "Ski crash")
+}
+
+test "the limit can have a dollar sign, and one that's refused gets a sentence" {
+  tab = open_example()
+  enter(tab, field, "$1,000")
+  expect shortlisted(tab) == ["Tern Pole to Pole", "Condor Complete"]
+  expect tab.value(field) == "1,000" and tab.texts(css("#bearable .input span")) == ["$"]
+
+  enter(tab, field, "-5")
+  expect tab.texts(role(:alert)) == ["Enter an amount of $0 or more, such as 2,500 or 99.50."]
+  expect shortlisted(tab) == ["Tern Pole to Pole", "Condor Complete"]
 }
