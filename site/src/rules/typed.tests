@@ -1,3 +1,11 @@
+import ./money { brief, exact }
+
+test "any amount reads back from how the page writes it" (amount: Amount) {
+  for written in [brief(amount), exact(amount), "{amount}", "${amount}", " $ {amount} "] {
+    expect read_amount(written, each(".", ",")) == amount
+  }
+}
+
 test "an amount may have commas, cents and the digits of any script" {
   for (typed, amount) in [
     ("0", Usd.units(0)), (" 5 ", 5), ("5.", 5), (".5", 0.5), ("1,234.50", 1234.5),
