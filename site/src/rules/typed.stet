@@ -6,7 +6,8 @@ import ./terms { Age }
 // Her cents may follow a period, or the decimal mark of her device, whose keypad may have no
 // period.
 pub fn read_amount(typed: Str, decimal_mark: Str) -> Amount? {
-  figures = with_ascii_digits(typed)
+  trimmed = unicode.trim(typed)
+  figures = with_ascii_digits(trimmed.strip_prefix("$") else trimmed)
   (whole, cents) = match figures.cut_text(decimal_mark) {
     (before, some(after)) if after.size <= 2 => (before, some(after))
     else => figures.cut('.')

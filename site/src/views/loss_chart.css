@@ -6,7 +6,13 @@ header {
   gap: 0 1rem;
 }
 
-header hgroup { flex: 1 1 20rem }
+header hgroup { flex: 1 1 20rem; display: grid }
+
+/* A refusal takes the place of the longer text, so that nothing moves as she leaves the field. */
+header .about, header .refusal { grid-area: 2 / 1; margin-block: 0.25rem 0 }
+header .about:has(+ .refusal) { visibility: hidden }
+header .refusal { color: var(--lost-text); font-weight: 600 }
+
 header .input { width: 9rem; font-size: 1.125rem; font-weight: 700 }
 ul { margin: 0; padding: 0; list-style: none }
 li { margin: 0 }

@@ -5,25 +5,12 @@ import ../planner
 import ../rules/comparison { Quote }
 import ../rules/money { Amount, brief }
 import ../rules/scale
+import ./amounts { amount_in }
 import ./policy_sheet { PolicyName }
 
 pub view LossChart() {
   <section id="bearable" class="sheet">
-    <header>
-      <hgroup>
-        <h2>"How much could you bear to lose?"</h2>
-        <p>"Each dot is your own loss in one mishap. Any policy that crosses your line is out."</p>
-      </hgroup>
-      <div class="input">
-        <span>"$"</span>
-        <input
-          inputmode="decimal"
-          aria-label="Most you could lose, in dollars"
-          value={choices.bearable}
-          on.change={choices.set_bearable(value)}
-        />
-      </div>
-    </header>
+    <Header/>
     <div class="chart">
       <Slider/>
       <ul>
@@ -37,6 +24,43 @@ pub view LossChart() {
       }
     </ul>
   </section>
+}
+
+view Header() {
+  var is_refused = false
+
+  task follow_slider {
+    restart on choices.bearable
+
+    @is_refused = false
+  }
+
+  fn enter(text: Str) {
+    entered = amount_in(text)
+    @is_refused = entered is none
+    if entered is some(amount) { choices.set_bearable(amount) }
+  }
+
+  <header>
+    <hgroup>
+      <h2>"How much could you bear to lose?"</h2>
+      <p class="about">
+        "Each dot is your own loss in one mishap. Any policy that crosses your line is out."
+      </p>
+      if @is_refused {
+        <p class="refusal" role="alert">"Enter an amount of $0 or more, such as 2,500 or 99.50."</p>
+      }
+    </hgroup>
+    <div class="input">
+      <span>"$"</span>
+      <input
+        inputmode="decimal"
+        aria-label="Most you could lose, in dollars"
+        value={money.without_sign(choices.bearable)}
+        on.change={enter(value)}
+      />
+    </div>
+  </header>
 }
 
 view Slider() {

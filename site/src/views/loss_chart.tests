@@ -28,7 +28,7 @@ test "dots, bars and the line are where the axis says" {
 test "the slider and the field move together, and filter the shortlist" {
   tab = open_example()
   tab.type("Most you could lose", "30")
-  expect tab.value(field) == "1000.00"
+  expect tab.value(field) == "1,000"
   expect shortlisted(tab) == ["Tern Pole to Pole", "Condor Complete"]
 
   enter(tab, field, "1,450")
@@ -74,4 +74,26 @@ test "the limit can have a dollar sign, and one that's refused gets a sentence" 
   enter(tab, field, "-5")
   expect tab.texts(role(:alert)) == ["Enter an amount of $0 or more, such as 2,500 or 99.50."]
   expect shortlisted(tab) == ["Tern Pole to Pole", "Condor Complete"]
+}
+
+test "the limit is shown with cents only when it has some" {
+  tab = open_example()
+  expect tab.value(field) == "2,500"
+  for (typed, shown) in [("2500.00", "2,500"), ("1234.5", "1,234.50"), ("0", "0")] {
+    enter(tab, field, typed)
+    expect tab.value(field) == shown
+  }
+}
+
+test "a refusal moves nothing, and goes once she sets a limit" {
+  tab = open_example()
+  tab.resize(each(390, 1280), 800)
+  before = tab.bounding_box(css("#bearable")).height
+  for (control, text) in [(field, "2500"), ("Most you could lose", "30")] {
+    enter(tab, field, "plenty")
+    expect tab.count(role(:alert)) == 1 and tab.value(field) == "2,500"
+    expect tab.bounding_box(css("#bearable")).height == before
+    enter(tab, control, text)
+    expect tab.count(role(:alert)) == 0
+  }
 }
