@@ -97,3 +97,15 @@ test "a refusal moves nothing, and goes once she sets a limit" {
     expect tab.count(role(:alert)) == 0
   }
 }
+
+test "a ruled-out policy's losses can be read by keyboard alone" {
+  tab = open_example()
+  tab.focus(css(".chart button", text: "Albatross Platinum"))
+  for key in ["tab", "enter"] { tab.press(key) }
+  expect tab.texts(css(".losses :is(.title, dd)"))
+    == ["Daypack snatched", "$3,565", "Suitcase lost", "$2,178", "Ski crash", "$1,150"]
+  expect tab.attribute("Most you could lose", "aria-valuetext") == "$2,500"
+
+  tab.press("space")
+  expect tab.count(css(".losses")) == 0
+}
