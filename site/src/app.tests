@@ -1,5 +1,5 @@
 import json
-import test_tabs { css, open_tab }
+import test_tabs { css, open_tab, role }
 import time { Date }
 import ./helpers { shortlisted }
 import ./rules/activities { Activity }
@@ -93,6 +93,14 @@ test "the page shows what the rules work out, for any plan" (
   if (listed.first() else comparison.nearest(quotes)) is some(named) {
     expect tab.texts(css(".answer em")) == [named.policy.name, brief(named.worst_loss())]
   }
+
+  // Each loss is there as plain text, behind a named button, whether or not the policy is out.
+  for quote in quotes {
+    tab.click(role(:button, "Each loss with {quote.policy.name}"))
+  }
+
+  expect tab.texts(css(".losses dd:not([aria-hidden] *)"))
+    == quotes.flat_map(it => it.settlements).map(it => brief(it.own_loss()))
 
   settlements = listed.flat_map(it => it.settlements)
   expect shortlisted(tab) == listed.map(it => it.policy.name)

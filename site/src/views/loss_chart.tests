@@ -1,4 +1,4 @@
-import test_tabs { css, role }
+import test_tabs { css, open_blank_tab, role }
 import ../helpers { enter, open_example, shortlisted }
 
 with test_tabs
@@ -108,4 +108,15 @@ test "a ruled-out policy's losses can be read by keyboard alone" {
 
   tab.press("space")
   expect tab.count(css(".losses")) == 0
+}
+
+test "a tap on a row's button or on its dots shows its losses" {
+  tab = open_blank_tab()
+  tab.add_touch_screen()
+  tab.resize(390, 800)
+  tab.visit("/")
+  button = "Each loss with Sparrow Saver"
+  tab.tap(each(Text(button), css(".chart li:first-child .dot", text: "2")))
+  expect tab.texts(css(".losses dd")) == ["$3,865", "$2,154", "$4,000"]
+  expect tab.attribute(button, "aria-expanded") == "true"
 }
