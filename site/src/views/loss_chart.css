@@ -19,7 +19,7 @@ li { margin: 0 }
 
 .line {
   display: grid;
-  grid-template-columns: 12rem minmax(0, 1fr) 5rem;
+  grid-template-columns: 12rem minmax(0, 1fr) 6.5rem;
   grid-template-areas: "name track most";
   column-gap: 1.25rem;
   align-items: center;
@@ -34,7 +34,18 @@ li { margin: 0 }
 }
 
 .name small, .heads { color: var(--muted-foreground) }
-.most { grid-area: most; text-align: end; font-variant-numeric: tabular-nums }
+
+.most {
+  grid-area: most;
+  display: flex;
+  justify-content: end;
+  align-items: center;
+  gap: 0.125rem;
+  font-variant-numeric: tabular-nums;
+}
+
+.most button { flex: none }
+.most [aria-expanded="true"] :global(svg) { rotate: 180deg }
 .out :is(.name b, .most b) { color: var(--muted-foreground); font-weight: 400 }
 .out .name :global(button) { text-decoration: line-through }
 
@@ -140,6 +151,21 @@ input[type="range"]::-moz-range-thumb {
 .series-4 { background: #3d7a35 }
 .series-5 { background: #56606b }
 
+.losses {
+  grid-column: 1 / -1;
+  display: flex;
+  flex-wrap: wrap;
+  gap: 0.375rem 1.5rem;
+  margin: 0.25rem 0 0.5rem;
+  padding: 0.5rem 0.75rem;
+  border-radius: var(--radius);
+  background: var(--paper);
+}
+
+.losses div, .losses dt { display: flex; align-items: center; gap: 0.375rem }
+.losses dt { color: inherit; font-weight: 400 }
+.losses dd { margin: 0; font-weight: 700; font-variant-numeric: tabular-nums }
+
 .axis {
   grid-area: track;
   position: relative;
@@ -170,6 +196,7 @@ input[type="range"]::-moz-range-thumb {
   }
 
   .heads small { display: none }
+  .losses div { flex-basis: 100%; justify-content: space-between }
   .name { justify-content: start }
   .track { height: 1.875rem; margin-bottom: 0.25rem }
   .axis span:nth-child(even) { display: none }

@@ -1,4 +1,5 @@
 // The filter: a slider for the most she could bear to lose, over a chart of every policy's losses.
+import icons { Icon }
 import locale
 import ../choices
 import ../planner
@@ -80,13 +81,14 @@ view Slider() {
 }
 
 view PolicyRow(quote: Quote) {
+  var is_open = false
   live is_out = not choices.shortlist.any(it => it.policy.name == quote.policy.name)
 
   <li class="line" class.out={@is_out}>
     <span class="name">
       <b><PolicyName policy={quote.policy}/></b><small>{brief(quote.price)}</small>
     </span>
-    <div class="track" aria-hidden="true">
+    <div class="track" role="presentation" aria-hidden="true" on.click={@is_open = not @is_open}>
       <div class="beyond" style.left="{scale.position_of(choices.bearable)}%"></div>
       <div class="reach" style.width="{scale.position_of(quote.worst_loss())}%"></div>
       for i, mishap in planner.plan.mishaps {
@@ -105,8 +107,32 @@ view PolicyRow(quote: Quote) {
         if @is_out { "Out, as you could lose " } else { "You could lose " }
       </span>
       <b>{brief(quote.worst_loss())}</b>
+      <button
+        class="icon ghost small"
+        aria-label="Each loss with {quote.policy.name}"
+        aria-expanded={@is_open}
+        on.click={@is_open = not @is_open}
+      >
+        <Icon name={icons.chevron_down}/>
+      </button>
     </span>
+    if @is_open { <Losses quote={quote}/> }
   </li>
+}
+
+// The dots in words, since only a mouse can reach their tooltips.
+view Losses(quote: Quote) {
+  <dl class="losses">
+    for i, mishap in planner.plan.mishaps {
+      <div>
+        <dt>
+          <span class="dot series-{i % 6}" aria-hidden="true">"{i + 1}"</span>
+          <span class="title">{mishap.title}</span>
+        </dt>
+        <dd>{brief(quote.settlements[i].own_loss())}</dd>
+      </div>
+    }
+  </dl>
 }
 
 view Axis() {
