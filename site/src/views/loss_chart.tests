@@ -120,3 +120,10 @@ test "a tap on a row's button or on its dots shows its losses" {
   expect tab.texts(css(".losses dd")) == ["$3,865", "$2,154", "$4,000"]
   expect tab.attribute(button, "aria-expanded") == "true"
 }
+
+test "Magpie's dots for $667.50 and $651 can both be read" {
+  tab = open_example()
+  tab.resize(each(1280, 390), 800)
+  dots = tab.bounding_boxes(css(".chart li:nth-child(4) .track .dot"))
+  expect not dots[0].overlaps(dots[1])
+}
