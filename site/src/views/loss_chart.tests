@@ -1,5 +1,9 @@
+import json
+import random
 import test_tabs { css, open_blank_tab, role }
 import ../helpers { enter, open_example, shortlisted }
+import ../rules/money { Usd }
+import ../rules/plan { Bill, Mishap, Plan }
 
 with test_tabs
 
@@ -126,4 +130,33 @@ test "Magpie's dots for $667.50 and $651 can both be read" {
   tab.resize(each(1280, 390), 800)
   dots = tab.bounding_boxes(css(".chart li:nth-child(4) .track .dot"))
   expect not dots[0].overlaps(dots[1])
+}
+
+// The chart is at its narrowest on a small phone, and just after each change of layout.
+const widths: List<Int> = [320, 390, 705, 1088, 1280]
+
+test "no dot touches another or leaves its row, for six losses that are equal, close or apart" {
+  set_time_limit(3m)
+  (least, spread) = each((40, 1), (1_000_000, 1), (300, 400), (1, 3000), (1, 60_000))
+  var rng = random.new(spread)
+  tab = open_example()
+  mishaps = List.filled_by(6, i => {
+    bill = Bill { category: :dental, cost: Usd.units((least + rng.below(spread)) * 100) }
+    Mishap { id: 20 + i, title: "Mishap {i}", cause: :accident, bills: [bill] }
+  })
+
+  example = json.decode<Plan>(tab.stored(:unsent, "plan") else "")
+  tab.store(:unsent, "plan", json.encode(Plan { ..example, mishaps }))
+  tab.reload()
+  for width in widths {
+    tab.resize(width, 800)
+    tracks = tab.bounding_boxes(css(".track"))
+    dots = tab.bounding_boxes(css(".track .dot"))
+    expect dots.size == 8 * 6
+    for i, dot in dots {
+      track = tracks[i / 6]
+      expect track.y <= dot.y and dot.y + dot.height <= track.y + track.height
+      expect not dots[..i].any(other => other.overlaps(dot))
+    }
+  }
 }
