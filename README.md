@@ -71,6 +71,7 @@ These are only tested:
 - Escape asks before it closes a form whose fields differ from how it opened. Cancel doesn't ask.
 - If the saved plan can't be read, the page says so and shows the example. Your next change takes its place, and the old text stays in the browser's storage.
 - A killed browser can lose the last minute's changes to the filter and the finalists, but keeps the plan.
+- A button on each row of the chart lists that policy's loss in each mishap, and so does a tap on its dots. Dots that are close are stacked, which makes their row taller.
 - An amount may have a leading dollar sign, commas between its thousands, and up to two decimals, which can follow a comma on a device that writes them so. Anything else is refused with a sentence, and the limit or the entry stays as it was.
 - Money is in US dollars. One thing can cost up to $1,000,000 and be up to 99 years old, a stop lasts up to 365 nights, and a trip starts in the years 2000 to 2999.
 

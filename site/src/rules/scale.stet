@@ -28,6 +28,43 @@ pub fn nearest_notch(amount: Amount) -> Int {
   (position_of(amount) * F64(last_notch) / 100.0).round().to_int_clamped(0, last_notch)
 }
 
+// Dots that are this many notches apart have a tenth of the scale between them, even after
+// rounding. That's more than a dot's width on the narrowest chart.
+const clear_notches = 9
+
+spec fn are_clear(lanes: [Int], notches: [Int]) -> Bool {
+  every later in 0..lanes.size {
+    every earlier in 0..later {
+      lanes[earlier] != lanes[later] or (notches[earlier] - notches[later]).abs() >= clear_notches
+    }
+  }
+}
+
+// A lane for the dot at each notch, counting from 0, so that none hides another.
+pub fn lanes_for(notches: [Int]) -> List<Int> {
+  claim result.size == notches.size and are_clear(result, notches)
+
+  var lanes = List<Int>()
+  for at, notch in notches {
+    invariant lanes.size == at and are_clear(lanes, notches)
+
+    var taken = Set<Int>(), free = 0
+    for i, lane in lanes {
+      invariant every j in 0..i {
+        taken.has(lanes[j]) or (notches[j] - notch).abs() >= clear_notches
+      }
+
+      if (notches[i] - notch).abs() < clear_notches { taken.add(lane) }
+    }
+
+    while taken.has(free) { free += 1 }
+    lanes.push(free)
+  }
+
+  lanes
+}
+
+expect lanes_for([20, 20, 29, 28, 0]) == [0, 1, 0, 2, 0]
 expect amount_at(0) == 0 and amount_at(31) == 1150 and amount_at(last_notch) == 50_000
 expect position_of(0) == 0.0 and position_of(1750) == 43.75 and position_of(2_000_000) == 100.0
 

@@ -19,7 +19,7 @@ li { margin: 0 }
 
 .line {
   display: grid;
-  grid-template-columns: 12rem minmax(0, 1fr) 6.5rem;
+  grid-template-columns: 12rem minmax(0, 1fr) 7rem;
   grid-template-areas: "name track most";
   column-gap: 1.25rem;
   align-items: center;
@@ -96,7 +96,8 @@ input[type="range"]::-moz-range-thumb {
 .track {
   grid-area: track;
   position: relative;
-  height: 2.25rem;
+  --lane-height: 1.375rem;
+  height: calc(var(--lanes) * var(--lane-height) + 0.875rem);
   background: linear-gradient(to right, var(--border) 1px, transparent 0) 0 0 / 12.5% 100%;
 }
 
@@ -135,15 +136,12 @@ input[type="range"]::-moz-range-thumb {
 
 .track .dot {
   position: absolute;
-  top: 50%;
+  top: calc(50% + (var(--lane) - (var(--lanes) - 1) / 2) * var(--lane-height));
   translate: -50% -50%;
   box-shadow: 0 0 0 1.5px var(--card);
   transition: left 0.3s;
 }
 
-/* Neighbors sit a little apart in height, so that equal losses don't hide each other. */
-.track :is(.series-0, .series-3) { margin-top: -5px }
-.track :is(.series-2, .series-5) { margin-top: 5px }
 .series-0 { background: #2f5fa8 }
 .series-1 { background: #8a4a9e }
 .series-2 { background: #8f6a0a }
@@ -198,7 +196,7 @@ input[type="range"]::-moz-range-thumb {
   .heads small { display: none }
   .losses div { flex-basis: 100%; justify-content: space-between }
   .name { justify-content: start }
-  .track { height: 1.875rem; margin-bottom: 0.25rem }
+  .track { height: calc(var(--lanes) * var(--lane-height) + 0.5rem); margin-bottom: 0.25rem }
   .axis span:nth-child(even) { display: none }
   .axis span:last-child { translate: -75% }
 }

@@ -88,20 +88,7 @@ view PolicyRow(quote: Quote) {
     <span class="name">
       <b><PolicyName policy={quote.policy}/></b><small>{brief(quote.price)}</small>
     </span>
-    <div class="track" role="presentation" aria-hidden="true" on.click={@is_open = not @is_open}>
-      <div class="beyond" style.left="{scale.position_of(choices.bearable)}%"></div>
-      <div class="reach" style.width="{scale.position_of(quote.worst_loss())}%"></div>
-      for i, mishap in planner.plan.mishaps {
-        loss = quote.settlements[i].own_loss()
-        <span
-          class="dot series-{i % 6}"
-          style.left="{scale.position_of(loss)}%"
-          data-tip="{mishap.title}: you lose {brief(loss)}"
-        >
-          "{i + 1}"
-        </span>
-      }
-    </div>
+    <Track quote={quote} on.press={@is_open = not @is_open}/>
     <span class="most">
       <span class="sr-only">
         if @is_out { "Out, as you could lose " } else { "You could lose " }
@@ -118,6 +105,32 @@ view PolicyRow(quote: Quote) {
     </span>
     if @is_open { <Losses quote={quote}/> }
   </li>
+}
+
+view Track(quote: Quote, on.press) {
+  live lanes = scale.lanes_for(quote.settlements.map(it => scale.nearest_notch(it.own_loss())))
+
+  <div
+    class="track"
+    role="presentation"
+    aria-hidden="true"
+    style.--lanes="{(@lanes.max() else 0) + 1}"
+    on.click={on.press()}
+  >
+    <div class="beyond" style.left="{scale.position_of(choices.bearable)}%"></div>
+    <div class="reach" style.width="{scale.position_of(quote.worst_loss())}%"></div>
+    for i, mishap in planner.plan.mishaps {
+      loss = quote.settlements[i].own_loss()
+      <span
+        class="dot series-{i % 6}"
+        style.left="{scale.position_of(loss)}%"
+        style.--lane="{@lanes[i]}"
+        data-tip="{mishap.title}: you lose {brief(loss)}"
+      >
+        "{i + 1}"
+      </span>
+    }
+  </div>
 }
 
 // The dots in words, since only a mouse can reach their tooltips.

@@ -23,7 +23,7 @@ test "dots, bars and the line are where the axis says" {
   expect tab.attribute(css("{sparrow} .dot", text: "3"), "data-tip") == "Ski crash: you lose $4,000"
 
   // $2,500 is the middle mark of nine, and $4,000 is three fifths of the way to the next.
-  expect tab.attribute(css("{sparrow} .dot", text: "3"), "style") == "left: 57.5%;"
+  expect tab.attribute(css("{sparrow} .dot", text: "3"), "style") == "left: 57.5%; --lane: 2;"
   expect tab.attribute(css("{sparrow} .reach"), "style") == "width: 57.5%;"
   expect tab.attribute(css("{sparrow} .beyond"), "style") == "left: 50%;"
   expect tab.attribute(css(".axis span", text: "$2.5k"), "style") == "left: 50%;"
@@ -64,7 +64,7 @@ test "a row has the policy's price, and a dot for a mishap that isn't its worst"
   expect tab.texts(css("{swift} .name small")) == ["$54"]
 
   // The crash leaves her $1,150, which is a tenth of the way from the fourth mark to the fifth.
-  expect tab.attribute(css("{swift} .dot", text: "3"), "style") == "left: 38.75%;"
+  expect tab.attribute(css("{swift} .dot", text: "3"), "style") == "left: 38.75%; --lane: 0;"
   expect tab.texts(css(".legend .dot")) == ["1", "2", "3"]
   expect tab.has_text(css(".legend li:last-child"), "Ski crash")
 }
