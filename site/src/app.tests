@@ -1,7 +1,7 @@
 import json
-import test_tabs { css, open_tab, role }
+import test_tabs { BrowserTab, css, open_tab, role }
 import time { Date }
-import ./helpers { shortlisted }
+import ./helpers { enter, shortlisted }
 import ./rules/activities { Activity }
 import ./rules/catalog { policies }
 import ./rules/categories { Category }
@@ -30,6 +30,29 @@ test "the page fits a phone" {
   tab.click("Mishaps")
   tab.click("Edit Ski crash")
   expect not tab.overflows_horizontally(css("dialog"))
+}
+
+const long_name = "W".repeat(40)
+
+fn open_with_long_names(width: Int) -> BrowserTab {
+  tab = open_tab("/")
+  tab.resize(width, 800)
+  enter(tab, "Activities at stop 1", long_name)
+  for (part, entry) in [("Belongings", "Edit Camera"), ("Mishaps", "Edit Daypack snatched")] {
+    tab.click(part)
+    tab.click(entry)
+    enter(tab, "Name", long_name)
+  }
+
+  tab
+}
+
+test "names of 40 W's don't push the summary off a phone's screen" {
+  set_time_limit(120s)
+  tab = open_with_long_names(390)
+  expect tab.has_text(css(".verdict"), long_name)
+  expect not tab.overflows_horizontally(css("html"))
+  expect not tab.overflows_horizontally(css(".verdict, .verdict p"))
 }
 
 // These are sized so that a trip is covered by some of the policies, and not by all.
