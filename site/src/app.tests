@@ -55,6 +55,35 @@ test "names of 40 W's don't push the summary off a phone's screen" {
   expect not tab.overflows_horizontally(css(".verdict, .verdict p"))
 }
 
+// Nothing may spill, be cut off or need scrolling to, apart from a row of tabs, which scrolls.
+fn expect_fit(tab: BrowserTab) {
+  for box in [
+    "html", ".verdict", ".sheet", ".stop", ".chip", ".chip *", ".entry", ".losses", ".legend",
+    ".cards > li", "dialog", ".things label", "td", "th",
+  ] {
+    if tab.count(css(box)) == 0 { continue }
+    expect (box, tab.overflows_horizontally(css(box))) == (box, false)
+  }
+
+  row = tab.bounding_box(css("#line-by-line [role=tablist]"))
+  expect tab.bounding_boxes(css("#line-by-line [role=tab]")).all(it => it.width <= row.width)
+}
+
+test "long names fit wherever they're shown" {
+  set_time_limit(3m)
+  tab = open_with_long_names(each(320, 390, 1280))
+  for target in [
+    "Each loss with Condor Complete",
+    "Trip",
+    "Belongings",
+    "Mishaps",
+    "Edit {long_name}",
+  ] {
+    tab.click(target)
+    expect_fit(tab)
+  }
+}
+
 // These are sized so that a trip is covered by some of the policies, and not by all.
 type Month = Int where 1 <= it <= 12
 type Stay = Int where 0 <= it <= 20
