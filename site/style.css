@@ -18,6 +18,7 @@ html, body { background: var(--paper) }
 h2 { font: 700 1.5rem/1.25 var(--font-heading) }
 hgroup { margin-block-end: 0.875rem }
 [role="tabpanel"] { padding-block-start: 0.875rem }
+[role="tooltip"] { overflow-wrap: anywhere }
 
 /* Each section of the results is a sheet of paper. */
 .sheet {

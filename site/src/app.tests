@@ -1,5 +1,5 @@
 import json
-import test_tabs { BrowserTab, css, open_tab, role }
+import test_tabs { BrowserTab, css, open_tab, role, wait }
 import time { Date }
 import ./helpers { enter, shortlisted }
 import ./rules/activities { Activity }
@@ -65,6 +65,9 @@ fn expect_fit(tab: BrowserTab) {
     expect (box, tab.overflows_horizontally(css(box))) == (box, false)
   }
 
+  sheet = tab.bounding_box(css("#shortlist"))
+  expect tab.bounding_boxes(css("#shortlist .loss"))
+    .all(it => it.x + it.width <= sheet.x + sheet.width)
   row = tab.bounding_box(css("#line-by-line [role=tablist]"))
   expect tab.bounding_boxes(css("#line-by-line [role=tab]")).all(it => it.width <= row.width)
 }
@@ -72,6 +75,9 @@ fn expect_fit(tab: BrowserTab) {
 test "long names fit wherever they're shown" {
   set_time_limit(3m)
   tab = open_with_long_names(each(320, 390, 1280))
+  tab.hover(css(".chart li:first-child .dot", text: "1"))
+  wait(1s)
+  expect tab.has_text(role(:tooltip), long_name) and not tab.overflows_horizontally(role(:tooltip))
   for target in [
     "Each loss with Condor Complete",
     "Trip",

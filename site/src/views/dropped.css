@@ -26,6 +26,7 @@ li { margin: 0 }
 
 h3 { margin: 0; font-size: 1rem }
 .count { color: var(--lost-text); font-weight: 600 }
+.reasons span { overflow-wrap: anywhere }
 small { color: var(--muted-foreground) }
 
 .strip {

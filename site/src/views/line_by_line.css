@@ -1,3 +1,13 @@
+/* A long name wraps, and leaves part of the next tab in view. */
+.mishap {
+  width: max-content;
+  max-width: min(24rem, 55vw);
+  padding-block: 0.25rem;
+  text-align: start;
+  white-space: normal;
+  overflow-wrap: anywhere;
+}
+
 .summaries {
   display: grid;
   grid-template-columns: repeat(auto-fit, minmax(13rem, 1fr));

@@ -30,7 +30,7 @@ pub view LineByLine() {
       selected={mishap}
       on.select={@chosen_id = value.id}
     >
-      view label(item) { {item.title} }
+      view label(item) { <span class="mishap">{item.title}</span> }
     </tabs.Tabs>
     <tabs.Panel id="mishap">
       if choices.finalists.is_empty() {

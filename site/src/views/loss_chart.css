@@ -122,6 +122,7 @@ input[type="range"]::-moz-range-thumb {
 .out .reach { background: var(--lost) }
 
 .dot {
+  flex: none;
   display: inline-grid;
   place-items: center;
   width: 1.25rem;
@@ -183,6 +184,7 @@ input[type="range"]::-moz-range-thumb {
 }
 
 .legend li { display: flex; align-items: center; gap: 0.375rem }
+.legend li, .losses dt { overflow-wrap: anywhere }
 
 @media (max-width: 44rem) {
   .chart { padding: 0.5rem 0.625rem 0 }

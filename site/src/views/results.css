@@ -33,6 +33,7 @@ footer { font-size: 0.8125rem }
   padding-top: 0.875rem;
   border-top: 1px solid #ffffff2e;
   color: #dce9e7;
+  overflow-wrap: anywhere;
   --primary-text: #ffd58a;
   --muted-foreground: #c3d8d6;
 }

@@ -8,6 +8,7 @@ small { color: var(--muted-foreground); font-size: 0.75rem; font-weight: 400 }
 
 /* A mishap's name can be long, so its column's header wraps. */
 section :global(th) { white-space: normal }
+section :global(th:nth-child(n + 4)) { overflow-wrap: anywhere }
 
 @media (max-width: 40rem) {
   .outcome {
