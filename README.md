@@ -47,6 +47,7 @@ Where the proofs stop:
 These are only tested:
 
 - How much of a loss is put down to each step. That's compared with a plain model, on generated terms and on the catalog's, and with claims worked out by hand.
+- That each country is in its true region, against a second list in places.tests, and that only Kestrel Adventure and Condor Complete cover an activity of your own.
 - That the rows and columns of the line-by-line table add up.
 - That a stop's country is listed before its activities, and that the nearest misses come first.
 - That the activities and dates that you type are the ones that reach the plan.

@@ -53,3 +53,9 @@ test "a policy that excludes the country names the activities that it excludes t
 
   expect dropped_card(tab, "Magpie Gadget") == ["Misses 8 of 8 days", trekking, week]
 }
+
+test "a policy for Europe isn't offered for Egypt" {
+  tab = open_week_in("Egypt")
+  expect tab.texts(css("#dropped :is(h3, .count, .reasons span)"))
+    == ["Stork Europe", "Misses 8 of 8 days", "Egypt isn't covered"]
+}
