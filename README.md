@@ -15,13 +15,12 @@ A policy's name opens its small print. Policies that miss part of the trip are l
     stet prove          # proves the claims
     stet release        # writes the site to site/dist
 
-## Questions for the owner
+## Settled by the owner
 
-The brief doesn't settle these, and each can mislead or cost a traveler something.
-
-- **Should a deductible come before the caps?** It comes after, so a policy with a deductible never pays its full limit. For the example's daypack, Heron Classic pays $1,800, and taking it first could pay up to $1,900.
-- **Should the most you could bear include the policy's price?** It doesn't, so a limit of $2,315 admits Heron Classic, though with its price you'd be $2,391 down.
-- **Should a form be able to add back an entry that another tab has removed?** It can, and a belonging then comes back outside the mishaps that it was in.
+- The deductible comes after the caps, once for each section, so a policy that has one never pays its full limit. Each policy's small print gives that order.
+- The most you could bear to lose leaves out the policy's price.
+- Saving a form adds back an entry that another tab has removed, and a belonging then comes back outside its mishaps.
+- A killed browser may lose the last minute's changes to the filter and the finalists, but keeps the plan. A reload loses nights that were typed but not entered.
 
 ## The rules it keeps
 
@@ -56,12 +55,12 @@ These are only tested:
 
 ## Where the brief was silent
 
-- A claim goes through exclusions, depreciation, item caps, category caps, shared caps, headline limits and deductibles, in that order. So a deductible comes off the capped amount. Some real policies take it first.
+- A claim goes through exclusions, depreciation, item caps, category caps, shared caps, headline limits and deductibles, in that order.
 - Baggage, medical and disruption each have their own deductible, which is taken once for a mishap.
 - Depreciation is by whole years, and a fraction of a cent is rounded in your favor.
 - Things that share a cap or a deductible share its cut in proportion to what each has left.
 - Each mishap is tried by itself, with fresh limits. To see two troubles share a limit, put them in one mishap.
-- The most you could bear to lose is for any one mishap, and doesn't include the policy's price.
+- The most you could bear to lose is for any one mishap.
 - The day you leave and the day you're back both need cover. A day of moving on belongs to both stops.
 - A policy that excludes a place or an activity is dropped. One that excludes a cause or a kind of thing stays, and pays nothing for it.
 - The three cheapest on the shortlist are the finalists until you pick your own, and again whenever none of your picks is on it, unless you unticked the last one yourself.
@@ -71,7 +70,6 @@ These are only tested:
 - If another tab has changed an entry while its form was open, Save asks which version to keep. The browser asks before you leave the page with a form open.
 - Escape asks before it closes a form whose fields differ from how it opened. Cancel doesn't ask.
 - If the saved plan can't be read, the page says so and shows the example. Your next change takes its place, and the old text stays in the browser's storage.
-- A killed browser can lose the last minute's changes to the filter and the finalists, but keeps the plan.
 - A button on each row of the chart lists that policy's loss in each mishap, and so does a tap on its dots. Dots that are close are stacked, which makes their row taller.
 - An amount may have a leading dollar sign, commas between its thousands, and up to two decimals, which can follow a comma on a device that writes them so. Anything else is refused with a sentence, and the limit or the entry stays as it was.
 - Money is in US dollars. One thing can cost up to $1,000,000 and be up to 99 years old, a stop lasts up to 365 nights, and a trip starts in the years 2000 to 2999.

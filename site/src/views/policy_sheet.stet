@@ -36,7 +36,10 @@ pub view PolicySheet() {
     </header>
     <Facts policy={policy}/>
     <h3>"Limits within limits"</h3>
-    <p class="muted">"A payout has to fit inside every box around it."</p>
+    <p class="muted">
+      "A payout has to fit inside every box around it. "
+      "The deductible comes off after the caps, once for each section."
+    </p>
     for section in Section.all {
       <SectionBox small_print={policy.terms} section={section}/>
     }

@@ -1,5 +1,6 @@
 import test_tabs { css }
 import ../helpers { open_example }
+import ../rules/catalog { policies }
 
 with test_tabs
 
@@ -61,4 +62,16 @@ test "the small print says when any activity is covered" {
   tab = open_example()
   tab.click(css(".chart button", text: each("Kestrel Adventure", "Condor Complete")))
   expect tab.texts(css("dialog dd"))[3] == "Any activity, even one that isn't on the list"
+}
+
+test "every policy's small print says when the deductible is taken" {
+  tab = open_example()
+  for policy in policies {
+    tab.click(css(":is(.chart, #dropped) button", text: policy.name))
+    expect tab.has_text(
+      css("dialog"),
+      "The deductible comes off after the caps, once for each section.",
+    )
+    tab.click("Close")
+  }
 }
