@@ -45,9 +45,7 @@ pub fn lanes_for(notches: [Int]) -> List<Int> {
   claim result.size == notches.size and are_clear(result, notches)
 
   var lanes = List<Int>()
-  for at, notch in notches {
-    invariant lanes.size == at and are_clear(lanes, notches)
-
+  for notch in notches {
     var taken = Set<Int>(), free = 0
     for i, lane in lanes {
       invariant every j in 0..i {
