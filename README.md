@@ -30,7 +30,7 @@ These are proved for any plan and any policy, in site/src/rules/:
 - **No payout exceeds a limit that applies to it.** An excluded thing gets nothing, and nothing gets more than its depreciated value or an item cap. Things that share a category cap, a shared cap or a headline limit never get more than that together (settlement.stet).
 - **A policy pays just what it owes, and no less.** For baggage, medical and disruption, that's what is left after every step in order, the deductible included. due.stet defines it (settlement.stet, comparison.stet).
 - **Every cut is made under one of the policy's own clauses,** and to a thing that the clause applies to (line.stet, settlement.stet).
-- **A policy that misses even one day, place or activity of the trip is dropped, and every other is quoted.** None is both, and none is listed twice (cover.stet, comparison.stet).
+- **A policy that misses even one day, place or activity of the trip is dropped, and every other is quoted.** That includes an activity of your own. None is both, and none is listed twice (cover.stet, comparison.stet).
 - **The days listed as missed are just the days without cover,** each under every reason that's true of it, and no other (trip.stet, cover.stet, comparison.stet).
 - **A quoted policy is on the shortlist just when no mishap would lose you more than you could bear.** Its price is the policy's price for this trip, and the list is in order of price, so the first is the cheapest you could bear. If the list is empty, the "nearest" has the smallest worst loss (policy.stet, comparison.stet).
 - **The finalists are your picks that are on the shortlist,** or its first three when those stand in. Ticking one changes no other box, and keeps the picks that the filter is hiding (finalists.stet).
@@ -49,7 +49,8 @@ These are only tested:
 - That each country is in its true region, against a second list in places.tests, and that only Kestrel Adventure and Condor Complete cover an activity of your own.
 - That the rows and columns of the line-by-line table add up.
 - That a stop's country is listed before its activities, and that the nearest misses come first.
-- That the activities and dates that you type are the ones that reach the plan.
+- That the activities, dates and amounts that you type are the ones that reach the plan, and that plans from earlier versions open as they did.
+- That the chart's dots don't overlap, for six mishaps at five widths from 320 to 1,280 pixels, and that long names fit.
 - That the page shows what the rules work out, which is read back for generated plans and for the example.
 - Everything else that the page draws, saves or undoes, including edits in two tabs at once or in a tab that was asleep. That the plan outlasts a killed browser was tried by hand.
 
@@ -65,13 +66,13 @@ These are only tested:
 - A policy that excludes a place or an activity is dropped. One that excludes a cause or a kind of thing stays, and pays nothing for it.
 - The three cheapest on the shortlist are the finalists until you pick your own, and again whenever none of your picks is on it, unless you unticked the last one yourself.
 - An activity that you type is added when you leave the field. Words that fit one listed activity add that one, and words that fit none add an activity of your own, marked as not on the list. Words that fit several, text with no letter and text of over 40 characters get a note instead.
-- An activity of your own keeps your spelling, and a stop has it once, whatever the capitals. Click it to correct it. Only Kestrel Adventure and Condor Complete cover it.
+- An activity of your own keeps your spelling, and a stop has it once, whatever the capitals. Click it to correct it. A comma or a semicolon starts another. Only Kestrel Adventure and Condor Complete cover it.
 - A date that's impossible or out of range leaves the departure as it was.
 - If another tab has changed an entry while its form was open, Save asks which version to keep. The browser asks before you leave the page with a form open.
 - Escape asks before it closes a form whose fields differ from how it opened. Cancel doesn't ask.
 - If the saved plan can't be read, the page says so and shows the example. Your next change takes its place, and the old text stays in the browser's storage.
 - A button on each row of the chart lists that policy's loss in each mishap, and so does a tap on its dots. Dots that are close are stacked, which makes their row taller.
-- An amount may have a leading dollar sign, commas between its thousands, and up to two decimals, which can follow a comma on a device that writes them so. Anything else is refused with a sentence, and the limit or the entry stays as it was.
+- An amount may have a leading dollar sign, commas between its thousands, and up to two decimals, which can follow a comma on a device that writes them so. One that can't be read, or could be read two ways, such as 1.000, is refused with a sentence, and the limit or the entry stays as it was.
 - Money is in US dollars. One thing can cost up to $1,000,000 and be up to 99 years old, a stop lasts up to 365 nights, and a trip starts in the years 2000 to 2999.
 
 ## The code
