@@ -36,7 +36,7 @@ const long_name = "W".repeat(40)
 
 fn open_with_long_names(width: Int) -> BrowserTab {
   tab = open_tab("/")
-  tab.resize(width, 800)
+  tab.resize(width, 2400)  // It's tall so that a hover needn't scroll, which hides tooltips.
   enter(tab, "Activities at stop 1", long_name)
   for (part, entry) in [("Belongings", "Edit Camera"), ("Mishaps", "Edit Daypack snatched")] {
     tab.click(part)
