@@ -1,4 +1,4 @@
-import test_tabs { BrowserTab, browser_only, css, open_tab, role }
+import test_tabs { BrowserTab, css, open_tab, role }
 
 with test_tabs
 
@@ -67,19 +67,21 @@ test "a belonging that's unticked and ticked again is no change" {
   expect tab.count(css("dialog")) == 0
 }
 
-// A browser lets a page refuse only so many presses of Escape in a row.
-test "the form outlasts any number of presses of Escape" {
-  browser_only()
+// A browser lets a page refuse only so many presses of Escape in a row. After that, Chromium sends
+// each one to both dialogs, so the question is asked again. Looking at the layout moves this test
+// there.
+test "the form outlasts any number of presses of Escape, and either answer still works" {
+  set_time_limit(2m)
   tab = open_tab("/")
   open_form(tab, each(Form.old_belonging, :old_mishap))
   tab.type("Name", "Changed")
-  for _ in 0..3 {
-    tab.press("escape")
-    expect tab.is_visible("Keep editing")
-    tab.press("escape")
-    expect tab.count(css("dialog:modal")) == 1 and tab.value("Name") == "Changed"
-  }
+  for _ in 0..2 { tab.press("escape") }
+  expect tab.count(css("dialog:modal")) == 1 and tab.value("Name") == "Changed"
 
-  tab.click("Save")
-  expect tab.texts(css(".entries b")).has("Changed")
+  for _ in 0..5 { tab.press("escape") }
+  expect tab.bounding_boxes(css("dialog:modal")).size == 2
+  answers: List<Text> = each(["Keep editing", "Save"], ["Discard"])
+  for answer in answers { tab.click(answer) }
+  expect tab.count(css("dialog")) == 0
+  expect tab.texts(css(".entries b")).has("Changed") == answers.has("Save")
 }
