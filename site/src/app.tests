@@ -136,7 +136,6 @@ test "the page shows what the rules work out, for any plan" (
   things: Things,
   troubles: Troubles,
   bearable: Price,
-  row: u8,
 ) {
   set_time_limit(5m)
   entered = plan_of(month, stops, things, troubles)
@@ -154,12 +153,12 @@ test "the page shows what the rules work out, for any plan" (
   }
 
   // Each loss is there as plain text, behind a named button, whether or not the policy is out.
-  if not quotes.is_empty() {
-    quote = quotes[Int(row) % quotes.size]
+  for quote in quotes {
     tab.click(role(:button, "Each loss with {quote.policy.name}"))
-    expect tab.texts(css(".losses dd:not([aria-hidden] *)"))
-      == quote.settlements.map(it => brief(it.own_loss()))
   }
+
+  expect tab.texts(css(".losses dd:not([aria-hidden] *)"))
+    == quotes.flat_map(it => it.settlements).map(it => brief(it.own_loss()))
 
   settlements = listed.flat_map(it => it.settlements)
   expect shortlisted(tab) == listed.map(it => it.policy.name)
