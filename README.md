@@ -4,7 +4,7 @@ A travel insurance finder that runs your own feared mishaps through twelve made-
 
 It opens on an example. Change that, or start blank:
 
-1. Under **Your plan**, enter your stops and activities, list your belongings, and assemble a few mishaps from belongings and bills.
+1. Under **Your plan**, enter your stops and activities, list your belongings, and assemble a few mishaps from belongings and bills. Tick two or more as **on the same trip** to try them together too.
 2. Set the most you could bear to lose. The policies that would keep you within it make up the shortlist.
 3. Tick your finalists, and compare their working **line by line**.
 
@@ -14,6 +14,16 @@ A policy's name opens its small print. Policies that miss part of the trip are l
     stet test           # runs the tests
     stet prove          # proves the claims
     stet release        # writes the site to site/dist
+
+## The bad trip
+
+Two or more ticked mishaps make your bad trip. They happen in the order of your list, which you can rearrange by dragging or by keyboard. Ticks and order are saved, undone and shared between tabs with the rest of the plan.
+
+- Each mishap is a separate claim, with its own cause and its own deductibles. A later one never changes an earlier one's payout.
+- Category caps, shared caps and headline limits last the whole trip. A claim gets the limit less what earlier claims paid for the things inside it, after their deductibles.
+- A belonging is lost only once, in the first ticked mishap that has it, even if nothing is paid there. Bills always count.
+- Each mishap is still tried by itself too, with fresh limits.
+- A policy's worst loss is the largest of its losses in each mishap alone and on the whole bad trip. It's called the bad trip's only if it's larger than every single mishap's.
 
 ## Settled by the owner
 
@@ -60,8 +70,8 @@ These are only tested:
 - Baggage, medical and disruption each have their own deductible, which is taken once for a mishap.
 - Depreciation is by whole years, and a fraction of a cent is rounded in your favor.
 - Things that share a cap or a deductible share its cut in proportion to what each has left.
-- Each mishap is tried by itself, with fresh limits. To see two troubles share a limit, put them in one mishap.
-- The most you could bear to lose is for any one mishap.
+- The most you could bear to lose is for any one mishap, and for the bad trip as a whole.
+- A mishap that's removed loses its tick. Undo brings both back, but a form that adds it back puts it last, unticked.
 - The day you leave and the day you're back both need cover. A day of moving on belongs to both stops.
 - A policy that excludes a place or an activity is dropped. One that excludes a cause or a kind of thing stays, and pays nothing for it.
 - The three cheapest on the shortlist are the finalists until you pick your own, and again whenever none of your picks is on it, unless you unticked the last one yourself.
