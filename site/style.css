@@ -73,7 +73,7 @@ hgroup { margin-block-end: 0.875rem }
 }
 
 /* A row of belongings or mishaps is a button that opens its form, and then one that removes it. */
-.entries { margin: 0; padding: 0; list-style: none; outline: none }
+.entries { min-height: 0; margin: 0; padding: 0; list-style: none; outline: none }
 .entries > li { display: flex; align-items: center; gap: 0.125rem; margin: 0 }
 .entries > li + li { border-top: 1px solid var(--border) }
 

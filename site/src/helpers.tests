@@ -29,3 +29,16 @@ pub fn open_week_in(country: Str) -> BrowserTab {
   tab.type("Country for stop 1", country)
   tab
 }
+
+// The example, with its list of mishaps in view.
+pub fn open_mishaps() -> BrowserTab {
+  tab = open_example()
+  tab.click("Mishaps")
+  tab
+}
+
+pub fn move_up_by_keyboard(tab: BrowserTab, mishap: Str, places: Int = 1) {
+  tab.press_in("Move {mishap}", "space")
+  for _ in 0..places { tab.press("up") }
+  tab.press("space")
+}

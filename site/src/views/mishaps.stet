@@ -1,5 +1,6 @@
 // The list of mishaps that she's testing the policies with.
 import icons { Icon }
+import extra/sortable { Sortable }
 import widgets/menus { Menu, MenuItem }
 import ../planner
 import ../rules/ideas { Idea }
@@ -17,11 +18,18 @@ pub view Mishaps() {
     if planner.plan.mishaps.is_empty() {
       <p class="empty">"What are you afraid of? Add a mishap to test the policies with."</p>
     }
-    <ul class="entries" tabindex="-1">
-      for mishap in planner.plan.mishaps {
-        <MishapRow mishap={mishap} on.open={@draft = mishap}/>
-      }
-    </ul>
+    <Sortable
+      items={planner.plan.mishaps}
+      id={mishap => mishap.id}
+      name={mishap => mishap.title}
+      label="Your mishaps"
+      by_handle_only={true}
+      class="entries"
+      tabindex="-1"
+      on.move={move_mishap(value)}
+    >
+      view row(mishap) { <MishapRow mishap={mishap} on.open={@draft = mishap}/> }
+    </Sortable>
     <div class="row">
       <Menu>
         view label() { <Icon name={icons.plus}/>"Add a mishap" }
@@ -37,10 +45,14 @@ pub view Mishaps() {
   }
 }
 
+fn move_mishap(move: sortable.Move<Int>) {
+  planner.change(plan => move.apply(edit plan.mishaps, mishap => mishap.id))
+}
+
 view MishapRow(mishap: Mishap, on.open) {
   live names = planner.plan.losses_in(mishap).map(loss => loss.name)
 
-  <li>
+  <div class="mishap">
     <button class="plain entry" aria-label="Edit {mishap.title}" on.click={on.open()}>
       <CauseIcon cause={mishap.cause}/>
       <span class="words">
@@ -58,5 +70,5 @@ view MishapRow(mishap: Mishap, on.open) {
     >
       <Icon name={icons.x}/>
     </button>
-  </li>
+  </div>
 }

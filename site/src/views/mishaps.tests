@@ -1,13 +1,7 @@
-import test_tabs { BrowserTab, css, role }
-import ../helpers { open_example, shortlisted }
+import test_tabs { BrowserTab, css, open_tab, role }
+import ../helpers { move_up_by_keyboard, open_mishaps, shortlisted }
 
 with test_tabs
-
-fn open_mishaps() -> BrowserTab {
-  tab = open_example()
-  tab.click("Mishaps")
-  tab
-}
 
 fn start(tab: BrowserTab, idea: Str) {
   tab.click("Add a mishap")
@@ -122,4 +116,34 @@ test "Escape asks before it throws away a half-filled mishap" {
   tab.click("Edit Camera")
   tab.press("escape")
   expect tab.count(css("dialog")) == 0
+}
+
+test "numbers, columns and tabs follow the list's order, which one Undo puts back" {
+  tab = open_mishaps()
+  move_up_by_keyboard(tab, "Ski crash", places: 2)
+  expect tab.is_focused("Move Ski crash")
+  order: List<Text> = ["Ski crash", "Daypack snatched", "Suitcase lost"]
+  expect tab.texts(css(".entries b")) == order
+  expect tab.texts(css(".legend li")) == ["1 Ski crash", "2 Daypack snatched", "3 Suitcase lost"]
+  expect tab.texts(css("#shortlist th"))[3..] == order
+  expect tab.texts(css("#shortlist .loss"))[..3] == ["$550", "$2,315", "$1,776"]
+  expect tab.texts(css("#line-by-line [role=tab]")) == order
+
+  tab.click("Undo")
+  expect tab.texts(css(".entries b")) == ["Daypack snatched", "Suitcase lost", "Ski crash"]
+}
+
+test "a mishap that's dragged stays where it's put, though its form is open in another tab" {
+  first = open_mishaps()
+  first.click("Edit Daypack snatched")
+  second = open_tab("/")
+  second.click("Mishaps")
+  second.drag("Move Daypack snatched", "Move Suitcase lost")
+  first.type("Name", "Bag snatched")
+  first.click("Save")
+  second.reload()
+  second.click("Mishaps")
+  for tab in [first, second] {
+    expect tab.texts(css(".entries b")) == ["Suitcase lost", "Bag snatched", "Ski crash"]
+  }
 }
