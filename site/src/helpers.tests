@@ -37,6 +37,15 @@ pub fn open_mishaps() -> BrowserTab {
   tab
 }
 
+pub fn tick(tab: BrowserTab, mishaps: [Str]) {
+  for mishap in mishaps { tab.click("{mishap}: on the same trip") }
+}
+
+// The titles of the mishaps that are ticked, in the list's order.
+pub fn ticked(tab: BrowserTab) -> List<Text> {
+  tab.texts(css(".entries b")).filter(it => tab.is_checked("{it}: on the same trip"))
+}
+
 pub fn move_up_by_keyboard(tab: BrowserTab, mishap: Str, places: Int = 1) {
   tab.press_in("Move {mishap}", "space")
   for _ in 0..places { tab.press("up") }

@@ -1,7 +1,7 @@
 import clock { FakeClock }
 import json
 import test_tabs { BrowserTab, css, open_tab, role, wait }
-import ./helpers { enter, open_example, shortlisted }
+import ./helpers { enter, open_example, shortlisted, tick, ticked }
 
 with test_tabs
 
@@ -218,6 +218,7 @@ type Control =
   | remove_activity
   | belongings
   | mishaps
+  | tick
 
 // Stop 3 is the one that the other tab removes.
 fn use_control(tab: BrowserTab, control: Control) {
@@ -241,6 +242,10 @@ fn use_control(tab: BrowserTab, control: Control) {
       add_mishap(tab, "Stranded by a strike")
       tab.click("Remove Ski crash")
     }
+    :tick => {
+      tab.click("Mishaps")
+      tick(tab, ["Suitcase lost", "Ski crash"])
+    }
   }
 }
 
@@ -258,6 +263,7 @@ test "no control in a tab that was asleep erases what was entered meanwhile" {
     add_belonging(other, "Violin", "9000")
     other.click("Mishaps")
     add_mishap(other, "Grounded by a storm")
+    tick(other, ["Daypack snatched", "Suitcase lost"])
   })
 
   use_control(tab, each(Control.all))
@@ -266,6 +272,7 @@ test "no control in a tab that was asleep erases what was entered meanwhile" {
   expect kept.trip.stops[0].activities.has(:paragliding)
   expect kept.belongings.any(it => it.name == "Violin")
   expect kept.mishaps.any(it => it.title == "Grounded by a storm")
+  expect kept.ticked().map(it => it.title)[..2] == ["Daypack snatched", "Suitcase lost"]
 }
 
 test "Undo still works while the browser has no room to save" {
@@ -383,6 +390,8 @@ test "a plan that's already saved opens with the same prices, payouts and shortl
   expect tab.texts(css("#shortlist .price")) == ["$76", "$118", "$164", "$237"]
   expect tab.texts(css("#shortlist .paid"))
     == ["pays $1,300", "pays $2,300", "pays $2,250", "pays $2,950"]
+  tab.click("Mishaps")
+  expect ticked(tab).is_empty()
 }
 
 test "an activity of her own is shared between tabs" {

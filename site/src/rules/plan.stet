@@ -17,7 +17,15 @@ pub data Mishap {
   bills: List<Bill> = [],
 }
 
-pub data Plan { trip: Trip, belongings: List<Belonging> = [], mishaps: List<Mishap> = [] }
+pub data Plan {
+  trip: Trip,
+  belongings: List<Belonging> = [],
+  mishaps: List<Mishap> = [],
+  // The mishaps that are on the same trip. Ticks are kept apart from them, so that a form which is
+  // open neither overwrites one nor takes it for another tab's edit.
+  ticked_ids: List<Int> = [],
+}
+
 pub Plan is Json
 
 // What she has entered for a mishap, for the claims to go by.
@@ -84,7 +92,7 @@ pub fn Plan.save_belonging(edit self, belonging: Belonging, seen: Belonging? = n
 
   claim @belongings.size
     == before.size + if before.any(it => it.id == belonging.id) { 0 } else { 1 }
-  claim @trip == old @trip and @mishaps == old @mishaps
+  claim @trip == old @trip and @mishaps == old @mishaps and @ticked_ids == old @ticked_ids
 
   match @belongings.find_where(it => it.id == belonging.id) {
     some(at) if @belongings[at] == seen => @belongings[at] = belonging
@@ -98,6 +106,7 @@ pub fn Plan.save_belonging(edit self, belonging: Belonging, seen: Belonging? = n
 pub fn Plan.remove_belonging(edit self, id: Int) {
   claim @belongings == (old @belongings).filter(it => it.id != id)
   claim @trip == old @trip and @mishaps.size == (old @mishaps).size
+  claim @ticked_ids == old @ticked_ids
   claim every i, before in old @mishaps {
     @mishaps[i] == Mishap { ..before, belonging_ids: before.belonging_ids.filter(it => it != id) }
   }
@@ -123,6 +132,9 @@ pub fn Plan.save_mishap(edit self, mishap: Mishap, seen: Mishap? = none) -> Bool
   claim @mishaps.size == before.size + if before.any(it => it.id == mishap.id) { 0 } else { 1 }
   claim @trip == old @trip and @belongings == old @belongings
 
+  // Every mishap keeps its tick and its place.
+  claim @ticked_ids == old @ticked_ids and every i, other in before { @mishaps[i].id == other.id }
+
   match @mishaps.find_where(it => it.id == mishap.id) {
     some(at) if @mishaps[at] == seen => @mishaps[at] = mishap
     some(at) => return @mishaps[at] == mishap
@@ -131,6 +143,33 @@ pub fn Plan.save_mishap(edit self, mishap: Mishap, seen: Mishap? = none) -> Bool
 
   true
 }
+
+pub fn Plan.remove_mishap(edit self, id: Int) {
+  claim @mishaps == (old @mishaps).filter(it => it.id != id)
+  claim @ticked_ids == (old @ticked_ids).filter(it => it != id)
+  claim @trip == old @trip and @belongings == old @belongings
+
+  @mishaps.retain(it => it.id != id)
+  @ticked_ids.retain(it => it != id)
+}
+
+// A mishap that another tab has removed gets no tick, in case a form adds it back.
+pub fn Plan.set_tick(edit self, id: Int, is_ticked: Bool) {
+  claim @ticked_ids.has(id) == (is_ticked and @mishaps.any(it => it.id == id))
+  claim every other: Int {
+    other == id or @ticked_ids.has(other) == (old @ticked_ids).has(other)
+  }
+
+  claim @trip == old @trip and @belongings == old @belongings and @mishaps == old @mishaps
+
+  if not is_ticked or not @mishaps.any(it => it.id == id) {
+    @ticked_ids.retain(it => it != id)
+  } else if not @ticked_ids.has(id) {
+    @ticked_ids.push(id)
+  }
+}
+
+pub fn Plan.ticked(self) -> List<Mishap> { @mishaps.filter(it => @ticked_ids.has(it.id)) }
 
 pub fn Plan.cost_of(self, mishap: Mishap) -> Usd {
   claim result == entered_cost(self, mishap)

@@ -14,3 +14,12 @@ test "a new belonging doesn't inherit the mishaps of one that was removed" {
   expect plan.save_belonging(Belonging { ..hat, id: plan.unused_id() })
   expect plan.cost_of(plan.mishaps[0]) == 0
 }
+
+test "a mishap that's ticked after it has gone comes back unticked" {
+  var plan = example_plan(Date { year: 2027, month: 1, day: 1 })
+  crash = copy plan.mishaps[2]
+  plan.remove_mishap(crash.id)
+  plan.set_tick(crash.id, true)
+  expect plan.save_mishap(crash, seen: crash)
+  expect plan.mishaps.size == 3 and plan.ticked().is_empty()
+}

@@ -3,6 +3,12 @@
   min-width: 0;
   display: grid;
   grid-template-columns: minmax(0, 1fr) auto;
-  column-gap: 0.125rem;
   align-items: center;
 }
+
+.mishap .entry { grid-column: 1 / -1; padding-block: 0.25rem }
+.mishap label { justify-self: start; align-items: center; padding: 0.25rem; font-weight: 400 }
+.tick-note { margin: 0; color: var(--lost-text) }
+
+/* It stays in the page while it's empty, so that a screen reader hears it fill. */
+.tick-note:empty { position: absolute }

@@ -30,6 +30,7 @@ pub view Mishaps() {
     >
       view row(mishap) { <MishapRow mishap={mishap} on.open={@draft = mishap}/> }
     </Sortable>
+    <TickNote/>
     <div class="row">
       <Menu>
         view label() { <Icon name={icons.plus}/>"Add a mishap" }
@@ -43,6 +44,15 @@ pub view Mishaps() {
   if @draft is some(original) {
     <MishapForm key={original.id} original={original} on.close={@draft = none}/>
   }
+}
+
+// It's below the list, so that no tick moves as its words change.
+view TickNote() {
+  <p class="tick-note" role="status">
+    if planner.plan.ticked().size == 1 {
+      "Tick another mishap to try them together as one bad trip."
+    }
+  </p>
 }
 
 fn move_mishap(move: sortable.Move<Int>) {
@@ -63,10 +73,19 @@ view MishapRow(mishap: Mishap, on.open) {
       </span>
       <span class="number">{brief(planner.plan.cost_of(mishap))}</span>
     </button>
+    <label>
+      <input
+        type="checkbox"
+        aria-label="{mishap.title}: on the same trip"
+        checked={planner.plan.ticked_ids.has(mishap.id)}
+        on.change={planner.change(plan => plan.set_tick(mishap.id, checked))}
+      />
+      "On the same trip"
+    </label>
     <button
       class="icon ghost small"
       aria-label="Remove {mishap.title}"
-      on.click={planner.change(plan => plan.mishaps.retain(it => it.id != mishap.id))}
+      on.click={planner.change(plan => plan.remove_mishap(mishap.id))}
     >
       <Icon name={icons.x}/>
     </button>

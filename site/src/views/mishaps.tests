@@ -1,5 +1,5 @@
 import test_tabs { BrowserTab, css, open_tab, role }
-import ../helpers { move_up_by_keyboard, open_mishaps, shortlisted }
+import ../helpers { move_up_by_keyboard, open_mishaps, shortlisted, tick, ticked }
 
 with test_tabs
 
@@ -145,5 +145,47 @@ test "a mishap that's dragged stays where it's put, though its form is open in a
   second.click("Mishaps")
   for tab in [first, second] {
     expect tab.texts(css(".entries b")) == ["Suitcase lost", "Bag snatched", "Ski crash"]
+  }
+}
+
+test "a lone tick gets a note to tick another" {
+  tab = open_mishaps()
+  note = "Tick another mishap to try them together as one bad trip."
+  expect ticked(tab).is_empty() and not tab.is_visible(note)
+  tick(tab, ["Daypack snatched"])
+  expect tab.is_visible(note)
+  tick(tab, ["Ski crash"])
+  expect not tab.is_visible(note)
+  tab.click("Remove Ski crash")
+  expect tab.is_visible(note)
+}
+
+test "ticks are saved and undone, and a new mishap starts without one" {
+  tab = open_mishaps()
+  tick(tab, ["Ski crash", "Suitcase lost", "Daypack snatched", "Suitcase lost"])
+  expect ticked(tab) == ["Daypack snatched", "Ski crash"]
+  tab.click("Undo")
+  expect ticked(tab).size == 3
+  tab.click("Redo")
+  start(tab, "Pickpocketed")
+  tab.click("Save")
+  tab.reload()
+  tab.click("Mishaps")
+  expect ticked(tab) == ["Daypack snatched", "Ski crash"]
+}
+
+test "saving a form keeps the tick as it then stands, whatever it was when the form opened" {
+  first = open_mishaps()
+  tick(first, ["Suitcase lost"])
+  first.click("Edit Suitcase lost")
+  second = open_tab("/")
+  second.click("Mishaps")
+  is_removed = each(false, true)
+  if is_removed { second.click("Remove Suitcase lost") } else { tick(second, ["Suitcase lost"]) }
+  first.type("Name", "Case gone")
+  first.click("Save")
+  for tab in [first, second] {
+    expect tab.texts(css(".entries b")).find("Case gone") == if is_removed { 2 } else { 1 }
+    expect ticked(tab).is_empty()
   }
 }
