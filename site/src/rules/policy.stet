@@ -2,7 +2,7 @@
 import ./categories { Section }
 import ./cover { Cover }
 import ./money { Amount, Usd }
-import ./terms { Limit, Terms }
+import ./terms { Terms }
 import ./trip { Trip }
 
 pub data Policy {
@@ -28,7 +28,7 @@ pub fn Policy.price_for(self, trip: Trip) -> Amount {
 // The figure that the insurer advertises, if it covers the section at all.
 pub fn Policy.headline(self, section: Section) -> Amount? {
   claim match result {
-    some(amount) => @terms.limits.has(Limit { scope: :section(section), amount })
+    some(amount) => any limit in @terms.limits { limit.scope == :section(section) and limit.amount == amount }
     none => every limit in @terms.limits { limit.scope != :section(section) }
   }
 

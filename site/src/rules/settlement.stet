@@ -10,6 +10,10 @@ import ./terms { Cause, Deductible, Limit, Loss, Terms }
 
 pub type Settlement { pub readonly lines: List<Line> }
 
+pub fn Settlement.joined(parts: [Settlement]) -> Settlement {
+  Settlement { lines: parts.flat_map(part => part.lines) }
+}
+
 pub fn Settlement.cost(self) -> Usd { @lines.sum(line => line.loss.cost) }
 
 pub fn Settlement.payout(self) -> Usd {

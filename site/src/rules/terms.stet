@@ -23,8 +23,11 @@ pub data Loss { name: Text, category: Category, cost: Cost, age: Age = 0 }
 
 // An exclusion with no cause applies whatever happened.
 pub data Exclusion { scope: Scope, cause: Cause? = none }
-pub data Limit { scope: Scope, amount: Amount }
 pub data Deductible { section: Section, amount: Amount }
+
+// A claim can get up to the amount. On a bad trip, `used` is the rest of the full limit, which
+// earlier claims have had.
+pub data Limit { scope: Scope, amount: Amount, used: Amount = 0 }
 
 // The value that belongings lose for each whole year of their age, and the most they can lose.
 pub data Depreciation { gadgets: Percent = 0, others: Percent = 0, at_most: Percent = 0 }
