@@ -1,4 +1,4 @@
-import test_tabs { BrowserTab, css, open_tab }
+import test_tabs { BrowserTab, css, open_tab, role }
 
 // Opens the example in a known year, so that its dates don't depend on the simulated clock.
 pub fn open_example() -> BrowserTab {
@@ -35,6 +35,17 @@ pub fn open_mishaps() -> BrowserTab {
   tab = open_example()
   tab.click("Mishaps")
   tab
+}
+
+// Adds one of the ideas, as it's offered.
+pub fn add_idea(tab: BrowserTab, idea: Str) {
+  tab.click("Add a mishap")
+  tab.click(role(:menuitem, idea))
+  tab.click("Save")
+}
+
+pub fn set_bearable(tab: BrowserTab, amount: Str) {
+  enter(tab, "Most you could lose, in dollars", amount)
 }
 
 pub fn tick(tab: BrowserTab, mishaps: [Str]) {

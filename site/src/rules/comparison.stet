@@ -1,13 +1,21 @@
 // Runs a traveler's plan through every policy, and picks out those that she could bear.
+import ./bad_trip { cost_together, incidents_in, losses_after, trip_mishaps }
 import ./cover { Gap, are_the_gaps, covers_whole_trip }
 import ./due { due }
 import ./money { Amount, Usd }
 import ./plan { Plan, entered_cost, entered_losses }
 import ./policy { Policy, listed_price }
 import ./settlement { Settlement, cut_in_all, paid_in_all, settle }
+import ./trip_settlement { TripSettlement, are_within_limits, left_after, settle_trip }
 
-// There's a settlement for each of the plan's mishaps, in their order.
-pub data Quote { policy: Policy, price: Amount, settlements: List<Settlement> }
+pub data Quote {
+  policy: Policy,
+  price: Amount,
+  // There's one for each of the plan's mishaps, in their order.
+  settlements: List<Settlement>,
+  bad_trip: TripSettlement?,
+}
+
 pub data Dropped { policy: Policy, gaps: List<Gap> }
 
 // Each mishap is tried by itself, against limits that nothing else has used up.
@@ -26,6 +34,26 @@ spec fn adds_up_for(quoted: Quote, plan: Plan) -> Bool {
   }
 }
 
+// The same holds for each claim of her bad trip, under what's left of the limits, and for all of
+// it.
+spec fn bad_trip_adds_up_for(quoted: Quote, plan: Plan) -> Bool {
+  mishaps = trip_mishaps(plan)
+  settled = quoted.bad_trip else return mishaps.is_empty()
+  not mishaps.is_empty()
+    and settled == settle_trip(quoted.policy.terms, incidents_in(plan))
+    and are_within_limits(settled.claims, quoted.policy.terms)
+    and paid_in_all(settled.whole.lines) + cut_in_all(settled.whole.lines)
+      == cost_together(plan, mishaps)
+    and settled.claims.size == mishaps.size
+    and every i, mishap in mishaps {
+      lines = settled.claims[i].lines
+      losses = losses_after(plan, mishaps[..i], mishap)
+      paid_in_all(lines)
+          == due(left_after(quoted.policy.terms, settled.claims[..i]), mishap.cause, losses)
+        and paid_in_all(lines) + cut_in_all(lines) == losses.sum(loss => loss.cost)
+    }
+}
+
 spec fn is_cheapest_first(quotes: [Quote]) -> Bool {
   every later in 0..quotes.size {
     every earlier in 0..later { quotes[earlier].price <= quotes[later].price }
@@ -34,11 +62,17 @@ spec fn is_cheapest_first(quotes: [Quote]) -> Bool {
 
 fn quote(policy: Policy, plan: Plan) -> Quote {
   claim result.policy == policy and is_settled_for(result, plan)
-  claim adds_up_for(result, plan)
+  claim adds_up_for(result, plan) and bad_trip_adds_up_for(result, plan)
   claim result.price == listed_price(policy, plan.trip)
 
   settlements = plan.mishaps.map(it => settle(policy.terms, it.cause, plan.losses_in(it)))
-  Quote { policy, price: policy.price_for(plan.trip), settlements }
+  incidents = incidents_in(plan)
+  Quote {
+    policy,
+    price: policy.price_for(plan.trip),
+    settlements,
+    bad_trip: if incidents.is_empty() { none } else { settle_trip(policy.terms, incidents) },
+  }
 }
 
 // Quotes just the policies that cover the whole trip, cheapest first.
@@ -54,6 +88,7 @@ pub fn quotes_for(policies: [Policy], plan: Plan) -> List<Quote> {
   }
 
   claim every quoted in result { is_settled_for(quoted, plan) and adds_up_for(quoted, plan) }
+  claim every quoted in result { bad_trip_adds_up_for(quoted, plan) }
   claim every quoted in result { quoted.price == listed_price(quoted.policy, plan.trip) }
   claim is_cheapest_first(result)
 
@@ -88,7 +123,11 @@ pub proof fn each_is_quoted_or_dropped(policies: [Policy], plan: Plan) {
   }
 }
 
-pub fn Quote.worst_loss(self) -> Usd {
+spec fn lost_on_bad_trip(quoted: Quote) -> Usd {
+  if quoted.bad_trip is some(settled) { cut_in_all(settled.whole.lines) } else { 0 }
+}
+
+fn Quote.worst_single_loss(self) -> Usd {
   claim every settled in @settlements { cut_in_all(settled.lines) <= result }
   claim result == 0 or any settled in @settlements { cut_in_all(settled.lines) == result }
 
@@ -97,15 +136,37 @@ pub fn Quote.worst_loss(self) -> Usd {
   worst
 }
 
+pub fn Quote.worst_loss(self) -> Usd {
+  claim every settled in @settlements { cut_in_all(settled.lines) <= result }
+  claim lost_on_bad_trip(self) <= result
+  claim result == lost_on_bad_trip(self)
+    or any settled in @settlements { cut_in_all(settled.lines) == result }
+
+  max(@worst_single_loss(), @bad_trip?.whole.own_loss() else 0)
+}
+
+// A tie is put down to the single mishap.
+pub fn Quote.is_bad_trip_worst(self) -> Bool {
+  claim result
+    == (lost_on_bad_trip(self) > 0
+      and every settled in @settlements { cut_in_all(settled.lines) < lost_on_bad_trip(self) })
+
+  @worst_loss() > @worst_single_loss()
+}
+
 pub fn shortlist(quotes: [Quote], bearable: Amount) -> List<Quote> {
   // Nothing on the list could leave her further out of pocket than she said.
   claim every quoted in result {
     every settled in quoted.settlements { cut_in_all(settled.lines) <= bearable }
   }
 
-  // Nothing is left off without a mishap that would.
+  claim every quoted in result { lost_on_bad_trip(quoted) <= bearable }
+
+  // Nothing is left off without a mishap or a bad trip that would.
   claim every quoted in quotes {
-    result.has(quoted) or any settled in quoted.settlements { cut_in_all(settled.lines) > bearable }
+    result.has(quoted)
+      or lost_on_bad_trip(quoted) > bearable
+      or any settled in quoted.settlements { cut_in_all(settled.lines) > bearable }
   }
 
   claim every quoted in result { quotes.has(quoted) }
@@ -114,13 +175,19 @@ pub fn shortlist(quotes: [Quote], bearable: Amount) -> List<Quote> {
   quotes.filter(quoted => quoted.worst_loss() <= bearable)
 }
 
-// It covers her whole trip, and what it owes for each mishap leaves her no more than she could
-// bear.
+// It covers her whole trip, and what it owes leaves her no more than she could bear, on the bad
+// trip and in each mishap alone.
 spec fn would_suit(policy: Policy, plan: Plan, bearable: Amount) -> Bool {
-  covers_whole_trip(policy.cover, plan.trip) and every mishap in plan.mishaps {
-    entered_cost(plan, mishap) - due(policy.terms, mishap.cause, entered_losses(plan, mishap))
+  is_bad_trip_bearable = trip_mishaps(plan).is_empty()
+    or cost_together(plan, trip_mishaps(plan))
+        - paid_in_all(settle_trip(policy.terms, incidents_in(plan)).whole.lines)
       <= bearable
-  }
+  covers_whole_trip(policy.cover, plan.trip)
+    and is_bad_trip_bearable
+    and every mishap in plan.mishaps {
+      entered_cost(plan, mishap) - due(policy.terms, mishap.cause, entered_losses(plan, mishap))
+        <= bearable
+    }
 }
 
 // The page's answer, from what she entered to the policy that it names.

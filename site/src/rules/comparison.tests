@@ -74,3 +74,15 @@ test "policies at the same price keep the order that they're offered in" {
   expect shortlist(quotes_for(tied, ten_days), 50).map(it => it.policy.name)
     == ["Wren", "Auk", "Dear"]
 }
+
+test "the worst loss is the bad trip's only if that's larger than every single mishap's" {
+  // The coat is gone before the fall, so the trip loses her $50 and $400, as the fall does alone.
+  tied = quotes_for(offers, Plan { ..ten_days, ticked_ids: [1, 2] })[0]
+  expect (tied.worst_loss(), tied.is_bad_trip_worst()) == (450, false)
+
+  var twice = Plan { ..ten_days, ticked_ids: [1, 2] }
+  twice.mishaps[0].bills.push(Bill { category: :dental, cost: 0.01 })
+  quotes = quotes_for(offers, twice)
+  expect (quotes[0].worst_loss(), quotes[0].is_bad_trip_worst()) == (450.01, true)
+  expect shortlist(quotes, 450).map(it => it.policy.name) == ["Dear"]
+}

@@ -60,7 +60,8 @@ view Answer() {
     if planner.plan.mishaps.is_empty() {
       " is the cheapest for this trip, at {brief(cheapest.price)}. Add a mishap to see what it would pay."
     } else {
-      " is the cheapest you could bear, at {brief(cheapest.price)}. Your worst mishap would leave you "
+      worst = if cheapest.is_bad_trip_worst() { "bad trip" } else { "worst mishap" }
+      " is the cheapest you could bear, at {brief(cheapest.price)}. Your {worst} would leave you "
       <em>{brief(cheapest.worst_loss())}</em>
       " out of pocket."
     }
@@ -69,7 +70,7 @@ view Answer() {
     <em>{nearest.policy.name}</em>
     ", which could leave you "
     <em>{brief(nearest.worst_loss())}</em>
-    " out of pocket."
+    if nearest.is_bad_trip_worst() { " out of pocket on your bad trip." } else { " out of pocket." }
   } else {
     "No policy covers the whole of this trip. Each one's reason is below."
   }

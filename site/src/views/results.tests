@@ -1,5 +1,5 @@
 import test_tabs { css, open_tab }
-import ../helpers { enter, open_example }
+import ../helpers { add_idea, enter, open_example, open_mishaps, set_bearable, shortlisted, tick }
 
 with test_tabs
 
@@ -45,4 +45,40 @@ test "the biggest headline is set against what it pays for belongings alone" {
   expect tab.texts(css(".catch b")) == ["$122"]
   tab.click("Remove Suitcase lost")
   expect tab.count(css(".catch")) == 0
+}
+
+test "the summary says when the worst loss is the bad trip's, which can be borne to the cent" {
+  tab = open_mishaps()
+  catch_before = tab.texts(css(".catch"))
+  tick(tab, ["Daypack snatched", "Suitcase lost", "Ski crash"])
+  expect tab.texts(css(".chart .most b"))
+    == ["$10,019", "$6,329", "$4,641", "$4,190", "$3,001.21", "$6,893", "$3,565", "$465"]
+  expect tab.texts(css(".catch")) == catch_before
+  for bearable in ["2500", "465"] {
+    set_bearable(tab, bearable)
+    expect shortlisted(tab) == ["Condor Complete"]
+    expect tab.texts(css(".answer")) == [
+      "Condor Complete is the cheapest you could bear, at $237. Your bad trip would leave you $465 out of pocket.",
+    ]
+  }
+
+  set_bearable(tab, "464.99")
+  expect shortlisted(tab).is_empty()
+  expect tab.texts(css(".answer")) == [
+    "No policy keeps your loss within $464.99. The nearest is Condor Complete, which could leave you $465 out of pocket on your bad trip.",
+  ]
+}
+
+test "a bad trip that only equals a single mishap isn't blamed" {
+  tab = open_mishaps()
+  add_idea(tab, "Pickpocketed")
+  tick(tab, ["Pickpocketed", "Daypack snatched"])
+  expect tab.texts(css(".answer")) == [
+    "Heron Classic is the cheapest you could bear, at $76. Your worst mishap would leave you $2,315 out of pocket.",
+  ]
+
+  set_bearable(tab, "100")
+  expect tab.texts(css(".answer")) == [
+    "No policy keeps your loss within $100. The nearest is Condor Complete, which could leave you $350 out of pocket.",
+  ]
 }
