@@ -3,6 +3,7 @@ import locale
 import storage
 import time
 import extra/undo
+import ./rules/bad_trip
 import ./rules/catalog
 import ./rules/comparison
 import ./rules/example { example_plan }
@@ -28,6 +29,8 @@ pub live is_unreadable = @saved.is_unreadable or (@earlier.is_unreadable and @sa
 pub live can_undo = @history.can_undo()
 pub live can_redo = @history.can_redo()
 
+pub live incidents = bad_trip.incidents_in(@plan)
+pub live has_bad_trip = not @incidents.is_empty()
 pub live quotes = comparison.quotes_for(catalog.policies, @plan)
 pub live dropped = comparison.dropped_for(catalog.policies, @plan)
 

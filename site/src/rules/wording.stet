@@ -6,6 +6,8 @@ import ./money { brief }
 import ./places { Region }
 import ./terms { Cause, Depreciation, Exclusion }
 
+pub const bad_trip_title = "Bad trip"
+
 table circumstance(cause: Cause) -> Str {
   :theft         => "if stolen"
   :unattended    => "if left unattended"

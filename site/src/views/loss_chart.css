@@ -149,6 +149,7 @@ input[type="range"]::-moz-range-thumb {
 .series-3 { background: #b03a5b }
 .series-4 { background: #3d7a35 }
 .series-5 { background: #56606b }
+.bad-trip { border-radius: 4px; background: var(--foreground); color: var(--card) }
 
 .losses {
   grid-column: 1 / -1;

@@ -4,10 +4,31 @@ import locale
 import ../choices
 import ../planner
 import ../rules/comparison { Quote }
-import ../rules/money { Amount, brief }
+import ../rules/money { Amount, Usd, brief }
 import ../rules/scale
+import ../rules/wording { bad_trip_title }
 import ./amounts { amount_in }
 import ./policy_sheet { PolicyName }
+
+// Every row has a dot for each mishap, and then one for the bad trip if she has one.
+live titles = planner.plan.mishaps.map(it => it.title)
+  + if planner.has_bad_trip { [bad_trip_title] } else { [] }
+
+fn loss_at(quote: Quote, position: Size) -> Usd {
+  if position == quote.settlements.size and quote.bad_trip is some(settled) {
+    return settled.whole.own_loss()
+  }
+
+  quote.settlements[position].own_loss()
+}
+
+view Dot(position: Size, ...span) {
+  live is_bad_trip = position == planner.plan.mishaps.size
+
+  <span class="dot series-{position % 6}" class.bad-trip={@is_bad_trip} ...>
+    if @is_bad_trip { "T" } else { "{position + 1}" }
+  </span>
+}
 
 pub view LossChart() {
   <section id="bearable" class="sheet">
@@ -20,8 +41,8 @@ pub view LossChart() {
       <Axis/>
     </div>
     <ul class="legend">
-      for i, mishap in planner.plan.mishaps {
-        <li><span class="dot series-{i % 6}">"{i + 1}"</span>{mishap.title}</li>
+      for i, title in @titles key i {
+        <li><Dot position={i}/>{title}</li>
       }
     </ul>
   </section>
@@ -46,7 +67,9 @@ view Header() {
     <hgroup>
       <h2>"How much could you bear to lose?"</h2>
       <p class="about">
-        "Each dot is your own loss in one mishap. Any policy that crosses your line is out."
+        "Each dot is your own loss in one mishap"
+        if planner.has_bad_trip { ", and the square is your bad trip" }
+        ". Any policy that crosses your line is out."
       </p>
       if @is_refused {
         <p class="refusal" role="alert">"Enter an amount of $0 or more, such as 2,500 or 99.50."</p>
@@ -108,7 +131,8 @@ view PolicyRow(quote: Quote) {
 }
 
 view Track(quote: Quote, on.press) {
-  live lanes = scale.lanes_for(quote.settlements.map(it => scale.nearest_notch(it.own_loss())))
+  live losses = List.filled_by(@titles.size, i => loss_at(quote, i))
+  live lanes = scale.lanes_for(@losses.map(loss => scale.nearest_notch(loss)))
 
   <div
     class="track"
@@ -119,16 +143,13 @@ view Track(quote: Quote, on.press) {
   >
     <div class="beyond" style.left="{scale.position_of(choices.bearable)}%"></div>
     <div class="reach" style.width="{scale.position_of(quote.worst_loss())}%"></div>
-    for i, mishap in planner.plan.mishaps {
-      loss = quote.settlements[i].own_loss()
-      <span
-        class="dot series-{i % 6}"
+    for i, loss in @losses key i {
+      <Dot
+        position={i}
         style.left="{scale.position_of(loss)}%"
         style.--lane="{@lanes[i]}"
-        data-tip="{mishap.title}: you lose {brief(loss)}"
-      >
-        "{i + 1}"
-      </span>
+        data-tip="{@titles[i]}: you lose {brief(loss)}"
+      />
     }
   </div>
 }
@@ -136,13 +157,10 @@ view Track(quote: Quote, on.press) {
 // The dots in words, since only a mouse can reach their tooltips.
 view Losses(quote: Quote) {
   <dl class="losses">
-    for i, mishap in planner.plan.mishaps {
+    for i, title in @titles key i {
       <div>
-        <dt>
-          <span class="dot series-{i % 6}" aria-hidden="true">"{i + 1}"</span>
-          <span class="title">{mishap.title}</span>
-        </dt>
-        <dd>{brief(quote.settlements[i].own_loss())}</dd>
+        <dt><Dot position={i} aria-hidden="true"/><span class="title">{title}</span></dt>
+        <dd>{brief(loss_at(quote, i))}</dd>
       </div>
     }
   </dl>

@@ -1,7 +1,7 @@
 import json
 import random
 import test_tabs { css, open_blank_tab, role }
-import ../helpers { enter, open_example, shortlisted }
+import ../helpers { enter, open_example, open_mishaps, shortlisted, tick }
 import ../rules/money { Usd }
 import ../rules/plan { Bill, Mishap, Plan }
 
@@ -146,17 +146,35 @@ test "no dot touches another or leaves its row, for six losses that are equal, c
   })
 
   example = json.decode<Plan>(tab.stored(:unsent, "plan") else "")
-  tab.store(:unsent, "plan", json.encode(Plan { ..example, mishaps }))
+  ticked_ids: List<Int> = each([], [20, 23])
+  per_row = if ticked_ids.is_empty() { 6 } else { 7 }
+  tab.store(:unsent, "plan", json.encode(Plan { ..example, mishaps, ticked_ids }))
   tab.reload()
   for width in widths {
     tab.resize(width, 800)
     tracks = tab.bounding_boxes(css(".track"))
     dots = tab.bounding_boxes(css(".track .dot"))
-    expect dots.size == 8 * 6
+    expect dots.size == 8 * per_row
     for i, dot in dots {
-      track = tracks[i / 6]
+      track = tracks[i / per_row]
       expect track.y <= dot.y and dot.y + dot.height <= track.y + track.height
       expect not dots[..i].any(other => other.overlaps(dot))
     }
   }
+}
+
+test "the bad trip has a mark of its own, and is listed with a row's losses" {
+  tab = open_mishaps()
+  tick(tab, ["Daypack snatched", "Suitcase lost"])
+  tab.click("Each loss with Heron Classic")
+  expect tab.texts(css(".losses :is(.title, dd)")) == [
+    "Daypack snatched", "$2,315", "Suitcase lost", "$1,776", "Ski crash", "$550", "Bad trip",
+    "$4,091",
+  ]
+  expect tab.texts(css(".legend .dot")) == ["1", "2", "3", "T"]
+
+  // Tern's $3,265 is 30.6% of the way from the middle mark to the next.
+  mark = css(".chart li:nth-child(7) .bad-trip")
+  expect tab.attribute(mark, "data-tip") == "Bad trip: you lose $3,265"
+  expect tab.attribute(mark, "style") == "left: 53.825%; --lane: 0;"
 }

@@ -7,6 +7,7 @@ import ../rules/comparison { Quote }
 import ../rules/money { Usd, brief }
 import ../rules/policy { Policy }
 import ../rules/settlement { Settlement }
+import ../rules/wording { bad_trip_title }
 import ./policy_sheet { PolicyName }
 
 // The table sorts by these fields.
@@ -28,6 +29,10 @@ live columns = {
 
   for i, mishap in planner.plan.mishaps {
     all.push(data_table.column("mishap-{i}", mishap.title, numeric: true, has_data: false))
+  }
+
+  if planner.has_bad_trip {
+    all.push(data_table.column("bad-trip", bad_trip_title, numeric: true, has_data: false))
   }
 
   all
@@ -63,6 +68,7 @@ view Cell(quote: Quote, field: Str) {
     "name" => <Name policy={quote.policy}/>
     "price" => <span class="price">{brief(quote.price)}</span>
     "worst" => <b class="worst">{brief(quote.worst_loss())}</b>
+    "bad-trip" => if quote.bad_trip is some(settled) { <Outcome settled={settled.whole}/> }
     else => if settlement_in(quote, field) is some(settled) { <Outcome settled={settled}/> }
   }
 }

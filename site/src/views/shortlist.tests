@@ -1,4 +1,5 @@
 import test_tabs { css, open_tab }
+import ../helpers { add_idea, open_mishaps, shortlisted, tick, ticked }
 
 with test_tabs
 
@@ -29,4 +30,34 @@ test "the green part of a bar is what the policy pays" {
   // Heron pays $11,950 of the $12,500 crash.
   crash = css("#shortlist tr:has([aria-label='Compare Heron Classic']) td:last-child .meter div")
   expect tab.attribute(crash, "style") == "width: 95.6%;"
+}
+
+test "one tick changes nothing, and two give the bad trip a column that outlasts a reload" {
+  tab = open_mishaps()
+  before = tab.texts(css("main"))
+  tick(tab, ["Daypack snatched"])
+  expect tab.texts(css("main")) == before
+
+  tick(tab, ["Suitcase lost"])
+  if each(false, true) { tab.reload() }
+  expect shortlisted(tab) == ["Magpie Gadget", "Condor Complete"]
+  expect tab.texts(css("#shortlist th")).last() == "Bad trip"
+  expect tab.texts(css("#shortlist td:last-child :is(.loss, .paid)"))
+    == ["$1,990", "pays $4,425", "$465", "pays $5,950"]
+  expect tab.texts(css("#shortlist .worst")) == ["$2,200", "$465"]
+  expect tab.texts(css(".answer")) == [
+    "Magpie Gadget is the cheapest you could bear, at $88. Your worst mishap would leave you $2,200 out of pocket.",
+  ]
+}
+
+test "removing one of two ticked mishaps ends the bad trip, and Undo brings it back" {
+  tab = open_mishaps()
+  add_idea(tab, "Pickpocketed")
+  tick(tab, ["Pickpocketed", "Daypack snatched"])
+  tab.click("Remove Daypack snatched")
+  expect not tab.has_text(css("main"), "Bad trip")
+  tab.click("Undo")
+  expect ticked(tab) == ["Daypack snatched", "Pickpocketed"]
+  expect tab.has_text(css("main"), "Bad trip")
+  expect tab.texts(css("#shortlist td:last-child .loss"))[0] == "$2,315"
 }
