@@ -1,13 +1,13 @@
 // Lines up several policies' settlements of one mishap, with a row for each step of the working.
-import ./categories { Scope }
+import ./categories { Scope, Section }
 import ./line { Clause, Step }
 import ./money { Usd, exact }
 import ./settlement { Settlement }
-import ./terms { Loss }
+import ./terms { Loss, Terms }
 import ./wording { clause_text }
 
 // A cut is a part of the step above it, and a share is one loss's part of the payout.
-pub type Kind = cost | step | cut | payout | share | own_loss
+pub type Kind = cost | step | cut | payout | share | own_loss | left
 
 pub data Cell { amount: Usd, note: Text = "" }
 pub data Row { kind: Kind, step: Step? = none, label: Text, note: Text = "", cells: List<Cell> }
@@ -57,6 +57,21 @@ pub fn worksheet(losses: [Loss], settlements: [Settlement]) -> List<Row> {
   })
 
   rows
+}
+
+// A row for each headline limit, from what the bad trip has left of each policy's terms.
+pub fn headlines_left(remainders: [Terms]) -> List<Row> {
+  Section.all.map(section => Row {
+    kind: :left,
+    label: section.label,
+    cells: remainders.map(it => left_cell(it, section)),
+  })
+}
+
+fn left_cell(remainder: Terms, section: Section) -> Cell {
+  limit = remainder.limits.first_where(it => it.scope == :section(section))
+    else panic("every policy on offer has a headline limit for each section")
+  Cell { amount: limit.amount, note: "of {money.brief(limit.amount + limit.used)}" }
 }
 
 fn step_cell(settled: Settlement, step: Step) -> Cell {

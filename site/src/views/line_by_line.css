@@ -30,8 +30,16 @@
 .headline { color: var(--muted-foreground); font-style: italic }
 .pays { margin: 0.25rem 0 }
 .pays b { font: 700 1.625rem var(--font-heading); color: var(--paid-text) }
+.loses { margin: -0.25rem 0 0.375rem }
+.loses b { color: var(--lost-text) }
 .bar { display: flex; gap: 1px; height: 14px; border-radius: 4px; overflow: hidden }
 .bar div { transition: width 0.3s }
+
+.trip-cost { margin: 0 0 0.75rem; font-size: 1.125rem }
+.claim, .limits-left { margin-top: 1.75rem }
+.claim h3, .gone { overflow-wrap: anywhere }
+:is(.claim, .limits-left) h3 { margin: 0 0 0.5rem; font: 700 1.1875rem var(--font-heading) }
+.gone { margin: 0 0 0.5rem; color: var(--muted-foreground) }
 
 .paid { background: var(--paid) }
 .step-exclusions { background: light-dark(#5c4a45, #a08d87) }
@@ -62,7 +70,7 @@
   white-space: normal;
 }
 
-.kind-step { font-weight: 600 }
+.kind-step, .kind-left { font-weight: 600 }
 .label:is(.kind-cut, .kind-share) { padding-inline-start: 1.25rem }
 .kind-cost, .kind-payout, .kind-own_loss { font-size: 1rem; font-weight: 700 }
 .kind-payout { color: var(--paid-text) }

@@ -1,64 +1,136 @@
-// The finalists' working for one mishap, side by side.
+// The finalists' working for one mishap or for the bad trip, side by side.
 import fields
 import extra/data_table
 import widgets/tabs
 import ../choices
 import ../planner
+import ../rules/bad_trip { Incident }
 import ../rules/categories { Section }
-import ../rules/comparison { Quote }
 import ../rules/line { Step }
 import ../rules/money { brief, exact, percent_of }
-import ../rules/terms { Loss }
+import ../rules/plan { Mishap }
+import ../rules/policy { Policy }
+import ../rules/settlement { Settlement }
+import ../rules/trip_settlement { left_after }
+import ../rules/wording { bad_trip_title }
 import ../rules/worksheet { Cell, Kind, Row }
 import ./policy_sheet { PolicyName }
 
+type Topic = mishap(id: Int) | bad_trip
+
 pub view LineByLine() {
-  var chosen_id = 0
+  var chosen = Topic.mishap(0)
   live mishaps = planner.plan.mishaps
-  live position = @mishaps.find_where(it => it.id == @chosen_id) else 0
+  live topics = @mishaps.map(it => Topic.mishap(it.id))
+    + if planner.has_bad_trip { [Topic.bad_trip] } else { [] }
+  live position = @topics.find(@chosen) else 0
 
   <section id="line-by-line" class="sheet">
     <hgroup>
       <h2>"Line by line"</h2>
       <p>"Where the money goes between what a mishap costs and what each finalist pays."</p>
     </hgroup>
-    mishap = @mishaps.get(@position) else return
+    topic = @topics.get(@position) else return
     <tabs.Tabs
       id="mishap"
       aria-label="Mishap"
-      items={@mishaps}
-      selected={mishap}
-      on.select={@chosen_id = value.id}
+      items={@topics}
+      selected={topic}
+      on.select={@chosen = value}
     >
-      view label(item) { <span class="mishap">{item.title}</span> }
+      view label(item) { <span class="mishap">{title_of(item)}</span> }
     </tabs.Tabs>
     <tabs.Panel id="mishap">
       if choices.finalists.is_empty() {
         <p class="empty">"Tick a policy or two in your shortlist to see their working."</p>
+      } else if topic == :bad_trip {
+        <BadTrip/>
       } else {
-        losses = planner.plan.losses_in(mishap)
-        <ul class="summaries">
-          for quote in choices.finalists key quote.policy.name {
-            <Summary quote={quote} position={@position} losses={losses}/>
-          }
-        </ul>
-        <Working losses={losses} position={@position}/>
+        <OneMishap position={@position}/>
       }
     </tabs.Panel>
   </section>
 }
 
-// Sets what a policy advertises against what it pays.
-view Summary(quote: Quote, position: Size, losses: [Loss]) {
-  settled = quote.settlements.get(position) else return
+fn title_of(topic: Topic) -> Text {
+  :mishap(id) = topic else return bad_trip_title
+  planner.plan.mishaps.first_where(it => it.id == id)?.title else ""
+}
 
+view OneMishap(position: Size) {
+  mishap = planner.plan.mishaps.get(position) else return
+  settlements = choices.finalists.map(quote => quote.settlements[position])
+
+  <ul class="summaries">
+    for i, quote in choices.finalists key quote.policy.name {
+      <Summary policy={quote.policy} settled={settlements[i]}/>
+    }
+  </ul>
+  <Working label="Working" rows={worksheet.worksheet(planner.plan.losses_in(mishap), settlements)}/>
+}
+
+view BadTrip() {
+  live trips = choices.finalists.filter_map(quote => quote.bad_trip)
+  live remainders = choices.finalists.filter_map(quote => {
+    left_after(quote.policy.terms, (try quote.bad_trip).claims)
+  })
+
+  whole = @trips.first()?.whole else return
+
+  <p class="trip-cost">"Your bad trip costs " <b>{brief(whole.cost())}</b> "."</p>
+  <ul class="summaries">
+    for i, quote in choices.finalists key quote.policy.name {
+      <Summary policy={quote.policy} settled={@trips[i].whole} has_loss={true}/>
+    }
+  </ul>
+  for turn, incident in planner.incidents key incident.mishap.id {
+    <Claim incident={incident} settlements={@trips.map(it => it.claims[turn])}/>
+  }
+  <div class="limits-left">
+    <h3>"What's left of the headline limits"</h3>
+    <Working
+      label="Headline limits left"
+      heading="Limit"
+      rows={worksheet.headlines_left(@remainders)}
+    />
+  </div>
+}
+
+// Two mishaps can have the same name, so each is given the number that it has in the chart.
+view Claim(incident: Incident, settlements: [Settlement]) {
+  <div class="claim">
+    <h3>"Mishap {number_of(incident.mishap)}: {incident.mishap.title}"</h3>
+    for earlier in planner.incidents key earlier.mishap.id {
+      taker = earlier.mishap
+      names = incident.gone.filter(it => it.taken_by == taker).map(it => it.name)
+      if names.is_empty() { continue }
+      <p class="gone">
+        "Already lost in “{taker.title}” (mishap {number_of(taker)}): {names.join(", ")}."
+      </p>
+    }
+    <Working
+      label="Working for {incident.mishap.title}"
+      rows={worksheet.worksheet(incident.losses, settlements)}
+    />
+  </div>
+}
+
+fn number_of(mishap: Mishap) -> Int {
+  (planner.plan.mishaps.find(mishap) else panic("a bad trip is made of the plan's mishaps")) + 1
+}
+
+// Sets what a policy advertises against what it pays.
+view Summary(policy: Policy, settled: Settlement, has_loss: Bool = false) {
   <li>
-    <h3><PolicyName policy={quote.policy}/></h3>
-    for section in Section.all if losses.any(it => it.category.section == section) {
-      headline = quote.policy.headline(section) else continue
+    <h3><PolicyName policy={policy}/></h3>
+    for section in Section.all if settled.lines.any(it => it.loss.category.section == section) {
+      headline = policy.headline(section) else continue
       <small class="headline">"“{section.label} up to {brief(headline)}”"</small>
     }
     <p class="pays">"pays " <b>{brief(settled.payout())}</b></p>
+    if has_loss {
+      <p class="loses">"you lose " <b>{brief(settled.own_loss())}</b></p>
+    }
     <div class="bar" aria-hidden="true">
       <div class="paid" style.width="{percent_of(settled.payout(), settled.cost())}%"></div>
       for step in Step.all if settled.cut_at(step) > 0 {
@@ -76,28 +148,27 @@ view Summary(quote: Quote, position: Size, losses: [Loss]) {
 data RowNumber { at: Size }
 RowNumber is fields.Fields
 
-view Working(losses: [Loss], position: Size) {
-  live settlements = choices.finalists.filter_map(quote => quote.settlements.get(position))
-  live rows = worksheet.worksheet(losses, @settlements)
-  live columns = [data_table.column("step", "Step", has_data: false)] + choices.finalists.map(
+// Each row has a cell for each finalist.
+view Working(label: Str, rows: [Row], heading: Str = "Step") {
+  live columns = [data_table.column("step", heading, has_data: false)] + choices.finalists.map(
     it => data_table.column(it.policy.name, it.policy.name, numeric: true, has_data: false)
   )
   live table = data_table.table(
-    List.filled_by(@rows.size, at => RowNumber { at }),
+    List.filled_by(rows.size, at => RowNumber { at }),
     number => "{number.at}",
     @columns,
-    data_table.Query { page_size: @rows.size },
+    data_table.Query { page_size: rows.size },
   )
 
   <data_table.Table
     table={@table}
-    label="Working"
+    label={label}
     cards={false}
     class="working pin-first"
-    class.fits={@settlements.size <= 3}
+    class.fits={choices.finalists.size <= 3}
   >
     view cell(number, field) {
-      row = @rows.get(number.at) else return
+      row = rows.get(number.at) else return
       if choices.finalists.find_where(it => it.policy.name == field) is some(column) {
         if row.cells.get(column) is some(cell) { <Figure kind={row.kind} cell={cell}/> }
       } else {

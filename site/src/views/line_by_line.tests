@@ -1,5 +1,8 @@
-import test_tabs { BrowserTab, css, role }
-import ../helpers { enter, open_example }
+import test_tabs { BrowserTab, css, open_tab, role }
+import ../helpers {
+  add_idea, enter, move_up_by_keyboard, open_example, open_mishaps, set_bearable, shortlisted, tick,
+  ticked,
+}
 
 with test_tabs
 
@@ -114,4 +117,145 @@ test "a finalist that the filter hides is still hers after she swaps another" {
   tab.click("Compare Condor Complete")
   enter(tab, "Most you could lose, in dollars", "2500")
   expect finalists(tab) == ["Heron Classic", "Condor Complete"]
+}
+
+// Opens the bad trip's working, with just one finalist.
+fn open_bad_trip(tab: BrowserTab, policy: Str) {
+  if not tab.is_checked("Compare {policy}") { tab.click("Compare {policy}") }
+  for other in finalists(tab).filter(it => it != policy) { tab.click("Compare {other}") }
+  tab.click(role(:tab, "Bad trip"))
+}
+
+// The trip's cost, her loss on it, and then what each claim pays.
+fn trip_figures(tab: BrowserTab) -> List<Text> {
+  tab.texts(css(".trip-cost b, .loses b, .claim .kind-payout .amount"))
+}
+
+test "the two bags under Magpie, as worked out by hand" {
+  tab = open_mishaps()
+  tick(tab, ["Daypack snatched", "Suitcase lost"])
+  open_bad_trip(tab, "Magpie Gadget")
+  expect tab.texts(css(".trip-cost, .pays, .loses"))
+    == ["Your bad trip costs $6,415.", "pays $4,425", "you lose $1,990"]
+  expect tab.texts(css(".claim h3")) == ["Mishap 1: Daypack snatched", "Mishap 2: Suitcase lost"]
+  column = first_column(tab)
+  expect column.has("The policy pays $3,447.50")
+  expect column[column.find("The mishap costs $2,300.00") else 0..] == [
+    "The mishap costs $2,300.00",
+    "Exclusions –",
+    "Depreciation −$576.00", "Laptop −$210.00", "Ski jacket −$126.00", "Dive computer −$240.00",
+    "Item caps –",
+    "Category caps –",
+    "Shared caps −$378.15", "Valuables −$378.15",
+    "Headline limits −$293.35", "Baggage −$293.35",
+    "Deductibles −$75.00", "Baggage −$75.00",
+    "The policy pays $977.50", "Laptop $589.66", "Ski jacket $213.54", "Dive computer $174.30",
+    "You lose $1,322.50",
+    "Baggage $75.00", "Medical $50,000.00", "Disruption $1,000.00",
+  ]
+  expect tab.texts(css(".claim + .claim .figure.kind-cut small"))[3..]
+    == ["$811.85 left of $4,000", "$1,052.50 left of $4,500", "$75 a claim"]
+  expect tab.texts(css(".figure.kind-left small")) == ["of $4,500", "of $50,000", "of $1,000"]
+
+  tab.click(role(:tab, "Suitcase lost"))
+  expect tab.texts(css(".kind-payout .amount")) == ["$1,649.00"]
+}
+
+test "the order of the two bags changes what's paid, and one Undo changes it back" {
+  tab = open_mishaps()
+  tick(tab, ["Daypack snatched", "Suitcase lost"])
+  set_bearable(tab, "3300")
+  for name in ["Magpie Gadget", "Tern Pole to Pole"] { expect tab.is_checked("Compare {name}") }
+  tab.click("Compare Magpie Gadget")
+  tab.click(role(:tab, "Bad trip"))
+  expect finalists(tab) == ["Kestrel Adventure", "Tern Pole to Pole"]
+  first_order: List<Text> = [
+    "$6,415", "$3,001.21", "$3,265", "$2,665.00", "$3,150.00", "$748.79", "$0.00",
+  ]
+  expect trip_figures(tab) == first_order
+
+  move_up_by_keyboard(tab, "Suitcase lost")
+  expect tab.texts(css(".claim h3")) == ["Mishap 1: Suitcase lost", "Mishap 2: Daypack snatched"]
+  expect trip_figures(tab)
+    == ["$6,415", "$3,031.75", "$3,265", "$1,642.00", "$1,602.00", "$1,741.25", "$1,548.00"]
+  tab.click("Undo")
+  expect trip_figures(tab) == first_order
+}
+
+test "a belonging that's gone is named, and stays gone though nothing was paid for it" {
+  tab = open_mishaps()
+  car = "Rental car broken into"
+  add_idea(tab, car)
+  tick(tab, [car, "Daypack snatched"])
+  set_bearable(tab, "6000")
+  open_bad_trip(tab, "Kestrel Adventure")
+  expect trip_figures(tab) == ["$6,415", "$3,750", "$2,665.00", "$0.00"]
+  expect tab.texts(css(".claim + .claim :is(h3, .gone)")) == [
+    "Mishap 4: {car}",
+    "Already lost in “Daypack snatched” (mishap 1): Camera, Zoom lens, Phone.",
+  ]
+  expect tab.texts(css("#shortlist tr:has([aria-label='Compare Kestrel Adventure']) .worst"))
+    == ["$5,950"]
+
+  move_up_by_keyboard(tab, car, places: 3)
+  expect not shortlisted(tab).has("Kestrel Adventure")
+  set_bearable(tab, "6150")
+  expect trip_figures(tab) == ["$6,415", "$6,150", "$0.00", "$265.00"]
+  expect tab.texts(css(".claim + .claim .kind-share .words")) == ["Cash", "Passport"]
+}
+
+test "a claim with nothing left in it costs nothing, and takes no deductible" {
+  tab = open_mishaps()
+  add_idea(tab, "Pickpocketed")
+  tick(tab, ["Pickpocketed", "Daypack snatched"])
+  open_bad_trip(tab, "Heron Classic")
+  expect trip_figures(tab) == ["$4,115", "$2,315", "$1,800.00", "$0.00"]
+  expect tab.texts(css(".claim + .claim .amount"))
+    == ["$0.00", "–", "–", "–", "–", "–", "–", "–", "$0.00", "$0.00"]
+
+  // Its tab goes with the bad trip, and the first mishap's stands in.
+  tab.click("Remove Daypack snatched")
+  expect first_column(tab)[0] == "The mishap costs $2,300.00"
+}
+
+test "bills share what's left of a category cap" {
+  tab = open_mishaps()
+  for item in ["Add a mishap", "Something else", "Add a bill"] { tab.click(item) }
+  tab.type("Name", "Broken tooth")
+  tab.type("What happened", "An accident")
+  tab.type("Kind of bill 1", "Dental care")
+  enter(tab, "Amount of bill 1", "600")
+  tick(tab, ["Broken tooth", "Ski crash"])
+  expect not shortlisted(tab).has("Magpie Gadget")
+    and tab.texts(css(".chart .most b"))[3] == "$2,800"
+
+  notes = css(".claim + .claim .figure.kind-cut small")
+  open_bad_trip(tab, "Kestrel Adventure")
+  expect trip_figures(tab) == ["$13,100", "$300", "$12,500.00", "$300.00"]
+  expect tab.texts(notes) == ["$300 left of $1,500"]
+  open_bad_trip(tab, "Heron Classic")
+  expect trip_figures(tab) == ["$13,100", "$1,150", "$11,950.00", "$0.00"]
+  expect tab.texts(notes) == ["$6.22 left of $750", "$100 a claim"]
+}
+
+test "all three mishaps make a trip of $18,915" {
+  tab = open_mishaps()
+  tick(tab, ["Daypack snatched", "Suitcase lost", "Ski crash"])
+  open_bad_trip(tab, "Condor Complete")
+  expect trip_figures(tab) == ["$18,915", "$465", "$3,765.00", "$2,185.00", "$12,500.00"]
+}
+
+test "ticks from a second tab outlast a form that was open, with the same figures" {
+  first = open_mishaps()
+  first.click("Edit Suitcase lost")
+  second = open_tab("/")
+  second.click("Mishaps")
+  tick(second, ["Daypack snatched", "Suitcase lost"])
+  enter(first, "Name", "Case gone")
+  for tab in [first, second] {
+    expect ticked(tab) == ["Daypack snatched", "Case gone"]
+    tab.click(role(:tab, "Bad trip"))
+    expect finalists(tab) == ["Magpie Gadget", "Condor Complete"]
+    expect trip_figures(tab)[..3] == ["$6,415", "$1,990", "$465"]
+  }
 }
