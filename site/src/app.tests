@@ -1,7 +1,7 @@
 import json
 import test_tabs { BrowserTab, css, open_tab, role, wait }
 import time { Date }
-import ./helpers { enter, shortlisted }
+import ./helpers { enter, set_bearable, shortlisted, tick }
 import ./rules/activities { Activity }
 import ./rules/catalog { policies }
 import ./rules/categories { Category }
@@ -88,6 +88,38 @@ test "long names fit wherever they're shown" {
     tab.click(target)
     expect_fit(tab)
   }
+}
+
+test "the bad trip fits wherever it's shown, with a long name for what took her camera" {
+  set_time_limit(3m)
+  tab = open_with_long_names(each(320, 390, 1280))
+  for target in ["Edit Suitcase lost", long_name, "Save"] { tab.click(target) }
+  tick(tab, [long_name, "Suitcase lost"])
+  set_bearable(tab, "5000")
+  tab.click("Each loss with Condor Complete")
+  tab.click(role(:tab, "Bad trip"))
+  expect tab.has_text(css(".gone"), long_name)
+  expect_fit(tab)
+  expect not tab.overflows_horizontally(css(".claim h3, .gone, .summaries li"))
+}
+
+test "on a phone, the bad trip's working fits, and Magpie's mark and dots can be read" {
+  set_time_limit(120s)
+  tab = open_tab("/")
+  tab.resize(390, 800)
+  tab.click("Mishaps")
+  tick(tab, ["Daypack snatched", "Suitcase lost"])
+  tab.click(role(:tab, "Bad trip"))
+  expect not tab.overflows_horizontally(css("html, .working"))
+  dots = tab.bounding_boxes(css(".chart li:nth-child(4) .track .dot"))
+  expect dots.size == 4 and (dots[3].width, dots[3].height) == (dots[0].width, dots[0].height)
+  for i, dot in dots { expect not dots[..i].any(other => other.overlaps(dot)) }
+
+  // The tab is in view, and the working fits three finalists, two with a million for medical bills.
+  set_bearable(tab, "3300")
+  for name in ["Magpie Gadget", "Condor Complete"] { tab.click("Compare {name}") }
+  expect tab.count(css(".summaries li")) == 3
+  expect not tab.overflows_horizontally(css(".working, #line-by-line [role=tablist]"))
 }
 
 // These are sized so that a trip is covered by some of the policies, and not by all.

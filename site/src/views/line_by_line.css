@@ -8,6 +8,9 @@
   overflow-wrap: anywhere;
 }
 
+/* The bad trip's tab is the last, and would be out of sight in a row that scrolls. */
+.has-bad-trip :global([role="tablist"]) { flex-wrap: wrap; row-gap: 0 }
+
 .summaries {
   display: grid;
   grid-template-columns: repeat(auto-fit, minmax(13rem, 1fr));
@@ -107,6 +110,8 @@
   .label:is(.kind-cut, .kind-share) { padding-inline-start: 1rem }
   .label.kind-step { flex-wrap: nowrap }
   .label.kind-step small { display: none }
+  .label.kind-left { min-width: 0; overflow-wrap: normal }
   .figure { min-width: 0 }
+  .figure.kind-left { font-size: 0.75rem; font-weight: 400 }
   .figure small { font-size: 0.6875rem }
 }

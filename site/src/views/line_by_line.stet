@@ -25,7 +25,7 @@ pub view LineByLine() {
     + if planner.has_bad_trip { [Topic.bad_trip] } else { [] }
   live position = @topics.find(@chosen) else 0
 
-  <section id="line-by-line" class="sheet">
+  <section id="line-by-line" class="sheet" class.has-bad-trip={planner.has_bad_trip}>
     <hgroup>
       <h2>"Line by line"</h2>
       <p>"Where the money goes between what a mishap costs and what each finalist pays."</p>

@@ -73,6 +73,13 @@ view MishapRow(mishap: Mishap, on.open) {
       </span>
       <span class="number">{brief(planner.plan.cost_of(mishap))}</span>
     </button>
+    <button
+      class="icon ghost small"
+      aria-label="Remove {mishap.title}"
+      on.click={planner.change(plan => plan.remove_mishap(mishap.id))}
+    >
+      <Icon name={icons.x}/>
+    </button>
     <label>
       <input
         type="checkbox"
@@ -82,12 +89,5 @@ view MishapRow(mishap: Mishap, on.open) {
       />
       "On the same trip"
     </label>
-    <button
-      class="icon ghost small"
-      aria-label="Remove {mishap.title}"
-      on.click={planner.change(plan => plan.remove_mishap(mishap.id))}
-    >
-      <Icon name={icons.x}/>
-    </button>
   </div>
 }

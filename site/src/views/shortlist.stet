@@ -27,12 +27,13 @@ live columns = {
     all.push(data_table.column("worst", "Worst loss", numeric: true))
   }
 
-  for i, mishap in planner.plan.mishaps {
-    all.push(data_table.column("mishap-{i}", mishap.title, numeric: true, has_data: false))
-  }
-
+  // It comes before the mishaps, so that a long list of them can't push it out of view.
   if planner.has_bad_trip {
     all.push(data_table.column("bad-trip", bad_trip_title, numeric: true, has_data: false))
+  }
+
+  for i, mishap in planner.plan.mishaps {
+    all.push(data_table.column("mishap-{i}", mishap.title, numeric: true, has_data: false))
   }
 
   all

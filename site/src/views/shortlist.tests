@@ -41,8 +41,8 @@ test "one tick changes nothing, and two give the bad trip a column that outlasts
   tick(tab, ["Suitcase lost"])
   if each(false, true) { tab.reload() }
   expect shortlisted(tab) == ["Magpie Gadget", "Condor Complete"]
-  expect tab.texts(css("#shortlist th")).last() == "Bad trip"
-  expect tab.texts(css("#shortlist td:last-child :is(.loss, .paid)"))
+  expect tab.texts(css("#shortlist th"))[3] == "Bad trip"
+  expect tab.texts(css("#shortlist td:nth-child(4) :is(.loss, .paid)"))
     == ["$1,990", "pays $4,425", "$465", "pays $5,950"]
   expect tab.texts(css("#shortlist .worst")) == ["$2,200", "$465"]
   expect tab.texts(css(".answer")) == [
@@ -59,5 +59,5 @@ test "removing one of two ticked mishaps ends the bad trip, and Undo brings it b
   tab.click("Undo")
   expect ticked(tab) == ["Daypack snatched", "Pickpocketed"]
   expect tab.has_text(css("main"), "Bad trip")
-  expect tab.texts(css("#shortlist td:last-child .loss"))[0] == "$2,315"
+  expect tab.texts(css("#shortlist td:nth-child(4) .loss"))[0] == "$2,315"
 }
