@@ -40,6 +40,10 @@ pub view PolicySheet() {
       "A payout has to fit inside every box around it. "
       "The deductible comes off after the caps, once for each section."
     </p>
+    <p class="muted">
+      "Category caps, shared caps and headline limits last for the whole trip, so a claim gets only what earlier ones have left. "
+      "Item caps apply to each thing, and the deductibles are taken again from every claim."
+    </p>
     for section in Section.all {
       <SectionBox small_print={policy.terms} section={section}/>
     }

@@ -64,7 +64,7 @@ test "the small print says when any activity is covered" {
   expect tab.texts(css("dialog dd"))[3] == "Any activity, even one that isn't on the list"
 }
 
-test "every policy's small print says when the deductible is taken" {
+test "every policy's small print says when the deductible is taken, and which limits last the trip" {
   tab = open_example()
   for policy in policies {
     tab.click(css(":is(.chart, #dropped) button", text: policy.name))
@@ -72,6 +72,13 @@ test "every policy's small print says when the deductible is taken" {
       css("dialog"),
       "The deductible comes off after the caps, once for each section.",
     )
+    for words in [
+      "Category caps, shared caps and headline limits last for the whole trip",
+      "the deductibles are taken again from every claim",
+    ] {
+      expect tab.has_text(css("dialog"), words)
+    }
+
     tab.click("Close")
   }
 }
