@@ -3,13 +3,15 @@ import test_tabs { BrowserTab, css, open_tab, role, wait }
 import time { Date }
 import ./helpers { enter, set_bearable, shortlisted, tick }
 import ./rules/activities { Activity }
+import ./rules/bad_trip { incidents_in }
 import ./rules/catalog { policies }
-import ./rules/categories { Category }
+import ./rules/categories { Category, Section }
 import ./rules/comparison
 import ./rules/cover { missed_days }
-import ./rules/money { Usd, brief }
+import ./rules/money { Usd, brief, exact }
 import ./rules/places { Place }
 import ./rules/plan { Belonging, Bill, Mishap, Plan }
+import ./rules/settlement { total_in }
 import ./rules/terms { Age, Cause }
 import ./rules/trip { Stop, Trip }
 
@@ -19,6 +21,15 @@ test "the page survives being used at random" {
   set_time_limit(5m)
   tab = open_tab("/")
   tab.click(each("Trip", "Belongings", "Mishaps"))
+  tab.run_random_steps(120)
+}
+
+test "the page survives being used at random, with a bad trip's working open" {
+  set_time_limit(5m)
+  tab = open_tab("/")
+  tab.click("Mishaps")
+  tick(tab, ["Daypack snatched", "Suitcase lost", "Ski crash"])
+  tab.click(role(:tab, "Bad trip"))
   tab.run_random_steps(120)
 }
 
@@ -203,4 +214,51 @@ test "the page shows what the rules work out, for any plan" (
   expect tab.texts(css("#dropped h3")) == dropped.map(it => it.policy.name)
   expect tab.texts(css("#dropped .count"))
     == dropped.map(it => "Misses {missed_days(it.gaps).size} of {length}")
+}
+
+type MoreTroubles = List<(Cause, Category, Price)> where 2 <= it.size <= 3
+
+// The mishaps are reversed, so that each has one belonging more than the one before, and the rest
+// of its belongings are gone.
+test "the page shows what the rules work out, for any bad trip" (
+  things: Things,
+  troubles: MoreTroubles,
+  is_middle_left_out: Bool,
+) {
+  set_time_limit(5m)
+  var entered = plan_of(6, [(:antarctica, 7, none)], things, troubles)
+  entered.mishaps.reverse()
+  entered.ticked_ids = entered.mishaps.map(it => it.id)
+  if is_middle_left_out and troubles.size == 3 { _ = entered.ticked_ids.remove(1) }
+  tab = open_tab("/")
+  tab.store(:unsent, "plan", json.encode(entered))
+  tab.store(:local, "choices", `{"bearable":50000}`)
+  tab.reload()
+  tab.click(role(:tab, "Bad trip"))
+
+  // Three policies cover Antarctica, so all of them are finalists.
+  quotes = comparison.quotes_for(policies, entered)
+  trips = quotes.filter_map(it => it.bad_trip)
+  own_losses = trips.map(it => brief(it.whole.own_loss()))
+  expect trips.size == 3
+  expect tab.texts(css(".chart .most b")) == quotes.map(it => brief(it.worst_loss()))
+  expect tab.has_text(css(".answer"), "bad trip") == quotes[0].is_bad_trip_worst()
+  expect tab.texts(css("#shortlist td:nth-child(4) .loss")) == own_losses
+  expect tab.texts(css(".loses b")) == own_losses
+  expect tab.texts(css(".pays b")) == trips.map(it => brief(it.whole.payout()))
+  expect tab.texts(css(".trip-cost b")) == [brief(trips[0].whole.cost())]
+
+  incidents = incidents_in(entered)
+  claims =
+    List.filled_by(incidents.size, turn => trips.map(it => it.claims[turn])).flat_map(it => it)
+  expect tab.texts(css(".kind-payout .amount")) == claims.map(it => exact(it.payout()))
+  expect tab.texts(css(".kind-own_loss .amount")) == claims.map(it => exact(it.own_loss()))
+  expect tab.texts(css(".gone")).sum(it => it.split_text("Thing").list().size - 1)
+    == incidents.sum(it => it.gone.size)
+  expect tab.texts(css(".kind-left .amount")) == Section.all.flat_map(section => {
+    List.filled_by(3, i => {
+      headline = quotes[i].policy.headline(section) else 0
+      exact(headline - total_in(trips[i].whole.lines, :section(section)))
+    })
+  })
 }
