@@ -44,7 +44,14 @@ pub fn incidents_in(plan: Plan) -> List<Incident> {
   ticked = plan.ticked()
   if ticked.size < 2 { return [] }
   var incidents = List<Incident>()
-  for at, mishap in ticked { incidents.push(incident(plan, ticked[..at], mishap)) }
+  for at, mishap in ticked {
+    invariant incidents.sum(it => it.losses.sum(loss => loss.cost))
+      == cost_together(plan, ticked[..at])
+
+    proof each_turn_adds_its_losses(plan, ticked, at)
+    incidents.push(incident(plan, ticked[..at], mishap))
+  }
+
   incidents
 }
 
@@ -52,6 +59,11 @@ fn incident(plan: Plan, earlier: [Mishap], mishap: Mishap) -> Incident {
   claim result.mishap == mishap and result.losses == losses_after(plan, earlier, mishap)
 
   belonging_ids = mishap.belonging_ids.filter(id => first_to_take(earlier, id) is none)
+  prove every thing in plan.belongings {
+    belonging_ids.has(thing.id)
+      == (mishap.belonging_ids.has(thing.id) and not is_taken_in(earlier, thing))
+  }
+
   gone = plan.belongings
     .filter(it => mishap.belonging_ids.has(it.id))
     .filter_map(it => Gone { name: it.name, taken_by: try first_to_take(earlier, it.id) })
@@ -60,4 +72,16 @@ fn incident(plan: Plan, earlier: [Mishap], mishap: Mishap) -> Incident {
 
 fn first_to_take(mishaps: [Mishap], id: Int) -> read Mishap? {
   mishaps.first_where(it => it.belonging_ids.has(id))
+}
+
+proof fn each_turn_adds_its_losses(plan: Plan, mishaps: [Mishap], at: Size) {
+  require at < mishaps.size
+  claim cost_together(plan, mishaps[..at + 1])
+    == cost_together(plan, mishaps[..at])
+      + losses_after(plan, mishaps[..at], mishaps[at]).sum(loss => loss.cost)
+
+  prove every thing in plan.belongings {
+    is_taken_in(mishaps[..at + 1], thing)
+      == (is_taken_in(mishaps[..at], thing) or mishaps[at].belonging_ids.has(thing.id))
+  }
 }

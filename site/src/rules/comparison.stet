@@ -6,7 +6,7 @@ import ./money { Amount, Usd }
 import ./plan { Plan, entered_cost, entered_losses }
 import ./policy { Policy, listed_price }
 import ./settlement { Settlement, cut_in_all, paid_in_all, settle }
-import ./trip_settlement { TripSettlement, are_within_limits, left_after, settle_trip }
+import ./trip_settlement { TripSettlement, are_within_limits, is_left_after, settle_trip }
 
 pub data Quote {
   policy: Policy,
@@ -42,14 +42,15 @@ spec fn bad_trip_adds_up_for(quoted: Quote, plan: Plan) -> Bool {
   not mishaps.is_empty()
     and settled == settle_trip(quoted.policy.terms, incidents_in(plan))
     and are_within_limits(settled.claims, quoted.policy.terms)
+    and is_left_after(settled.left, quoted.policy.terms, settled.claims)
     and paid_in_all(settled.whole.lines) + cut_in_all(settled.whole.lines)
       == cost_together(plan, mishaps)
     and settled.claims.size == mishaps.size
     and every i, mishap in mishaps {
       lines = settled.claims[i].lines
       losses = losses_after(plan, mishaps[..i], mishap)
-      paid_in_all(lines)
-          == due(left_after(quoted.policy.terms, settled.claims[..i]), mishap.cause, losses)
+      is_left_after(settled.left_for[i], quoted.policy.terms, settled.claims[..i])
+        and paid_in_all(lines) == due(settled.left_for[i], mishap.cause, losses)
         and paid_in_all(lines) + cut_in_all(lines) == losses.sum(loss => loss.cost)
     }
 }

@@ -28,7 +28,9 @@ pub fn Policy.price_for(self, trip: Trip) -> Amount {
 // The figure that the insurer advertises, if it covers the section at all.
 pub fn Policy.headline(self, section: Section) -> Amount? {
   claim match result {
-    some(amount) => any limit in @terms.limits { limit.scope == :section(section) and limit.amount == amount }
+    some(amount) => any limit in @terms.limits {
+      limit.scope == :section(section) and limit.amount == amount
+    }
     none => every limit in @terms.limits { limit.scope != :section(section) }
   }
 

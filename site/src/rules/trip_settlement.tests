@@ -23,7 +23,7 @@ test "a limit is used up by what's paid after the deductible, which is taken fro
 
   camera = incident_of([loss(:cameras, 600)])
   expect payouts(under, [camera, camera, camera, camera]) == [500, 400, 0, 0]
-  expect left_after(under, settle_trip(under, [camera, camera]).claims).limits
+  expect settle_trip(under, [camera, camera]).left.limits
     == [Limit { scope, amount: 100, used: 900 }]
 }
 

@@ -30,7 +30,8 @@ pub fn clause_text(clause: Clause) -> Text {
     :exclusion(exclusion) => exclusion_text(exclusion)
     :depreciation(percent) => "{percent}% off for age"
     :item_cap(cap) => "capped at {brief(cap.amount)} each"
-    :limit(limit) if limit.used > 0 => "{brief(limit.amount)} left of {brief(limit.amount + limit.used)}"
+    :limit(limit) if limit.used > 0 =>
+      "{brief(limit.amount)} left of {brief(limit.amount + limit.used)}"
     :limit(limit) => "capped at {brief(limit.amount)}"
     :deductible(deductible) => "{brief(deductible.amount)} a claim"
   }

@@ -11,7 +11,6 @@ import ../rules/money { brief, exact, percent_of }
 import ../rules/plan { Mishap }
 import ../rules/policy { Policy }
 import ../rules/settlement { Settlement }
-import ../rules/trip_settlement { left_after }
 import ../rules/wording { bad_trip_title }
 import ../rules/worksheet { Cell, Kind, Row }
 import ./policy_sheet { PolicyName }
@@ -71,9 +70,6 @@ view OneMishap(position: Size) {
 
 view BadTrip() {
   live trips = choices.finalists.filter_map(quote => quote.bad_trip)
-  live remainders = choices.finalists.filter_map(quote => {
-    left_after(quote.policy.terms, (try quote.bad_trip).claims)
-  })
 
   whole = @trips.first()?.whole else return
 
@@ -91,7 +87,7 @@ view BadTrip() {
     <Working
       label="Headline limits left"
       heading="Limit"
-      rows={worksheet.headlines_left(@remainders)}
+      rows={worksheet.headlines_left(@trips.map(it => it.left))}
     />
   </div>
 }
