@@ -74,14 +74,10 @@ fn first_to_take(mishaps: [Mishap], id: Int) -> read Mishap? {
   mishaps.first_where(it => it.belonging_ids.has(id))
 }
 
+// A mishap adds to the trip's cost just its bills, and the belongings that weren't already gone.
 proof fn each_turn_adds_its_losses(plan: Plan, mishaps: [Mishap], at: Size) {
   require at < mishaps.size
   claim cost_together(plan, mishaps[..at + 1])
     == cost_together(plan, mishaps[..at])
       + losses_after(plan, mishaps[..at], mishaps[at]).sum(loss => loss.cost)
-
-  prove every thing in plan.belongings {
-    is_taken_in(mishaps[..at + 1], thing)
-      == (is_taken_in(mishaps[..at], thing) or mishaps[at].belonging_ids.has(thing.id))
-  }
 }

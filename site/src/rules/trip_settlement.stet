@@ -59,6 +59,8 @@ pub fn settle_trip(terms: Terms, incidents: [Incident]) -> TripSettlement {
   var claims = List<Settlement>(), left_for = List<Terms>(), left = terms
   for at, incident in incidents {
     invariant is_left_after(left, terms, claims)
+
+    // Every cent of the incidents so far is either paid or cut.
     invariant claims.sum(it => paid_in_all(it.lines)) + claims.sum(it => cut_in_all(it.lines))
       == incidents[..at].sum(it => it.losses.sum(loss => loss.cost))
 
