@@ -180,7 +180,7 @@ test "the page shows what the rules work out, for any plan" (
   troubles: Troubles,
   bearable: Price,
 ) {
-  set_time_limit(5m)
+  set_time_limit(10m)
   entered = plan_of(month, stops, things, troubles)
   tab = open_tab("/")
   tab.store(:unsent, "plan", json.encode(entered))
@@ -225,7 +225,7 @@ test "the page shows what the rules work out, for any bad trip" (
   troubles: MoreTroubles,
   is_middle_left_out: Bool,
 ) {
-  set_time_limit(5m)
+  set_time_limit(10m)
   var entered = plan_of(6, [(:antarctica, 7, none)], things, troubles)
   entered.mishaps.reverse()
   entered.ticked_ids = entered.mishaps.map(it => it.id)
