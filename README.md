@@ -15,13 +15,21 @@ A policy's name opens its small print. Policies that miss part of the trip are l
     stet prove          # proves the claims
     stet release        # writes the site to site/dist
 
+## Several of a thing
+
+A belonging's form asks how many you have, from 1 to 99, and its cost and age are for each one. A mishap's form asks how many of them are lost. Blank means all of them, however many you later have. The numbers are saved, undone and shared between tabs with the rest of the form, and plans from before them have one of everything.
+
+- Several of a thing are paid just what they'd be paid as belongings of their own. Each is depreciated, rounded and held to an item cap by itself.
+- Where there's more than one, the lists and the working write "Shirt × 4", in one row, with the amount for all four.
+- A mishap never loses more than you have. If you come to have fewer than its number, it loses all of them, and its form shows that many. It keeps its old number until you save the form with another.
+
 ## The bad trip
 
 Two or more ticked mishaps make your bad trip. They happen in the order of your list, which you can rearrange by dragging or by keyboard. Ticks and order are saved, undone and shared between tabs with the rest of the plan.
 
 - Each mishap is a separate claim, with its own cause and its own deductibles. A later one never changes an earlier one's payout.
 - Category caps, shared caps and headline limits last the whole trip. A claim gets the limit less what earlier claims paid for the things inside it, after their deductibles.
-- A belonging is lost only once, in the first ticked mishap that has it, even if nothing is paid there. Bills always count.
+- Each thing is lost only once, even if nothing is paid for it. A mishap loses its number of a belonging from those that the earlier ones have left, or all that are left if that's fewer. Bills always count.
 - Each mishap is still tried by itself too, with fresh limits.
 - A policy's worst loss is the largest of its losses in each mishap alone and on the whole bad trip. It's called the bad trip's only if it's larger than every single mishap's.
 
@@ -76,6 +84,8 @@ These are only tested:
 - Things that share a cap or a deductible share its cut in proportion to what each has left.
 - The most you could bear to lose is for any one mishap, and for the bad trip as a whole.
 - The bad trip's mark in the chart is a square with a T. Its column comes before the mishaps' in the shortlist, and its tab comes after theirs. Its claims keep their mishaps' numbers.
+- A claim of the bad trip that finds too few of a belonging left names each earlier mishap that took some, with how many it took. One that finds enough names none.
+- A belonging that's unticked or removed loses its number in that mishap. The figure on the Belongings tab counts entries, so ten shirts are one.
 - A mishap that's removed loses its tick. Undo brings both back, but a form that adds it back puts it last, unticked.
 - The day you leave and the day you're back both need cover. A day of moving on belongs to both stops.
 - A policy that excludes a place or an activity is dropped. One that excludes a cause or a kind of thing stays, and pays nothing for it.
