@@ -39,13 +39,13 @@ pub fn incidents_in(plan: Plan) -> List<Incident> {
     result[i].mishap == mishap and result[i].losses == losses_after(plan, mishaps[..i], mishap)
   }
 
-  claim result.sum(it => it.losses.sum(loss => loss.cost)) == cost_together(plan, mishaps)
+  claim result.sum(it => it.losses.sum(loss => loss.total())) == cost_together(plan, mishaps)
 
   ticked = plan.ticked()
   if ticked.size < 2 { return [] }
   var incidents = List<Incident>()
   for at, mishap in ticked {
-    invariant incidents.sum(it => it.losses.sum(loss => loss.cost))
+    invariant incidents.sum(it => it.losses.sum(loss => loss.total()))
       == cost_together(plan, ticked[..at])
 
     proof each_turn_adds_its_losses(plan, ticked, at)
@@ -79,5 +79,5 @@ proof fn each_turn_adds_its_losses(plan: Plan, mishaps: [Mishap], at: Size) {
   require at < mishaps.size
   claim cost_together(plan, mishaps[..at + 1])
     == cost_together(plan, mishaps[..at])
-      + losses_after(plan, mishaps[..at], mishaps[at]).sum(loss => loss.cost)
+      + losses_after(plan, mishaps[..at], mishaps[at]).sum(loss => loss.total())
 }

@@ -51,7 +51,7 @@ spec fn bad_trip_adds_up_for(quoted: Quote, plan: Plan) -> Bool {
       losses = losses_after(plan, mishaps[..i], mishap)
       is_left_after(settled.left_for[i], quoted.policy.terms, settled.claims[..i])
         and paid_in_all(lines) == due(settled.left_for[i], mishap.cause, losses)
-        and paid_in_all(lines) + cut_in_all(lines) == losses.sum(loss => loss.cost)
+        and paid_in_all(lines) + cut_in_all(lines) == losses.sum(loss => loss.total())
     }
 }
 

@@ -21,11 +21,11 @@ pub spec fn deducted(amount: Usd, deductibles: [Deductible], section: Section) -
   max(amount - deductibles.sum(it => if it.section == section { it.amount } else { 0 }), 0)
 }
 
-// For one thing, before it has to share any limit with others.
+// For one loss, before it has to share any limit with others. Each thing in it is taken by itself.
 pub spec fn due_alone(terms: Terms, cause: Cause, loss: Loss) -> Usd {
   if terms.exclusions.any(it => rules_out(it, cause, loss.category)) { return 0 }
   caps = terms.item_caps.filter(cap => lies_in(loss.category, cap.scope))
-  capped(depreciated_value(terms.depreciation, loss), caps)
+  capped(depreciated_value(terms.depreciation, loss), caps) * loss.count
 }
 
 pub spec fn due_for_category(

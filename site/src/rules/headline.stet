@@ -17,7 +17,7 @@ pub data HeadlineCheck {
 spec fn baggage_cost(plan: Plan, mishap: Mishap) -> Usd {
   entered_losses(plan, mishap)
     .filter(it => lies_in(it.category, :section(:baggage)))
-    .sum(it => it.cost)
+    .sum(it => it.cost * it.count)
 }
 
 // It takes the mishap in which her lost belongings cost the most, and leaves out its bills.
@@ -48,7 +48,7 @@ pub fn check_biggest_headline(quotes: [Quote], plan: Plan) -> HeadlineCheck? {
 
   boldest = try quotes.max_by(quote => quote.policy.headline(:baggage) else 0)
   costs = plan.mishaps.map(mishap => {
-    plan.losses_in(mishap).filter(loss => loss.category.section == :baggage).sum(loss => loss.cost)
+    plan.losses_in(mishap).filter(loss => loss.category.section == :baggage).sum(loss => loss.total())
   })
 
   cost = try costs.max()

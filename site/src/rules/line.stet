@@ -30,7 +30,7 @@ pub data Cut { clause: Clause, amount: Amount }
 
 pub type Line { pub readonly loss: Loss, pub readonly cuts: List<Cut>, pub readonly paid: Amount }
   // Every cent of the cost is either paid, or cut under a clause that can be shown to her.
-  claim @paid + @cuts.sum(cut => cut.amount) == @loss.cost
+  claim @paid + @cuts.sum(cut => cut.amount) == @loss.total()
 
 pub fn Clause.step(self) -> Step {
   match self {
@@ -46,15 +46,16 @@ pub fn Clause.step(self) -> Step {
   }
 }
 
-// What the terms allow for a loss before it has to share any limit with others.
+// What the terms allow for a loss, with all its things, before it has to share any limit with
+// others.
 pub spec fn is_allowed_alone(terms: Terms, cause: Cause, loss: Loss, paid: Usd) -> Bool {
   is_excluded = any exclusion in terms.exclusions { rules_out(exclusion, cause, loss.category) }
   is_under_caps = every cap in terms.item_caps {
-    if lies_in(loss.category, cap.scope) { paid <= cap.amount }
+    if lies_in(loss.category, cap.scope) { paid <= cap.amount * loss.count }
   }
 
   is_under_caps
-    and paid <= depreciated_value(terms.depreciation, loss)
+    and paid <= depreciated_value(terms.depreciation, loss) * loss.count
     and if is_excluded { paid == 0 }
 }
 
@@ -69,7 +70,7 @@ pub spec fn is_binding(clause: Clause, terms: Terms, cause: Cause, loss: Loss) -
   }
 }
 
-// Takes a loss through the exclusions, depreciation and item caps.
+// Takes each thing in a loss through the exclusions, depreciation and item caps.
 pub fn Line.assess(terms: Terms, cause: Cause, loss: Loss) -> Line {
   claim result.loss == loss
   claim result.paid == due_alone(terms, cause, loss)
@@ -79,16 +80,17 @@ pub fn Line.assess(terms: Terms, cause: Cause, loss: Loss) -> Line {
   claim is_allowed_alone(terms, cause, loss, result.paid)
   claim not is_allowed_alone(terms, cause, loss, result.paid + 0.01)
 
-  var line = Line { loss, cuts: [], paid: loss.cost }
+  var line = Line { loss, cuts: [], paid: loss.total() }
   if terms.exclusions.first_where(it => it.applies_to(cause, loss.category)) is some(exclusion) {
-    line.cut(:exclusion(exclusion), loss.cost)
+    line.cut(:exclusion(exclusion), loss.total())
     return line
   }
 
   wear = terms.depreciation
-  line.cut(:depreciation(wear.percent_off(loss)), wear.amount_off(loss))
-  if terms.tightest_item_cap(loss.category) is some(cap) and line.paid > cap.amount {
-    line.cut(:item_cap(cap), line.paid - cap.amount)
+  line.cut(:depreciation(wear.percent_off(loss)), wear.amount_off(loss) * loss.count)
+  value = loss.cost - wear.amount_off(loss)
+  if terms.tightest_item_cap(loss.category) is some(cap) and value > cap.amount {
+    line.cut(:item_cap(cap), (value - cap.amount) * loss.count)
   }
 
   line

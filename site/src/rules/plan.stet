@@ -48,7 +48,7 @@ pub spec fn entered_cost(plan: Plan, mishap: Mishap) -> Usd {
 // A belonging counts once, even if the mishap names it twice.
 pub fn Plan.losses_in(self, mishap: Mishap) -> List<Loss> {
   claim result == entered_losses(self, mishap)
-  claim result.sum(loss => loss.cost) == entered_cost(self, mishap)
+  claim result.sum(loss => loss.total()) == entered_cost(self, mishap)
 
   lost = @belongings.filter(it => mishap.belonging_ids.has(it.id))
   lost.map(it => Loss { name: it.name, category: it.category, cost: it.cost, age: it.age })
@@ -174,5 +174,5 @@ pub fn Plan.ticked(self) -> List<Mishap> { @mishaps.filter(it => @ticked_ids.has
 pub fn Plan.cost_of(self, mishap: Mishap) -> Usd {
   claim result == entered_cost(self, mishap)
 
-  @losses_in(mishap).sum(loss => loss.cost)
+  @losses_in(mishap).sum(loss => loss.total())
 }

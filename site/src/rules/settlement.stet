@@ -14,7 +14,7 @@ pub fn Settlement.joined(parts: [Settlement]) -> Settlement {
   Settlement { lines: parts.flat_map(part => part.lines) }
 }
 
-pub fn Settlement.cost(self) -> Usd { @lines.sum(line => line.loss.cost) }
+pub fn Settlement.cost(self) -> Usd { @lines.sum(line => line.loss.total()) }
 
 pub fn Settlement.payout(self) -> Usd {
   claim result == paid_in_all(@lines)
@@ -56,7 +56,7 @@ pub spec fn is_cut_by_the_terms(lines: [Line], terms: Terms, cause: Cause) -> Bo
 
 pub fn settle(terms: Terms, cause: Cause, losses: [Loss]) -> Settlement {
   claim result.lines.map(line => line.loss) == losses
-  claim paid_in_all(result.lines) + cut_in_all(result.lines) == losses.sum(loss => loss.cost)
+  claim paid_in_all(result.lines) + cut_in_all(result.lines) == losses.sum(loss => loss.total())
   claim every line in result.lines { is_allowed_alone(terms, cause, line.loss, line.paid) }
   claim every limit in terms.limits { paid_within(result.lines, limit.scope) <= limit.amount }
 
@@ -276,5 +276,5 @@ proof fn boxes_add_up(lines: [Line]) {
 
 proof fn cents_add_up(lines: [Line], losses: [Loss]) {
   require lines.map(line => line.loss) == losses
-  claim paid_in_all(lines) + cut_in_all(lines) == losses.sum(loss => loss.cost)
+  claim paid_in_all(lines) + cut_in_all(lines) == losses.sum(loss => loss.total())
 }

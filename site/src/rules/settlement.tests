@@ -1,7 +1,7 @@
 import ./catalog { policies }
 import ./categories { Category, Group, Section }
 import ./money { Cost }
-import ./terms { Age, Depreciation, Exclusion }
+import ./terms { Age, Count, Depreciation, Exclusion }
 
 fn loss(category: Category, cost: Cost) -> Loss { Loss { name: "", category, cost } }
 
@@ -57,7 +57,22 @@ test "a deductible is taken once, from its own section, and can't make her owe m
 
 test "thousands of the dearest things don't overflow" {
   under = Terms { limits: [Limit { scope: :section(:baggage), amount: 500 }] }
-  expect settle(under, :theft, List.filled(5000, loss(:jewelry, 1_000_000))).payout() == 500
+  dearest = Loss { ..loss(:jewelry, 1_000_000), count: each(1, 99) }
+  expect settle(under, :theft, List.filled(5000, dearest)).payout() == 500
+}
+
+test "each of several is depreciated, rounded and capped by itself" {
+  under = Terms {
+    depreciation: Depreciation { others: 15, at_most: 50 },
+    item_caps: [Limit { scope: :section(:baggage), amount: 100 }],
+  }
+
+  // 15% of $19.99 is $2.9985, so each sock loses $2.99, and seven lose $20.93 and not $20.98.
+  socks = Loss { ..loss(:clothing, 19.99), age: 1, count: 7 }
+  coats = Loss { ..loss(:clothing, 200), age: 1, count: 3 }
+  lines = settle(under, :theft, [socks, coats]).lines
+  expect lines.map(it => (it.cut_at(:depreciation), it.cut_at(:item_caps), it.paid))
+    == [(20.93, 0, 119), (90, 210, 300)]
 }
 
 // The model works out what's left of a claim after each step, box by box. It never shares out a
@@ -95,8 +110,11 @@ fn model_category(
   losses: [Loss],
   category: Category,
 ) -> Usd {
-  alone =
-    losses.filter(it => it.category == category).sum(it => model_thing(last, under, cause, it))
+  var alone: Usd = 0
+  for thing in losses.filter(it => it.category == category) {
+    for _ in 0..thing.count { alone += model_thing(last, under, cause, thing) }
+  }
+
   if reaches(last, :category_caps) {
     model_cap(under.limits, :category(category), alone)
   } else {
@@ -160,16 +178,18 @@ fn expect_as_modeled(under: Terms, cause: Cause, losses: [Loss]) {
 type Small = Usd where 0 < it <= 500
 type Price = Usd where 0 < it <= 20_000
 
+type Few = Count where it <= 3
+
 test "each step matches the model, under any terms" (
   cause: Cause,
-  things: List<(Category, Small, Age)>,
+  things: List<(Category, Small, Age, Few)>,
   exclusions: List<Exclusion>,
   depreciation: Depreciation,
   item_caps: List<(Scope, Small)>,
   limits: List<(Scope, Small)>,
   deductibles: List<(Section, Small)>,
 ) {
-  losses = things.map(((category, cost, age)) => Loss { ..loss(category, cost), age })
+  losses = things.map(((category, cost, age, count)) => Loss { ..loss(category, cost), age, count })
   under = Terms {
     exclusions,
     depreciation,
@@ -186,9 +206,9 @@ test "each step matches the model, under any terms" (
 
 test "each step matches the model, under the policies on offer" (
   cause: Cause,
-  things: List<(Category, Price, Age)>,
+  things: List<(Category, Price, Age, Few)>,
 ) {
-  losses = things.map(((category, cost, age)) => Loss { ..loss(category, cost), age })
+  losses = things.map(((category, cost, age, count)) => Loss { ..loss(category, cost), age, count })
   for policy in policies { expect_as_modeled(policy.terms, cause, losses) }
 }
 

@@ -3,6 +3,7 @@ import ./categories { Category, Scope, Section, lies_in }
 import ./money { Amount, Cost, Usd }
 
 pub const max_age = 99
+pub const max_count = 99
 
 pub table Cause | label: Str {
   theft         | "Stolen from me or my room"
@@ -16,10 +17,14 @@ pub table Cause | label: Str {
 }
 
 pub type Age = Int where 0 <= it <= max_age, "Enter from 0 to 99 whole years."
+pub type Count = Int where 1 <= it <= max_count
 pub type Percent = Int where 0 <= it <= 100
 
-// Something that she loses or has to pay for in a mishap. A bill has no age.
-pub data Loss { name: Text, category: Category, cost: Cost, age: Age = 0 }
+// Something that she loses or has to pay for in a mishap, or several that are alike. The cost and
+// the age are for each one. A bill has no age.
+pub data Loss { name: Text, category: Category, cost: Cost, age: Age = 0, count: Count = 1 }
+
+pub fn Loss.total(self) -> Amount { @cost * @count }
 
 // An exclusion with no cause applies whatever happened.
 pub data Exclusion { scope: Scope, cause: Cause? = none }
@@ -61,7 +66,7 @@ pub spec fn percent_lost(wear: Depreciation, loss: Loss) -> Int {
   if yearly * loss.age > wear.at_most { wear.at_most } else { yearly * loss.age }
 }
 
-// It's rounded up to a whole cent.
+// It's for each one, and is rounded up to a whole cent.
 pub spec fn depreciated_value(wear: Depreciation, loss: Loss) -> Usd {
   Usd.units((loss.cost.units * (100 - percent_lost(wear, loss))).ceil_div(100))
 }
@@ -86,7 +91,7 @@ pub fn Depreciation.percent_off(self, loss: Loss) -> Percent {
   min(@yearly_rate(loss.category) * loss.age, @at_most)
 }
 
-// A fraction of a cent is rounded in the traveler's favor.
+// It's for each one. A fraction of a cent is rounded in the traveler's favor.
 pub fn Depreciation.amount_off(self, loss: Loss) -> Amount {
   claim 0 <= loss.cost.units * @percent_off(loss) - result.units * 100 < 100
   claim result <= loss.cost

@@ -48,13 +48,13 @@ pub fn settle_trip(terms: Terms, incidents: [Incident]) -> TripSettlement {
   claim every i, incident in incidents {
     lines = result.claims[i].lines
     paid_in_all(lines) == due(result.left_for[i], incident.mishap.cause, incident.losses)
-      and paid_in_all(lines) + cut_in_all(lines) == incident.losses.sum(loss => loss.cost)
+      and paid_in_all(lines) + cut_in_all(lines) == incident.losses.sum(loss => loss.total())
   }
 
   claim is_left_after(result.left, terms, result.claims)
   claim are_within_limits(result.claims, terms)
   claim paid_in_all(result.whole.lines) + cut_in_all(result.whole.lines)
-    == incidents.sum(it => it.losses.sum(loss => loss.cost))
+    == incidents.sum(it => it.losses.sum(loss => loss.total()))
 
   var claims = List<Settlement>(), left_for = List<Terms>(), left = terms
   for at, incident in incidents {
@@ -62,7 +62,7 @@ pub fn settle_trip(terms: Terms, incidents: [Incident]) -> TripSettlement {
 
     // Every cent of the incidents so far is either paid or cut.
     invariant claims.sum(it => paid_in_all(it.lines)) + claims.sum(it => cut_in_all(it.lines))
-      == incidents[..at].sum(it => it.losses.sum(loss => loss.cost))
+      == incidents[..at].sum(it => it.losses.sum(loss => loss.total()))
 
     settled = settle(left, incident.mishap.cause, incident.losses)
     left_for.push(left)

@@ -1,8 +1,9 @@
 import ./catalog { policies }
 import ./categories { Category, Section }
+import ./line { Line, Step }
 import ./money { Cost }
 import ./plan { Mishap }
-import ./terms { Age, Cause, Deductible, Exclusion, Loss }
+import ./terms { Age, Cause, Count, Deductible, Exclusion, Loss }
 
 fn loss(category: Category, cost: Cost) -> Loss { Loss { name: "", category, cost } }
 
@@ -112,4 +113,55 @@ test "each thing's payout matches the model when everything is lost again and ag
   incidents =
     Cause.all.map(cause => incident_of(Category.all.map(it => loss(it, cost)), cause: cause))
   for policy in policies { expect_as_modeled(policy.terms, incidents) }
+}
+
+fn figures(lines: [Line]) -> List<Usd> {
+  Step.all.map(step => lines.sum(it => it.cut_at(step))) + [lines.sum(it => it.paid)]
+}
+
+// The first claim has fresh limits, so it stands for a mishap by itself too.
+fn expect_as_if_apart(under: Terms, incidents: [Incident]) {
+  together = settle_trip(under, incidents)
+  apart = settle_trip(under, incidents.map(incident => Incident {
+    ..incident,
+    losses: incident.losses.flat_map(it => List.filled(it.count, Loss { ..it, count: 1 })),
+  }))
+
+  expect together.left_for == apart.left_for and together.left == apart.left
+  var from = 0
+  for line in together.whole.lines {
+    expect figures([line]) == figures(apart.whole.lines[from..from + line.loss.count])
+    from += line.loss.count
+  }
+}
+
+type Heaps = List<(Category, Price, Age, Count)> where it.size <= 5
+type HeapTroubles = List<(Cause, Heaps)> where it.size <= 3
+
+test "several of a thing are cut and paid, to the cent, as they would be one by one" (
+  troubles: HeapTroubles,
+  limits: List<(Scope, Price)>,
+  deductibles: List<(Section, Price)>,
+) {
+  incidents = troubles.map(((cause, heaps)) => {
+    incident_of(
+      heaps.map(((category, cost, age, count)) => Loss { ..loss(category, cost), age, count }),
+      cause: cause,
+    )
+  })
+
+  under = Terms {
+    limits: limits.map(((scope, amount)) => Limit { scope, amount }),
+    deductibles: deductibles.map(((section, amount)) => Deductible { section, amount }),
+  }
+
+  expect_as_if_apart(under, incidents)
+  for policy in policies { expect_as_if_apart(policy.terms, incidents) }
+}
+
+test "several of everything are paid as they would be one by one, when lost again and again" {
+  cost: Cost = each(0.01, 19.99, 833.33, 1_000_000)
+  losses = Category.all.map(it => Loss { ..loss(it, cost), age: 1, count: 7 })
+  incidents = Cause.all.map(cause => incident_of(losses, cause: cause))
+  for policy in policies { expect_as_if_apart(policy.terms, incidents) }
 }

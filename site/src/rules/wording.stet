@@ -4,9 +4,11 @@ import ./cover { Cover, Reason }
 import ./line { Clause }
 import ./money { brief }
 import ./places { Region }
-import ./terms { Cause, Depreciation, Exclusion }
+import ./terms { Cause, Count, Depreciation, Exclusion }
 
 pub const bad_trip_title = "Bad trip"
+
+pub fn counted(name: Str, count: Count) -> Text { if count == 1 { name } else { "{name} × {count}" } }
 
 table circumstance(cause: Cause) -> Str {
   :theft         => "if stolen"

@@ -4,7 +4,7 @@ import ./line { Clause, Step }
 import ./money { Usd, exact }
 import ./settlement { Settlement }
 import ./terms { Loss, Terms }
-import ./wording { clause_text }
+import ./wording { clause_text, counted }
 
 // A cut is a part of the step above it, and a share is one loss's part of the payout.
 pub type Kind = cost | step | cut | payout | share | own_loss | left
@@ -47,7 +47,8 @@ pub fn worksheet(losses: [Loss], settlements: [Settlement]) -> List<Row> {
 
   for at, loss in losses {
     cells = settlements.map(it => Cell { amount: it.lines[at].paid })
-    rows.push(Row { kind: :share, label: loss.name, note: "costs {money.brief(loss.cost)}", cells })
+    note = "costs {money.brief(loss.total())}"
+    rows.push(Row { kind: :share, label: counted(loss.name, loss.count), note, cells })
   }
 
   rows.push(Row {
@@ -116,7 +117,7 @@ fn subject_of(clause: Clause, at: Size) -> Subject {
 
 fn subject_label(subject: Subject, losses: [Loss]) -> Text {
   match subject {
-    :line(at) => losses[at].name
+    :line(at) => counted(losses[at].name, losses[at].count)
     :pool(scope) => scope.label()
   }
 }

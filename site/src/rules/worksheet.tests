@@ -1,14 +1,24 @@
 import ./catalog { policies }
 import ./categories { Category }
 import ./settlement { settle }
-import ./terms { Age, Cause }
+import ./terms { Age, Cause, Count }
 
 type Price = Usd where 0 < it <= 20_000
 
-test "every column adds up, whatever is lost" (cause: Cause, things: List<(Category, Price, Age)>) {
-  losses = things.map(((category, cost, age)) => Loss { name: "Same name", category, cost, age })
+test "every column adds up, whatever is lost" (
+  cause: Cause,
+  things: List<(Category, Price, Age, Count)>,
+) {
+  losses = things.map(((category, cost, age, count)) => Loss {
+    name: "Same name",
+    category,
+    cost,
+    age,
+    count,
+  })
+
   rows = worksheet(losses, policies.map(policy => settle(policy.terms, cause, losses)))
-  cost = losses.sum(loss => loss.cost)
+  cost = losses.sum(loss => loss.cost * loss.count)
   for column in 0..policies.size {
     expect total(rows, column, :cost) == cost
     expect total(rows, column, :payout) + total(rows, column, :own_loss) == cost
@@ -24,9 +34,16 @@ fn total(rows: [Row], column: Size, kind: Kind) -> Usd {
 
 test "each figure is in its own policy's column, and each step's cuts add up to it" (
   cause: Cause,
-  things: List<(Category, Price, Age)>,
+  things: List<(Category, Price, Age, Count)>,
 ) {
-  losses = things.map(((category, cost, age)) => Loss { name: "Same name", category, cost, age })
+  losses = things.map(((category, cost, age, count)) => Loss {
+    name: "Same name",
+    category,
+    cost,
+    age,
+    count,
+  })
+
   settlements = policies.map(policy => settle(policy.terms, cause, losses))
   rows = worksheet(losses, settlements)
   for column, settled in settlements {
@@ -49,4 +66,24 @@ test "each figure is in its own policy's column, and each step's cuts add up to 
 
 fn figures(rows: [Row], column: Size, kind: Kind) -> List<Usd> {
   rows.filter(row => row.kind == kind).map(row => row.cells[column].amount)
+}
+
+test "several of a thing have one row wherever one would, with the amount for all of them" {
+  sparrow = policies.first_where(it => it.name == "Sparrow Saver") else panic("it's on offer")
+  losses = [
+    Loss { name: "Shirt", category: :clothing, cost: 60, age: 1, count: 4 },
+    Loss { name: "Shirt", category: :clothing, cost: 60, age: 1 },
+  ]
+
+  rows = worksheet(losses, [settle(sparrow.terms, :theft, losses)])
+  expect rows
+      .filter(it => it.kind is :cut | :share)
+      .map(it => "{it.label}|{it.note}|{it.cells[0].amount}")
+    == [
+      "Shirt × 4||48.00",
+      "Shirt||12.00",
+      "Baggage||150.00",
+      "Shirt × 4|costs $240|72.00",
+      "Shirt|costs $60|18.00",
+    ]
 }
