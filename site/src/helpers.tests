@@ -62,3 +62,37 @@ pub fn move_up_by_keyboard(tab: BrowserTab, mishap: Str, places: Int = 1) {
   for _ in 0..places { tab.press("up") }
   tab.press("space")
 }
+
+// Adds clothing that's a year old, and leaves the list of belongings in view.
+pub fn add_clothes(tab: BrowserTab, name: Str, cost: Str, count: Str) {
+  for target in ["Belongings", "Add a belonging"] { tab.click(target) }
+  tab.type("Name", name)
+  tab.type("Category", "Clothes and luggage")
+  tab.type("How many", count)
+  tab.type("Cost to replace, in dollars", cost)
+  tab.type("Age in whole years", "1")
+  tab.click("Save")
+}
+
+// The example, with ten shirts at $60 each.
+pub fn open_with_shirts() -> BrowserTab {
+  tab = open_example()
+  add_clothes(tab, "Shirt", "60", "10")
+  tab
+}
+
+pub fn set_how_many(tab: BrowserTab, belonging: Str, count: Str) {
+  for target in ["Belongings", "Edit {belonging}"] { tab.click(target) }
+  enter(tab, "How many", count)
+}
+
+// Adds a theft of one belonging, and leaves the list of mishaps in view.
+pub fn add_theft(tab: BrowserTab, title: Str, belonging: Str) {
+  for target in ["Mishaps", "Add a mishap", "Something else", belonging] { tab.click(target) }
+  enter(tab, "Name", title)
+}
+
+// The words and the amount of an entry in the list that's in view.
+pub fn entry(tab: BrowserTab, name: Str) -> List<Text> {
+  tab.texts(css("[aria-label='Edit {name}'] :is(b, small, .number)"))
+}

@@ -1,13 +1,13 @@
 // The ticked mishaps as they'd happen on one trip, where a belonging can be lost only once.
 import ./money { Usd }
 import ./plan { Belonging, Mishap, Plan }
-import ./terms { Loss }
+import ./terms { Count, Loss }
 
 // One mishap's turn on the bad trip, with what there still is to lose in it.
 pub data Incident { mishap: Mishap, losses: List<Loss>, gone: List<Gone> }
 
 // A belonging that an earlier mishap has taken.
-pub data Gone { name: Text, taken_by: Mishap }
+pub data Gone { name: Text, count: Count, taken_by: Mishap }
 
 // The next four are the bad trip as she entered it. They call none of the code below.
 pub spec fn trip_mishaps(plan: Plan) -> [Mishap] {
@@ -22,13 +22,19 @@ spec fn is_taken_in(mishaps: [Mishap], thing: Belonging) -> Bool {
 pub spec fn losses_after(plan: Plan, earlier: [Mishap], mishap: Mishap) -> [Loss] {
   plan.belongings
       .filter(it => mishap.belonging_ids.has(it.id) and not is_taken_in(earlier, it))
-      .map(it => Loss { name: it.name, category: it.category, cost: it.cost, age: it.age })
+      .map(it => Loss {
+        name: it.name,
+        category: it.category,
+        cost: it.cost,
+        age: it.age,
+        count: it.count,
+      })
     + mishap.bills.map(it => Loss { name: it.category.label, category: it.category, cost: it.cost })
 }
 
 // It goes through her belongings, and not through the mishaps, so none can be counted twice.
 pub spec fn cost_together(plan: Plan, mishaps: [Mishap]) -> Usd {
-  plan.belongings.sum(it => if is_taken_in(mishaps, it) { it.cost } else { 0 })
+  plan.belongings.sum(it => if is_taken_in(mishaps, it) { it.cost * it.count } else { 0 })
     + mishaps.sum(mishap => mishap.bills.sum(it => it.cost))
 }
 
@@ -64,9 +70,12 @@ fn incident(plan: Plan, earlier: [Mishap], mishap: Mishap) -> Incident {
       == (mishap.belonging_ids.has(thing.id) and not is_taken_in(earlier, thing))
   }
 
-  gone = plan.belongings
-    .filter(it => mishap.belonging_ids.has(it.id))
-    .filter_map(it => Gone { name: it.name, taken_by: try first_to_take(earlier, it.id) })
+  gone = plan.belongings.filter(it => mishap.belonging_ids.has(it.id)).filter_map(it => Gone {
+    name: it.name,
+    count: it.count,
+    taken_by: try first_to_take(earlier, it.id),
+  })
+
   Incident { mishap, losses: plan.losses_in(Mishap { ..mishap, belonging_ids }), gone }
 }
 

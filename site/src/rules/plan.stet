@@ -1,11 +1,20 @@
 // Everything that a traveler enters: her trip, her belongings and the mishaps that she fears.
 import json { Json }
 import ./categories { Category }
-import ./money { Cost, Usd }
-import ./terms { Age, Cause, Loss }
+import ./money { Amount, Cost, Usd }
+import ./terms { Age, Cause, Count, Loss }
 import ./trip { Stop, Trip }
 
-pub data Belonging { key id: Int, name: Text, category: Category, cost: Cost, age: Age = 0 }
+// The cost and the age are for each one.
+pub data Belonging {
+  key id: Int,
+  name: Text,
+  category: Category,
+  cost: Cost,
+  age: Age = 0,
+  count: Count = 1,
+}
+
 pub data Bill { category: Category, cost: Cost }
 
 // A mishap names belongings by id, so that it follows any change to them.
@@ -28,10 +37,18 @@ pub data Plan {
 
 pub Plan is Json
 
+pub fn Belonging.total(self) -> Amount { @cost * @count }
+
 // What she has entered for a mishap, for the claims to go by.
 pub spec fn entered_losses(plan: Plan, mishap: Mishap) -> [Loss] {
   things = plan.belongings.filter(thing => any id in mishap.belonging_ids { id == thing.id })
-  things.map(it => Loss { name: it.name, category: it.category, cost: it.cost, age: it.age })
+  things.map(it => Loss {
+    name: it.name,
+    category: it.category,
+    cost: it.cost,
+    age: it.age,
+    count: it.count,
+  })
     + mishap.bills.map(it => Loss {
       name: it.category.label,
       category: it.category,
@@ -41,7 +58,7 @@ pub spec fn entered_losses(plan: Plan, mishap: Mishap) -> [Loss] {
 }
 
 pub spec fn entered_cost(plan: Plan, mishap: Mishap) -> Usd {
-  plan.belongings.sum(it => if mishap.belonging_ids.has(it.id) { it.cost } else { 0 })
+  plan.belongings.sum(it => if mishap.belonging_ids.has(it.id) { it.cost * it.count } else { 0 })
     + mishap.bills.sum(it => it.cost)
 }
 
@@ -51,7 +68,13 @@ pub fn Plan.losses_in(self, mishap: Mishap) -> List<Loss> {
   claim result.sum(loss => loss.total()) == entered_cost(self, mishap)
 
   lost = @belongings.filter(it => mishap.belonging_ids.has(it.id))
-  lost.map(it => Loss { name: it.name, category: it.category, cost: it.cost, age: it.age })
+  lost.map(it => Loss {
+    name: it.name,
+    category: it.category,
+    cost: it.cost,
+    age: it.age,
+    count: it.count,
+  })
     + mishap.bills.map(it => Loss { name: it.category.label, category: it.category, cost: it.cost })
 }
 

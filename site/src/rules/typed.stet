@@ -1,7 +1,7 @@
 // Reads the numbers that she types.
 import unicode
 import ./money { Amount, Usd }
-import ./terms { Age }
+import ./terms { Age, Count }
 
 // Her cents may follow a period, or the decimal mark of her device, whose keypad may have no
 // period.
@@ -35,6 +35,8 @@ pub fn read_age(typed: Str) -> Age? {
   figures = with_ascii_digits(typed)
   if figures.is_empty() { 0 } else { Age.of(try figures.to_int()) }
 }
+
+pub fn read_count(typed: Str) -> Count? { Count.of(try with_ascii_digits(typed).to_int()) }
 
 fn with_ascii_digits(typed: Str) -> Text {
   var figures = ""

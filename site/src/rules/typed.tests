@@ -34,3 +34,8 @@ test "an age is whole years, or blank" {
   expect read_age(" ") == 0 and read_age("99") == 99 and read_age("٣") == 3
   expect read_age(each("3.5", "-1", "100", "old")) is none
 }
+
+test "a count is a whole number from 1 to 99" {
+  expect read_count("1") == 1 and read_count(" 99 ") == 99 and read_count("١٢") == 12
+  expect read_count(each("", "0", "-1", "100", "2.5", "1,0", "ten", "9".repeat(30))) is none
+}

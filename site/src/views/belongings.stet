@@ -5,8 +5,9 @@ import ../planner
 import ../rules/categories { Category }
 import ../rules/money { brief, cost_range }
 import ../rules/plan { Belonging }
-import ../rules/terms { max_age }
-import ../rules/typed { read_age }
+import ../rules/terms { max_age, max_count }
+import ../rules/typed { read_age, read_count }
+import ../rules/wording { counted }
 import ./amounts { cost_in }
 import ./forms { ChangedElsewhere, FormDialog }
 import ./pictures { CategoryIcon }
@@ -27,7 +28,7 @@ pub view Belongings() {
     </ul>
     <div class="row">
       <button on.click={@is_adding = true}><Icon name={icons.plus}/>"Add a belonging"</button>
-      <span class="end muted packed">"{brief(@belongings.sum(it => it.cost))} in all"</span>
+      <span class="end muted packed">"{brief(@belongings.sum(it => it.total()))} in all"</span>
     </div>
   </div>
   if @is_adding or @editing is not none {
@@ -44,13 +45,13 @@ view BelongingRow(belonging: Belonging, on.open) {
     <button class="plain entry" aria-label="Edit {belonging.name}" on.click={on.open()}>
       <CategoryIcon category={belonging.category}/>
       <span class="words">
-        <b>{belonging.name}</b>
+        <b>{counted(belonging.name, belonging.count)}</b>
         <small>
           {belonging.category.label}
           if belonging.age > 0 { ", {belonging.age.with_noun("year", "years")} old" }
         </small>
       </span>
-      <span class="number">{brief(belonging.cost)}</span>
+      <span class="number">{brief(belonging.total())}</span>
     </button>
     <button
       class="icon ghost small"
@@ -63,11 +64,23 @@ view BelongingRow(belonging: Belonging, on.open) {
 }
 
 // What's in the form's fields, as she typed it.
-data Fields { name: Text = "", category: Category = :electronics, cost: Text = "", age: Text = "" }
+data Fields {
+  name: Text = "",
+  category: Category = :electronics,
+  cost: Text = "",
+  age: Text = "",
+  count: Text = "1",
+}
 
 fn fields_for(original: Belonging?) -> Fields {
   thing = original else return Fields {}
-  Fields { name: thing.name, category: thing.category, cost: "{thing.cost}", age: "{thing.age}" }
+  Fields {
+    name: thing.name,
+    category: thing.category,
+    cost: "{thing.cost}",
+    age: "{thing.age}",
+    count: "{thing.count}",
+  }
 }
 
 view BelongingForm(original: Belonging?, on.close) {
@@ -81,11 +94,13 @@ view BelongingForm(original: Belonging?, on.close) {
   fn save() {
     name: Text = unicode.trim(@fields.name)
     if name.is_empty() { return refuse("Give it a name.") }
+    count = read_count(@fields.count)
+      else return refuse("Say how many you have, as a whole number from 1 to {max_count}.")
     cost =
       cost_in(@fields.cost) else return refuse("Say what it would cost to replace, {cost_range}.")
     age = read_age(@fields.age) else return refuse("Enter from 0 to {max_age} whole years.")
     id = original?.id else planner.new_id()
-    belonging = Belonging { id, name, category: @fields.category, cost, age }
+    belonging = Belonging { id, name, category: @fields.category, cost, age, count }
 
     @problem = none
     newest = planner.plan.belongings.first_where(it => it.id == id)
@@ -102,20 +117,31 @@ view BelongingForm(original: Belonging?, on.close) {
       <label>
         "Name" <input autofocus maxlength="40" placeholder="Headphones" value={edit @fields.name}/>
       </label>
-      <label>
-        "Category"
-        <select value={edit @fields.category}>
-          for choice in Category.all if choice.section == :baggage {
-            <option value={choice.name}>{choice.label}</option>
-          }
-        </select>
-      </label>
       <div class="pair">
         <label>
-          "Cost to replace, in dollars" <input inputmode="decimal" value={edit @fields.cost}/>
+          "Category"
+          <select value={edit @fields.category}>
+            for choice in Category.all if choice.section == :baggage {
+              <option value={choice.name}>{choice.label}</option>
+            }
+          </select>
+        </label>
+        <label>"How many" <input inputmode="numeric" value={edit @fields.count}/></label>
+      </div>
+      <p id="for-each" class="muted">"The cost and the age are for each one."</p>
+      <div class="pair">
+        <label>
+          "Cost to replace, in dollars"
+          <input inputmode="decimal" aria-describedby="for-each" value={edit @fields.cost}/>
         </label>
         <label>
-          "Age in whole years" <input inputmode="numeric" placeholder="0" value={edit @fields.age}/>
+          "Age in whole years"
+          <input
+            inputmode="numeric"
+            placeholder="0"
+            aria-describedby="for-each"
+            value={edit @fields.age}
+          />
         </label>
       </div>
       if @problem is some(message) { <p class="alert danger" role="alert">{message}</p> }

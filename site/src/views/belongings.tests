@@ -1,5 +1,5 @@
-import test_tabs { BrowserTab, css, open_blank_tab, role }
-import ../helpers { open_example }
+import test_tabs { BrowserTab, css, open_blank_tab, open_tab, role }
+import ../helpers { entry, open_example, open_with_shirts, set_how_many }
 
 with test_tabs
 
@@ -84,4 +84,41 @@ test "an age that makes no sense gets a sentence" {
   tab.type("Age in whole years", each("3.5", "-1", "100"))
   tab.click("Save")
   expect tab.is_visible("Enter from 0 to 99 whole years.")
+}
+
+test "a belonging starts as one, and its form says that the cost and the age are for each" {
+  tab = open_belongings()
+  tab.click(each("Add a belonging", "Edit Camera"))
+  expect tab.value("How many") == "1" and tab.is_visible("The cost and the age are for each one.")
+}
+
+test "several of a thing are one entry with the amount for all, and are saved and undone" {
+  tab = open_with_shirts()
+  expect entry(tab, "Shirt") == ["Shirt × 10", "Clothes and luggage, 1 year old", "$600"]
+  expect tab.texts(css(".packed")) == ["$7,015 in all"]
+  set_how_many(tab, "Shirt", "1")
+  expect entry(tab, "Shirt") == ["Shirt", "Clothes and luggage, 1 year old", "$60"]
+  tab.click("Undo")
+  tab.reload()
+  for target in ["Belongings", "Edit Shirt"] { tab.click(target) }
+  expect (tab.value("How many"), tab.value("Cost to replace, in dollars")) == ("10", "60.00")
+}
+
+test "a count that makes no sense gets a sentence, and nothing is saved" {
+  tab = open_with_shirts()
+  before = tab.stored(:unsent, "plan")
+  set_how_many(tab, "Shirt", each("0", "100", "ten", "2.5", "-1", ""))
+  expect tab.is_visible("Say how many you have, as a whole number from 1 to 99.")
+  expect tab.stored(:unsent, "plan") == before
+}
+
+test "Escape asks about a changed count, and a second tab gets it once it's saved" {
+  first = open_with_shirts()
+  second = open_tab("/")
+  second.click("Belongings")
+  first.click("Edit Shirt")
+  first.type("How many", "12")
+  first.press("escape")
+  for target in ["Keep editing", "Save"] { first.click(target) }
+  expect entry(second, "Shirt") == ["Shirt × 12", "Clothes and luggage, 1 year old", "$720"]
 }

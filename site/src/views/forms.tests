@@ -19,7 +19,16 @@ fn entries_for(form: Form) -> List<(Text, Text)> {
   cost = "Cost to replace, in dollars"
   age = "Age in whole years"
   if form is :new_belonging | :old_belonging {
-    [("Name", "Hat"), ("Category", "cash"), (cost, "20"), (cost, "lots"), (age, "7"), (age, "3.5")]
+    [
+      ("Name", "Hat"),
+      ("Category", "cash"),
+      (cost, "20"),
+      (cost, "lots"),
+      (age, "7"),
+      (age, "3.5"),
+      ("How many", "2"),
+      ("How many", "ten"),
+    ]
   } else {
     [
       ("Name", ""), ("What happened", "strike"), ("Kind of bill 1", "bookings"),

@@ -11,7 +11,7 @@ import ../rules/money { brief, exact, percent_of }
 import ../rules/plan { Mishap }
 import ../rules/policy { Policy }
 import ../rules/settlement { Settlement }
-import ../rules/wording { bad_trip_title }
+import ../rules/wording { bad_trip_title, counted }
 import ../rules/worksheet { Cell, Kind, Row }
 import ./policy_sheet { PolicyName }
 
@@ -98,7 +98,7 @@ view Claim(incident: Incident, settlements: [Settlement]) {
     <h3>"Mishap {number_of(incident.mishap)}: {incident.mishap.title}"</h3>
     for earlier in planner.incidents key earlier.mishap.id {
       taker = earlier.mishap
-      names = incident.gone.filter(it => it.taken_by == taker).map(it => it.name)
+      names = incident.gone.filter(it => it.taken_by == taker).map(it => counted(it.name, it.count))
       if names.is_empty() { continue }
       <p class="gone">
         "Already lost in “{taker.title}” (mishap {number_of(taker)}): {names.join(", ")}."

@@ -1,7 +1,7 @@
 import test_tabs { BrowserTab, css, open_tab, role }
 import ../helpers {
-  add_idea, enter, move_up_by_keyboard, open_example, open_mishaps, set_bearable, shortlisted, tick,
-  ticked,
+  add_clothes, add_idea, add_theft, enter, entry, open_with_shirts, move_up_by_keyboard,
+  open_example, open_mishaps, set_bearable, shortlisted, tick, ticked,
 }
 
 with test_tabs
@@ -119,10 +119,17 @@ test "a finalist that the filter hides is still hers after she swaps another" {
   expect finalists(tab) == ["Heron Classic", "Condor Complete"]
 }
 
+fn pick_only(tab: BrowserTab, policies: [Str]) {
+  for policy in policies {
+    if not tab.is_checked("Compare {policy}") { tab.click("Compare {policy}") }
+  }
+
+  for other in finalists(tab).filter(it => not policies.has(it)) { tab.click("Compare {other}") }
+}
+
 // Opens the bad trip's working, with just one finalist.
 fn open_bad_trip(tab: BrowserTab, policy: Str) {
-  if not tab.is_checked("Compare {policy}") { tab.click("Compare {policy}") }
-  for other in finalists(tab).filter(it => it != policy) { tab.click("Compare {other}") }
+  pick_only(tab, [policy])
   tab.click(role(:tab, "Bad trip"))
 }
 
@@ -258,4 +265,44 @@ test "ticks from a second tab outlast a form that was open, with the same figure
     expect finalists(tab) == ["Magpie Gadget", "Condor Complete"]
     expect trip_figures(tab)[..3] == ["$6,415", "$1,990", "$465"]
   }
+}
+
+fn open_stolen_laundry() -> BrowserTab {
+  tab = open_with_shirts()
+  add_theft(tab, "Laundry stolen", "Shirt")
+  set_bearable(tab, "5000")
+  pick_only(tab, ["Sparrow Saver", "Albatross Platinum", "Condor Complete"])
+  tab.click(role(:tab, "Laundry stolen"))
+  tab
+}
+
+test "ten shirts have one row, and no item cap cuts them" {
+  tab = open_stolen_laundry()
+  expect entry(tab, "Laundry stolen") == ["Laundry stolen", "Shirt × 10", "$600"]
+  expect finalists(tab) == ["Sparrow Saver", "Albatross Platinum", "Condor Complete"]
+  expect tab.texts(css(".pays b")) == ["$330", "$230", "$550"]
+  expect first_column(tab) == [
+    "The mishap costs $600.00",
+    "Exclusions –",
+    "Depreciation −$120.00", "Shirt × 10 −$120.00",
+    "Item caps –",
+    "Category caps –",
+    "Shared caps –",
+    "Headline limits –",
+    "Deductibles −$150.00", "Baggage −$150.00",
+    "The policy pays $330.00", "Shirt × 10 $330.00",
+    "You lose $270.00",
+  ]
+  expect tab.texts(css(".label.kind-share small")) == ["costs $600"]
+}
+
+test "each of seven socks has its own depreciation rounded" {
+  tab = open_example()
+  add_clothes(tab, "Socks", "19.99", "7")
+  add_theft(tab, "Socks stolen", "Socks")
+  expect entry(tab, "Socks stolen") == ["Socks stolen", "Socks × 7", "$139.93"]
+  tab.click(role(:tab, "Socks stolen"))
+  expect finalists(tab)[..2] == ["Heron Classic", "Magpie Gadget"]
+  expect tab.texts(css(".figure.kind-cut .amount"))[..2] == ["−$13.93", "−$20.93"]
+  expect tab.texts(css(".pays b"))[..2] == ["$26", "$44"]
 }

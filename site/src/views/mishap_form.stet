@@ -6,6 +6,7 @@ import ../rules/categories { Category }
 import ../rules/money { brief, cost_range }
 import ../rules/plan { Bill, Mishap }
 import ../rules/terms { Cause }
+import ../rules/wording { counted }
 import ./amounts { cost_in }
 import ./forms { ChangedElsewhere, FormDialog }
 
@@ -121,8 +122,8 @@ view LostBelongings(edit ids: List<Int>) {
               if checked { @ids.push(belonging.id) }
             }
           />
-          <span>{belonging.name}</span>
-          <small>{brief(belonging.cost)}</small>
+          <span>{counted(belonging.name, belonging.count)}</span>
+          <small>{brief(belonging.total())}</small>
         </label>
       }
     </div>

@@ -6,6 +6,7 @@ import ../planner
 import ../rules/ideas { Idea }
 import ../rules/money { brief }
 import ../rules/plan { Mishap }
+import ../rules/wording { counted }
 import ./mishap_form { MishapForm }
 import ./pictures { CauseIcon }
 
@@ -60,7 +61,7 @@ fn move_mishap(move: sortable.Move<Int>) {
 }
 
 view MishapRow(mishap: Mishap, on.open) {
-  live names = planner.plan.losses_in(mishap).map(loss => loss.name)
+  live names = planner.plan.losses_in(mishap).map(loss => counted(loss.name, loss.count))
 
   <div class="mishap">
     <button class="plain entry" aria-label="Edit {mishap.title}" on.click={on.open()}>
