@@ -1,12 +1,12 @@
-// The ticked mishaps as they'd happen on one trip, where a belonging can be lost only once.
+// The ticked mishaps as they'd happen on one trip, where each thing can be lost only once.
 import ./money { Usd }
-import ./plan { Belonging, Mishap, Plan }
+import ./plan { Belonging, Mishap, Plan, entered_count }
 import ./terms { Count, Loss }
 
 // One mishap's turn on the bad trip, with what there still is to lose in it.
 pub data Incident { mishap: Mishap, losses: List<Loss>, gone: List<Gone> }
 
-// A belonging that an earlier mishap has taken.
+// What an earlier mishap has taken of a belonging that this one finds too few of.
 pub data Gone { name: Text, count: Count, taken_by: Mishap }
 
 // The next four are the bad trip as she entered it. They call none of the code below.
@@ -15,26 +15,29 @@ pub spec fn trip_mishaps(plan: Plan) -> [Mishap] {
   if ticked.size >= 2 { ticked } else { [] }
 }
 
-spec fn is_taken_in(mishaps: [Mishap], thing: Belonging) -> Bool {
-  any mishap in mishaps { mishap.belonging_ids.has(thing.id) }
+// Each mishap takes its number from those that she still has, until there are none.
+spec fn taken_in(mishaps: [Mishap], thing: Belonging) -> Int {
+  wanted =
+    mishaps.sum(it => if it.belonging_ids.has(thing.id) { entered_count(it, thing) } else { 0 })
+  min(wanted, thing.count)
 }
 
 pub spec fn losses_after(plan: Plan, earlier: [Mishap], mishap: Mishap) -> [Loss] {
   plan.belongings
-      .filter(it => mishap.belonging_ids.has(it.id) and not is_taken_in(earlier, it))
+      .filter(it => mishap.belonging_ids.has(it.id) and taken_in(earlier, it) < it.count)
       .map(it => Loss {
         name: it.name,
         category: it.category,
         cost: it.cost,
         age: it.age,
-        count: it.count,
+        count: min(entered_count(mishap, it), it.count - taken_in(earlier, it)),
       })
     + mishap.bills.map(it => Loss { name: it.category.label, category: it.category, cost: it.cost })
 }
 
 // It goes through her belongings, and not through the mishaps, so none can be counted twice.
 pub spec fn cost_together(plan: Plan, mishaps: [Mishap]) -> Usd {
-  plan.belongings.sum(it => if is_taken_in(mishaps, it) { it.cost * it.count } else { 0 })
+  plan.belongings.sum(it => it.cost * taken_in(mishaps, it))
     + mishaps.sum(mishap => mishap.bills.sum(it => it.cost))
 }
 
@@ -64,26 +67,35 @@ pub fn incidents_in(plan: Plan) -> List<Incident> {
 fn incident(plan: Plan, earlier: [Mishap], mishap: Mishap) -> Incident {
   claim result.mishap == mishap and result.losses == losses_after(plan, earlier, mishap)
 
-  belonging_ids = mishap.belonging_ids.filter(id => first_to_take(earlier, id) is none)
-  prove every thing in plan.belongings {
-    belonging_ids.has(thing.id)
-      == (mishap.belonging_ids.has(thing.id) and not is_taken_in(earlier, thing))
+  var losses = List<Loss>(), gone = List<Gone>()
+  for thing in plan.belongings {
+    if not mishap.belonging_ids.has(thing.id) { continue }
+    taken = already_lost(earlier, thing)
+    left = thing.count - taken.sum(it => it.count)
+    wanted = mishap.count_lost(thing)
+    if left > 0 { losses.push(thing.as_loss(min(wanted, left))) }
+    if left < wanted { gone.append(taken) }
   }
 
-  gone = plan.belongings.filter(it => mishap.belonging_ids.has(it.id)).filter_map(it => Gone {
-    name: it.name,
-    count: it.count,
-    taken_by: try first_to_take(earlier, it.id),
-  })
-
-  Incident { mishap, losses: plan.losses_in(Mishap { ..mishap, belonging_ids }), gone }
+  Incident { mishap, losses: losses + mishap.bills.map(it => it.as_loss()), gone }
 }
 
-fn first_to_take(mishaps: [Mishap], id: Int) -> read Mishap? {
-  mishaps.first_where(it => it.belonging_ids.has(id))
+fn already_lost(earlier: [Mishap], thing: Belonging) -> List<Gone> {
+  claim result.sum(it => it.count) == taken_in(earlier, thing)
+
+  var taken = List<Gone>(), left: Int = thing.count
+  for mishap in earlier {
+    if left == 0 { break }
+    if not mishap.belonging_ids.has(thing.id) { continue }
+    count = min(mishap.count_lost(thing), left)
+    taken.push(Gone { name: thing.name, count, taken_by: mishap })
+    left -= count
+  }
+
+  taken
 }
 
-// A mishap adds to the trip's cost just its bills, and the belongings that weren't already gone.
+// A mishap adds to the trip's cost just its bills, and the things that weren't already gone.
 proof fn each_turn_adds_its_losses(plan: Plan, mishaps: [Mishap], at: Size) {
   require at < mishaps.size
   claim cost_together(plan, mishaps[..at + 1])

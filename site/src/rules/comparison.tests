@@ -1,7 +1,9 @@
 import time { Date }
+import ./catalog
+import ./categories { Category }
 import ./cover { Cover }
 import ./plan { Belonging, Bill, Mishap }
-import ./terms { Deductible, Limit, Terms }
+import ./terms { Age, Cause, Count, Deductible, Limit, Terms }
 import ./trip { Stop, Trip }
 
 const ten_days = Plan {
@@ -85,4 +87,57 @@ test "the worst loss is the bad trip's only if that's larger than every single m
   quotes = quotes_for(offers, twice)
   expect (quotes[0].worst_loss(), quotes[0].is_bad_trip_worst()) == (450.01, true)
   expect shortlist(quotes, 450).map(it => it.policy.name) == ["Dear"]
+}
+
+// The model enters each thing as a belonging of its own, and ticks them one at a time. A mishap
+// takes those that have been lost least lately, so two share a thing only when they have to.
+fn entered_one_by_one(plan: Plan) -> Plan {
+  var apart = Plan { ..plan, belongings: [] }
+  for edit mishap in apart.mishaps { (mishap.belonging_ids, mishap.lost_counts) = ([], Map()) }
+  for thing in plan.belongings {
+    first_id = apart.belongings.size
+    for i in 0..thing.count {
+      apart.belongings.push(Belonging { ..thing, id: first_id + i, count: 1 })
+    }
+
+    var next = 0
+    for at, mishap in plan.mishaps {
+      if not mishap.belonging_ids.has(thing.id) { continue }
+      for _ in 0..(mishap.lost_counts.get(thing.id) else thing.count) {
+        apart.mishaps[at].belonging_ids.push(first_id + next % thing.count)
+        next += 1
+      }
+    }
+  }
+
+  apart
+}
+
+fn figures(quoted: Quote) -> List<(Usd, Usd)> {
+  (quoted.settlements + (quoted.bad_trip?.claims else [])).map(it => (it.payout(), it.own_loss()))
+}
+
+type Price = Usd where 0 < it <= 2000
+type Few = Count where it <= 6
+type Choice = kept | all | number(Few)
+type Things = List<(Category, Price, Age, Few, [Choice; 3])> where it.size <= 5
+
+test "a plan with several of a thing has the figures of one with each entered by itself" (
+  things: Things,
+  causes: [Cause; 3],
+) {
+  var plan = Plan { trip: ten_days.trip, ticked_ids: [0, 1, 2] }
+  for id, cause in causes { plan.mishaps.push(Mishap { id, title: "", cause }) }
+  for id, (category, cost, age, count, choices) in things {
+    plan.belongings.push(Belonging { id, name: "", category, cost, age, count })
+    for at, choice in choices {
+      if choice != :kept { plan.mishaps[at].belonging_ids.push(id) }
+      if choice is :number(number) { plan.mishaps[at].lost_counts[id] = number }
+    }
+  }
+
+  apart = entered_one_by_one(plan)
+  for policy in catalog.policies {
+    expect figures(quote(policy, plan)) == figures(quote(policy, apart))
+  }
 }

@@ -23,6 +23,8 @@ pub data Mishap {
   title: Text,
   cause: Cause,
   belonging_ids: List<Int> = [],
+  // How many are lost, by the belonging's id. With no number here, all of them are.
+  lost_counts: Map<Int, Count> = Map(),
   bills: List<Bill> = [],
 }
 
@@ -39,7 +41,22 @@ pub Plan is Json
 
 pub fn Belonging.total(self) -> Amount { @cost * @count }
 
-// What she has entered for a mishap, for the claims to go by.
+pub fn Belonging.as_loss(self, count: Count) -> Loss {
+  Loss { name: @name, category: @category, cost: @cost, age: @age, count }
+}
+
+pub fn Bill.as_loss(self) -> Loss {
+  Loss { name: @category.label, category: @category, cost: @cost }
+}
+
+// The next three are what she has entered for a mishap, for the claims to go by.
+pub spec fn entered_count(mishap: Mishap, thing: Belonging) -> Count {
+  match mishap.lost_counts.get(thing.id) {
+    some(number) if number <= thing.count => number
+    else => thing.count
+  }
+}
+
 pub spec fn entered_losses(plan: Plan, mishap: Mishap) -> [Loss] {
   things = plan.belongings.filter(thing => any id in mishap.belonging_ids { id == thing.id })
   things.map(it => Loss {
@@ -47,7 +64,7 @@ pub spec fn entered_losses(plan: Plan, mishap: Mishap) -> [Loss] {
     category: it.category,
     cost: it.cost,
     age: it.age,
-    count: it.count,
+    count: entered_count(mishap, it),
   })
     + mishap.bills.map(it => Loss {
       name: it.category.label,
@@ -58,8 +75,19 @@ pub spec fn entered_losses(plan: Plan, mishap: Mishap) -> [Loss] {
 }
 
 pub spec fn entered_cost(plan: Plan, mishap: Mishap) -> Usd {
-  plan.belongings.sum(it => if mishap.belonging_ids.has(it.id) { it.cost * it.count } else { 0 })
-    + mishap.bills.sum(it => it.cost)
+  plan.belongings.sum(it => if mishap.belonging_ids.has(it.id) {
+    it.cost * entered_count(mishap, it)
+  } else {
+    0
+  }) + mishap.bills.sum(it => it.cost)
+}
+
+// It's for a belonging that the mishap has. She may have fewer now than when she gave the number.
+pub fn Mishap.count_lost(self, thing: Belonging) -> Count {
+  claim result == entered_count(self, thing)
+  claim result <= thing.count
+
+  min(@lost_counts.get(thing.id) else thing.count, thing.count)
 }
 
 // A belonging counts once, even if the mishap names it twice.
@@ -68,14 +96,7 @@ pub fn Plan.losses_in(self, mishap: Mishap) -> List<Loss> {
   claim result.sum(loss => loss.total()) == entered_cost(self, mishap)
 
   lost = @belongings.filter(it => mishap.belonging_ids.has(it.id))
-  lost.map(it => Loss {
-    name: it.name,
-    category: it.category,
-    cost: it.cost,
-    age: it.age,
-    count: it.count,
-  })
-    + mishap.bills.map(it => Loss { name: it.category.label, category: it.category, cost: it.cost })
+  lost.map(it => it.as_loss(mishap.count_lost(it))) + mishap.bills.map(it => it.as_loss())
 }
 
 // Ids are shared by stops, belongings and mishaps.
@@ -131,11 +152,25 @@ pub fn Plan.remove_belonging(edit self, id: Int) {
   claim @trip == old @trip and @mishaps.size == (old @mishaps).size
   claim @ticked_ids == old @ticked_ids
   claim every i, before in old @mishaps {
-    @mishaps[i] == Mishap { ..before, belonging_ids: before.belonging_ids.filter(it => it != id) }
+    @mishaps[i] == Mishap {
+      ..before,
+      belonging_ids: before.belonging_ids.filter(it => it != id),
+      lost_counts: @mishaps[i].lost_counts,
+    }
+  }
+
+  claim every i, before in old @mishaps {
+    every other: Int {
+      @mishaps[i].lost_counts.get(other)
+        == if other == id { none } else { before.lost_counts.get(other) }
+    }
   }
 
   @belongings.retain(it => it.id != id)
-  for edit mishap in @mishaps { mishap.belonging_ids.retain(it => it != id) }
+  for edit mishap in @mishaps {
+    mishap.belonging_ids.retain(it => it != id)
+    mishap.lost_counts.swap_remove(id)
+  }
 }
 
 // One that isn't in the plan is added at the end. `seen` is what her form began with, and it

@@ -23,3 +23,20 @@ test "a mishap that's ticked after it has gone comes back unticked" {
   expect plan.save_mishap(crash, seen: crash)
   expect plan.mishaps.size == 3 and plan.ticked().is_empty()
 }
+
+test "a mishap loses its number or all of them, and never more than she has" {
+  var plan = example_plan(Date { year: 2027, month: 1, day: 1 })
+  all = Mishap { id: 0, title: "Theft", cause: :theft, belonging_ids: [7] }
+  four = Mishap { ..all, lost_counts: Map.of_pairs([(7, 4), (8, 1)]) }
+  for (count, costs) in [(10, [3000, 1200]), (12, [3600, 1200]), (3, [900, 900]), (1, [300, 300])] {
+    plan.belongings[4].count = count
+    expect [all, four].map(it => plan.cost_of(it).to_int(:down)) == costs
+  }
+}
+
+test "a removed belonging takes its numbers with it, and leaves the others" {
+  var plan = example_plan(Date { year: 2027, month: 1, day: 1 })
+  plan.mishaps[0].lost_counts = Map.of_pairs([(3, 1), (4, 2)])
+  plan.remove_belonging(3)
+  expect plan.mishaps[0].lost_counts == Map.of_pairs([(4, 2)])
+}
