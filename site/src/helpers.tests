@@ -96,3 +96,10 @@ pub fn add_theft(tab: BrowserTab, title: Str, belonging: Str) {
 pub fn entry(tab: BrowserTab, name: Str) -> List<Text> {
   tab.texts(css("[aria-label='Edit {name}'] :is(b, small, .number)"))
 }
+
+// Ticks a belonging in a mishap if it isn't yet, types how many are lost, and tries to save.
+pub fn set_how_many_lost(tab: BrowserTab, mishap: Str, belonging: Str, count: Str) {
+  for target in ["Mishaps", "Edit {mishap}"] { tab.click(target) }
+  if not tab.is_checked(belonging) { tab.click(belonging) }
+  enter(tab, "{belonging}: how many are lost", count)
+}

@@ -4,8 +4,9 @@ import unicode
 import ../planner
 import ../rules/categories { Category }
 import ../rules/money { brief, cost_range }
-import ../rules/plan { Bill, Mishap }
-import ../rules/terms { Cause }
+import ../rules/plan { Belonging, Bill, Mishap }
+import ../rules/terms { Cause, Count }
+import ../rules/typed { read_count }
 import ../rules/wording { counted }
 import ./amounts { cost_in }
 import ./forms { ChangedElsewhere, FormDialog }
@@ -23,33 +24,73 @@ fn drafts_of(bills: [Bill]) -> List<BillDraft> {
   })
 }
 
+// How many of each belonging are lost, as she typed it.
+data CountDrafts { by_id: Map<Int, Text> }
+
+fn CountDrafts.of(mishap: Mishap, belongings: [Belonging]) -> CountDrafts {
+  numbered = belongings.filter(it => mishap.lost_counts.has(it.id))
+  CountDrafts { by_id: Map.of(numbered, it => (it.id, "{mishap.count_lost(it)}")) }
+}
+
+fn CountDrafts.text(self, thing: Belonging) -> Text { @by_id.get(thing.id) else "" }
+
+fn CountDrafts.number(self, thing: Belonging) -> Count? {
+  count = try read_count(@text(thing))
+  if count <= thing.count { count } else { none }
+}
+
+fn CountDrafts.is_refused(self, thing: Belonging) -> Bool {
+  @number(thing) is none and not unicode.trim(@text(thing)).is_empty()
+}
+
 // A mishap that's new has the id 0.
 pub view MishapForm(original: Mishap, on.close) {
   var title = original.title
   var cause = original.cause
   var belonging_ids = original.belonging_ids
+  var first_counts = CountDrafts.of(original, planner.plan.belongings)
+  var counts = CountDrafts.of(original, planner.plan.belongings)
   var bills = drafts_of(original.bills)
   var was_sent = false
   var is_outdated = false
   var may_replace = false
 
   live heading = if original.id == 0 { "Add a mishap" } else { "Edit a mishap" }
+
+  // The form asks about just these, and leaves any other ticked belonging's number as it was.
+  live several = planner.plan.belongings.filter(it => it.count > 1 and @belonging_ids.has(it.id))
+  live lost_counts = {
+    var numbers = original.lost_counts.filter((id, _) => @belonging_ids.has(id))
+    for thing in @several {
+      match @counts.number(thing) {
+        some(number) => numbers[thing.id] = number
+        none => _ = numbers.swap_remove(thing.id)
+      }
+    }
+
+    numbers
+  }
+
   live mishap = Mishap {
     id: original.id,
     title: unicode.trim(@title),
     cause: @cause,
     belonging_ids: @belonging_ids,
+    lost_counts: @lost_counts,
     bills: @bills.filter_map(bill => bill.finished()),
   }
 
   live is_changed = @title != original.title
     or @cause != original.cause
     or @belonging_ids.sorted() != original.belonging_ids.sorted()
+    or @several.any(it => @counts.text(it) != @first_counts.text(it))
     or @bills != drafts_of(original.bills)
 
   live cost = planner.plan.cost_of(@mishap)
   live problem: Text? = if @mishap.title.is_empty() {
     "Give it a name."
+  } else if @several.first_where(it => @counts.is_refused(it)) is some(thing) {
+    "Say how many of “{thing.name}” are lost, as a whole number from 1 to {thing.count}, or leave it blank for all of them."
   } else if @mishap.bills.size < @bills.size {
     "Give each bill an amount {cost_range}, or remove it."
   } else if @cost == 0 {
@@ -89,7 +130,7 @@ pub view MishapForm(original: Mishap, on.close) {
           </select>
         </label>
       </div>
-      <LostBelongings ids={edit @belonging_ids}/>
+      <LostBelongings ids={edit @belonging_ids} counts={edit @counts}/>
       <Bills bills={edit @bills}/>
       if @was_sent and @problem is some(message) {
         <p class="alert danger" role="alert">{message}</p>
@@ -104,7 +145,7 @@ pub view MishapForm(original: Mishap, on.close) {
   </FormDialog>
 }
 
-view LostBelongings(edit ids: List<Int>) {
+view LostBelongings(edit ids: List<Int>, edit counts: CountDrafts) {
   <fieldset>
     <legend>"What's lost or ruined"</legend>
     if planner.plan.belongings.is_empty() {
@@ -112,19 +153,34 @@ view LostBelongings(edit ids: List<Int>) {
     }
     <div class="things">
       for belonging in planner.plan.belongings {
-        <label>
-          <input
-            type="checkbox"
-            aria-label={belonging.name}
-            checked={@ids.has(belonging.id)}
-            on.change={
-              @ids.retain(id => id != belonging.id)
-              if checked { @ids.push(belonging.id) }
-            }
-          />
-          <span>{counted(belonging.name, belonging.count)}</span>
-          <small>{brief(belonging.total())}</small>
-        </label>
+        <div class="thing">
+          <label>
+            <input
+              type="checkbox"
+              aria-label={belonging.name}
+              checked={@ids.has(belonging.id)}
+              on.change={
+                @ids.retain(id => id != belonging.id)
+                if checked { @ids.push(belonging.id) }
+              }
+            />
+            <span>{counted(belonging.name, belonging.count)}</span>
+            <small>{brief(belonging.total())}</small>
+          </label>
+          if belonging.count > 1 and @ids.has(belonging.id) {
+            <label class="how-many">
+              <span>"How many are lost"</span>
+              <input
+                inputmode="numeric"
+                placeholder="All"
+                aria-label="{belonging.name}: how many are lost"
+                aria-invalid={@counts.is_refused(belonging)}
+                value={@counts.text(belonging)}
+                on.input={@counts.by_id[belonging.id] = value}
+              />
+            </label>
+          }
+        </div>
       }
     </div>
   </fieldset>
