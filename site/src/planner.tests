@@ -1,7 +1,7 @@
 import clock { FakeClock }
 import json
 import test_tabs { BrowserTab, css, open_tab, role, wait }
-import ./helpers { enter, open_example, shortlisted, tick, ticked }
+import ./helpers { enter, entry, open_example, set_how_many, shortlisted, tick, ticked }
 
 with test_tabs
 
@@ -392,6 +392,49 @@ test "a plan that's already saved opens with the same prices, payouts and shortl
     == ["pays $1,300", "pays $2,300", "pays $2,250", "pays $2,950"]
   tab.click("Mishaps")
   expect ticked(tab).is_empty()
+}
+
+// The example, as the page saved it before she could have several of a thing.
+const uncounted_example = [
+  `{"trip":{"departure":"2031-03-19","stops":[`,
+  `{"id":1,"place":"japan","nights":7,"activities":["skiing"]},`,
+  `{"id":2,"place":"indonesia","nights":8,"activities":["diving","hiking"]}]},"belongings":[`,
+  `{"id":3,"name":"Camera","category":"cameras","cost":1800.00,"age":2},`,
+  `{"id":4,"name":"Zoom lens","category":"cameras","cost":950.00,"age":1},`,
+  `{"id":5,"name":"Phone","category":"electronics","cost":900.00,"age":1},`,
+  `{"id":6,"name":"Laptop","category":"electronics","cost":1400.00,"age":3},`,
+  `{"id":7,"name":"Cash","category":"cash","cost":300.00,"age":0},`,
+  `{"id":8,"name":"Passport","category":"documents","cost":165.00,"age":0},`,
+  `{"id":9,"name":"Ski jacket","category":"clothing","cost":420.00,"age":2},`,
+  `{"id":10,"name":"Dive computer","category":"sports_gear","cost":480.00,"age":4}],"mishaps":[`,
+  `{"id":11,"title":"Daypack snatched","cause":"theft","belonging_ids":[3,4,5,7,8],"bills":[]},`,
+  `{"id":12,"title":"Suitcase lost","cause":"airline","belonging_ids":[6,9,10],"bills":[]},`,
+  `{"id":13,"title":"Ski crash","cause":"accident","belonging_ids":[],"bills":[`,
+  `{"category":"hospital","cost":6800.00},{"category":"dental","cost":1200.00},`,
+  `{"category":"rescue","cost":4500.00}]}],"ticked_ids":[]}`,
+].join("")
+
+test "the example has one of everything, and so does a plan from before there were numbers" {
+  tab = open_tab("/")
+  if each(false, true) {
+    tab.store(:unsent, "plan", uncounted_example)
+    tab.reload()
+    expect tab.value("Leave home") == "2031-03-19"
+  }
+
+  expect shortlisted(tab).size == 5
+  expect tab.texts(css("#shortlist tr:first-child :is(.policy b, .price, .worst)"))
+    == ["Heron Classic", "$76", "$2,315"]
+  for target in ["Belongings", "Edit Camera"] { tab.click(target) }
+  expect tab.value("How many") == "1" and not tab.screen().contains("×")
+  for target in ["Cancel", "Mishaps", "Edit Daypack snatched"] { tab.click(target) }
+  expect tab.count(css(".how-many")) == 0 and not tab.screen().contains("×")
+  tab.click("Cancel")
+
+  // Its mishaps have no numbers, so they lose as many as she comes to have.
+  set_how_many(tab, "Camera", "2")
+  tab.click("Mishaps")
+  expect entry(tab, "Daypack snatched")[2] == "$5,915"
 }
 
 test "an activity of her own is shared between tabs" {
