@@ -1,7 +1,9 @@
 import json
 import test_tabs { BrowserTab, css, open_tab, role, wait }
 import time { Date }
-import ./helpers { enter, set_bearable, shortlisted, tick }
+import ./helpers {
+  enter, open_with_shirts, set_bearable, set_how_many, set_how_many_lost, shortlisted, tick,
+}
 import ./rules/activities { Activity }
 import ./rules/bad_trip { incidents_in }
 import ./rules/catalog { policies }
@@ -12,7 +14,7 @@ import ./rules/money { Usd, brief, exact }
 import ./rules/places { Place }
 import ./rules/plan { Belonging, Bill, Mishap, Plan }
 import ./rules/settlement { total_in }
-import ./rules/terms { Age, Cause }
+import ./rules/terms { Age, Cause, Count }
 import ./rules/trip { Stop, Trip }
 
 with test_tabs
@@ -41,6 +43,25 @@ test "the page fits a phone" {
   tab.click("Mishaps")
   tab.click("Edit Ski crash")
   expect not tab.overflows_horizontally(css("dialog"))
+}
+
+fn expect_room_for(tab: BrowserTab, field: Str, width: Int) {
+  tab.type(field, "10")
+  box = tab.bounding_box(field)
+  expect tab.value(field) == "10" and not tab.overflows_horizontally(field)
+  expect box.x >= 0.0 and box.width >= 48.0 and box.x + box.width <= F64(width)
+  expect not tab.overflows_horizontally(css("html, dialog"))
+}
+
+test "both forms fit a phone, with room for their numbers" {
+  set_time_limit(2m)
+  width = each(320, 390)
+  tab = open_with_shirts()
+  tab.resize(width, 800)
+  tab.click("Edit Shirt")
+  expect_room_for(tab, "How many", width)
+  for target in ["Cancel", "Mishaps", "Edit Suitcase lost", "Shirt"] { tab.click(target) }
+  expect_room_for(tab, "Shirt: how many are lost", width)
 }
 
 const long_name = "W".repeat(40)
@@ -101,6 +122,18 @@ test "long names fit wherever they're shown" {
   }
 }
 
+test "99 of the dearest thing fit the lists and the form, with a long name in a refusal" {
+  set_time_limit(3m)
+  tab = open_with_long_names(each(320, 390))
+  for target in ["Belongings", "Edit {long_name}"] { tab.click(target) }
+  enter(tab, "Cost to replace, in dollars", "999,999.99")
+  set_how_many(tab, long_name, "99")
+  expect not tab.overflows_horizontally(css("html, .entry"))
+  set_how_many_lost(tab, long_name, long_name, "100")
+  expect tab.has_text(css("dialog .alert"), long_name)
+  expect not tab.overflows_horizontally(css("html, .entry, dialog, dialog .alert, .things label"))
+}
+
 test "the bad trip fits wherever it's shown, with a long name for what took her camera" {
   set_time_limit(3m)
   tab = open_with_long_names(each(320, 390, 1280))
@@ -138,10 +171,12 @@ type Month = Int where 1 <= it <= 12
 type Stay = Int where 0 <= it <= 20
 type Price = Usd where 0 < it <= 5000
 type Stops = List<(Place, Stay, Activity?)> where 1 <= it.size <= 3
-type Things = List<(Category, Price, Age)> where it.size <= 4
-type Troubles = List<(Cause, Category, Price)> where 1 <= it.size <= 3
+type Few = Count where it <= 4
+type Things = List<(Category, Price, Age, Few)> where it.size <= 4
+type Troubles = List<(Cause, Category, Price, Few?)> where 1 <= it.size <= 3
 
-// Each mishap has one bill, and one belonging fewer than the mishap before it.
+// Each mishap has one bill, and one belonging fewer than the mishap before it. It loses the
+// same number of each, or all of them.
 fn plan_of(month: Month, stops: Stops, things: Things, troubles: Troubles) -> Plan {
   var made = Plan { trip: Trip { departure: Date { year: 2031, month, day: 20 } } }
   for (place, nights, activity) in stops {
@@ -149,22 +184,29 @@ fn plan_of(month: Month, stops: Stops, things: Things, troubles: Troubles) -> Pl
     made.trip.stops.push(Stop { id: made.unused_id(), place, nights, activities })
   }
 
-  for (category, cost, age) in things {
+  for (category, cost, age, count) in things {
     expect made.save_belonging(Belonging {
       id: made.unused_id(),
       name: "Thing",
       category,
       cost,
       age,
+      count,
     })
   }
 
-  for i, (cause, category, cost) in troubles {
+  for i, (cause, category, cost, number) in troubles {
+    belonging_ids = made.belongings[min(i, things.size)..].map(it => it.id)
     expect made.save_mishap(Mishap {
       id: made.unused_id(),
       title: "Mishap {i}",
       cause,
-      belonging_ids: made.belongings[min(i, things.size)..].map(it => it.id),
+      belonging_ids,
+      lost_counts: if number is some(count) {
+        Map.of(belonging_ids, id => (id, count))
+      } else {
+        Map()
+      },
       bills: [Bill { category, cost }],
     })
   }
@@ -216,10 +258,10 @@ test "the page shows what the rules work out, for any plan" (
     == dropped.map(it => "Misses {missed_days(it.gaps).size} of {length}")
 }
 
-type MoreTroubles = List<(Cause, Category, Price)> where 2 <= it.size <= 3
+type MoreTroubles = List<(Cause, Category, Price, Few?)> where 2 <= it.size <= 3
 
-// The mishaps are reversed, so that each has one belonging more than the one before, and the rest
-// of its belongings are gone.
+// The mishaps are reversed, so that each has one belonging more than the one before, and some
+// or all of the rest are gone.
 test "the page shows what the rules work out, for any bad trip" (
   things: Things,
   troubles: MoreTroubles,
@@ -232,7 +274,7 @@ test "the page shows what the rules work out, for any bad trip" (
   if is_middle_left_out and troubles.size == 3 { _ = entered.ticked_ids.remove(1) }
   tab = open_tab("/")
   tab.store(:unsent, "plan", json.encode(entered))
-  tab.store(:local, "choices", `{"bearable":50000}`)
+  tab.store(:local, "choices", `{"bearable":100000}`)  // No generated plan costs this much.
   tab.reload()
   tab.click(role(:tab, "Bad trip"))
 

@@ -1,7 +1,8 @@
 import test_tabs { BrowserTab, css, open_tab, role }
 import ../helpers {
   add_clothes, add_idea, add_theft, enter, entry, open_with_shirts, move_up_by_keyboard,
-  open_example, open_mishaps, set_bearable, shortlisted, tick, ticked,
+  open_example, open_mishaps, set_bearable, set_how_many, set_how_many_lost, shortlisted, tick,
+  ticked,
 }
 
 with test_tabs
@@ -305,4 +306,69 @@ test "each of seven socks has its own depreciation rounded" {
   expect finalists(tab)[..2] == ["Heron Classic", "Magpie Gadget"]
   expect tab.texts(css(".figure.kind-cut .amount"))[..2] == ["−$13.93", "−$20.93"]
   expect tab.texts(css(".pays b"))[..2] == ["$26", "$44"]
+}
+
+test "four of the ten shirts are paid as four, after a reload too" {
+  tab = open_stolen_laundry()
+  set_how_many_lost(tab, "Laundry stolen", "Shirt", "4")
+  for _ in 0..2 {
+    for target in ["Mishaps", "Laundry stolen"] { tab.click(role(:tab, target)) }
+    expect entry(tab, "Laundry stolen") == ["Laundry stolen", "Shirt × 4", "$240"]
+    expect tab.texts(css(".pays b")) == ["$42", "$0", "$190"]
+    expect first_column(tab).filter(it => it.starts_with("Shirt"))
+      == ["Shirt × 4 −$48.00", "Shirt × 4 $42.00"]
+    tab.reload()
+  }
+}
+
+test "three lenses have an item cap each, and losing one of them is the example again" {
+  set_time_limit(2m)
+  tab = open_mishaps()
+  set_bearable(tab, "5000")
+  pick_only(tab, ["Heron Classic"])
+  figures = css(".verdict, .chart .most b, #shortlist, #line-by-line")
+  with_one_lens = tab.texts(figures)
+
+  set_how_many(tab, "Zoom lens", "3")
+  expect first_column(tab).has("Zoom lens × 3 −$172.50") and tab.texts(css(".pays b")) == ["$1,800"]
+  expect tab.has_text(css(".catch"), "For the $6,015 of belongings")
+  set_bearable(tab, "2500")
+  expect shortlisted(tab) == ["Magpie Gadget", "Condor Complete"]
+  expect tab.texts(css("#shortlist .worst")) == ["$2,470", "$2,250"]
+  expect tab.texts(css(".pays b"))[0] == "$3,545"
+  expect first_column(tab).has("Zoom lens × 3 $1,575.40")
+
+  set_bearable(tab, "5000")
+  set_how_many_lost(tab, "Daypack snatched", "Zoom lens", "1")
+  expect entry(tab, "Daypack snatched")[2] == "$4,115" and tab.texts(figures) == with_one_lens
+  tab.click("Undo")
+  expect entry(tab, "Daypack snatched")[2] == "$6,015"
+}
+
+fn open_shirts_in_both_bags(in_daypack: Str, in_suitcase: Str) -> BrowserTab {
+  tab = open_with_shirts()
+  set_how_many_lost(tab, "Daypack snatched", "Shirt", in_daypack)
+  set_how_many_lost(tab, "Suitcase lost", "Shirt", in_suitcase)
+  tick(tab, ["Daypack snatched", "Suitcase lost"])
+  tab
+}
+
+test "shirts that are split between two bags are all lost on the bad trip" {
+  tab = open_shirts_in_both_bags("4", "6")
+  expect tab.texts(css(".entries .number"))[..2] == ["$4,355", "$2,660"]
+  expect tab.texts(css("#shortlist :is(.policy b, .worst)")) == ["Condor Complete", "$1,065"]
+  set_bearable(tab, "3000")
+  expect shortlisted(tab) == ["Magpie Gadget", "Condor Complete"]
+  open_bad_trip(tab, "Magpie Gadget")
+  expect trip_figures(tab) == ["$7,015", "$2,590", "$3,651.50", "$773.50"]
+  expect tab.count(css(".gone")) == 0
+}
+
+test "the second bag loses only the shirts that the first has left, and says where the rest went" {
+  tab = open_shirts_in_both_bags("7", each("6", ""))
+  open_bad_trip(tab, "Condor Complete")
+  expect trip_figures(tab)[0] == "$7,015"
+  expect tab.texts(css(".kind-share .words")).filter(it => it.starts_with("Shirt"))
+    == ["Shirt × 7", "Shirt × 3"]
+  expect tab.texts(css(".gone")) == ["Already lost in “Daypack snatched” (mishap 1): Shirt × 7."]
 }
