@@ -1,6 +1,6 @@
 // The ticked mishaps as they'd happen on one trip, where each thing can be lost only once.
 import ./money { Usd }
-import ./plan { Belonging, Mishap, Plan, entered_count }
+import ./plan { Belonging, Mishap, Plan, entered_count, entered_losses }
 import ./terms { Count, Loss }
 
 // One mishap's turn on the bad trip, with what there still is to lose in it.
@@ -101,4 +101,47 @@ proof fn each_turn_adds_its_losses(plan: Plan, mishaps: [Mishap], at: Size) {
   claim cost_together(plan, mishaps[..at + 1])
     == cost_together(plan, mishaps[..at])
       + losses_after(plan, mishaps[..at], mishaps[at]).sum(loss => loss.total())
+
+  (earlier, mishap) = (mishaps[..at], mishaps[at])
+  prove every thing in plan.belongings {
+    taken_in(mishaps[..at + 1], thing)
+      == taken_in(earlier, thing) + taken_next(earlier, mishap, thing)
+  }
+
+  prove plan.belongings.sum(it => it.cost * taken_in(mishaps[..at + 1], it))
+    == plan.belongings.sum(it => it.cost * taken_in(earlier, it))
+      + plan.belongings.sum(it => it.cost * taken_next(earlier, mishap, it))
+  prove every thing in plan.belongings { taken_next(earlier, mishap, thing) >= 0 }
+  lost = plan.belongings.filter(
+    it => mishap.belonging_ids.has(it.id) and taken_in(earlier, it) < it.count
+  )
+  prove lost.sum(it => it.cost * taken_next(earlier, mishap, it))
+    == plan.belongings.sum(it => it.cost * taken_next(earlier, mishap, it))
+  prove every it in lost { 1 <= taken_next(earlier, mishap, it) <= 99 }
+  prove losses_after(plan, earlier, mishap).sum(loss => loss.total())
+    == lost.sum(it => it.cost * taken_next(earlier, mishap, it)) + mishap.bills.sum(it => it.cost)
+}
+
+spec fn taken_next(earlier: [Mishap], mishap: Mishap, thing: Belonging) -> Int {
+  if not mishap.belonging_ids.has(thing.id) { return 0 }
+  min(entered_count(mishap, thing), thing.count - taken_in(earlier, thing))
+}
+
+// With one of everything, no number makes any difference. A belonging is lost, as one thing, in the
+// first mishap that has it.
+pub proof fn one_of_everything_ignores_numbers(plan: Plan, earlier: [Mishap], mishap: Mishap) {
+  require every thing in plan.belongings { thing.count == 1 }
+  claim entered_losses(plan, mishap) == losses_after(plan, [], mishap)
+  claim losses_after(plan, earlier, mishap)
+    == plan.belongings
+        .filter(
+          it => mishap.belonging_ids.has(it.id)
+            and not earlier.any(other => other.belonging_ids.has(it.id))
+        )
+        .map(it => Loss { name: it.name, category: it.category, cost: it.cost, age: it.age })
+      + mishap.bills.map(it => Loss {
+        name: it.category.label,
+        category: it.category,
+        cost: it.cost,
+      })
 }

@@ -48,7 +48,9 @@ pub fn check_biggest_headline(quotes: [Quote], plan: Plan) -> HeadlineCheck? {
 
   boldest = try quotes.max_by(quote => quote.policy.headline(:baggage) else 0)
   costs = plan.mishaps.map(mishap => {
-    plan.losses_in(mishap).filter(loss => loss.category.section == :baggage).sum(loss => loss.total())
+    plan.losses_in(mishap)
+      .filter(loss => loss.category.section == :baggage)
+      .sum(loss => loss.total())
   })
 
   cost = try costs.max()

@@ -278,3 +278,61 @@ proof fn cents_add_up(lines: [Line], losses: [Loss]) {
   require lines.map(line => line.loss) == losses
   claim paid_in_all(lines) + cut_in_all(lines) == losses.sum(loss => loss.total())
 }
+
+// The same things, as if she had entered each as a belonging of its own.
+spec fn one_by_one(losses: [Loss]) -> [Loss] {
+  losses.flat_map(loss => range_list(0, loss.count).map(_ => Loss { ..loss, count: 1 }))
+}
+
+// It holds under any terms, so also under what a bad trip has left of them.
+pub proof fn several_are_paid_as_if_apart(
+  terms: Terms,
+  cause: Cause,
+  losses: [Loss],
+  apart: [Loss],
+) {
+  require apart == one_by_one(losses)
+  claim if settle(terms, cause, losses) returns together
+      and settle(terms, cause, apart) returns singly {
+    paid_in_all(together.lines) == paid_in_all(singly.lines)
+      and cut_in_all(together.lines) == cut_in_all(singly.lines)
+      and every section: Section {
+        paid_within(together.lines, :section(section))
+          == paid_within(singly.lines, :section(section))
+      }
+  }
+
+  splitting_changes_no_sum(terms, cause, losses)
+  prove every category: Category {
+    due_for_category(terms, cause, apart, category)
+      == due_for_category(terms, cause, losses, category)
+  }
+
+  prove every section: Section {
+    due_for_section(terms, cause, apart, section) == due_for_section(terms, cause, losses, section)
+  }
+}
+
+proof fn splitting_changes_no_sum(terms: Terms, cause: Cause, losses: [Loss]) {
+  claim one_by_one(losses).sum(it => it.total()) == losses.sum(it => it.total())
+  claim every category: Category {
+    one_by_one(losses)
+        .sum(it => if it.category == category { due_alone(terms, cause, it) } else { 0 })
+      == losses.sum(it => if it.category == category { due_alone(terms, cause, it) } else { 0 })
+  }
+
+  if losses.last() is some(last) {
+    rest = losses[..losses.size - 1]
+    splitting_changes_no_sum(terms, cause, rest)
+    one = Loss { ..last, count: 1 }
+    prove one_by_one(losses) == one_by_one(rest) + range_list(0, last.count).map(_ => one)
+    prove due_alone(terms, cause, last) == due_alone(terms, cause, one) * last.count
+    prove range_list(0, last.count).map(_ => one).sum(it => it.total()) == last.total()
+    prove every category: Category {
+      range_list(0, last.count)
+          .map(_ => one)
+          .sum(it => if it.category == category { due_alone(terms, cause, it) } else { 0 })
+        == if last.category == category { due_alone(terms, cause, last) } else { 0 }
+    }
+  }
+}

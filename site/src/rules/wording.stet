@@ -8,7 +8,9 @@ import ./terms { Cause, Count, Depreciation, Exclusion }
 
 pub const bad_trip_title = "Bad trip"
 
-pub fn counted(name: Str, count: Count) -> Text { if count == 1 { name } else { "{name} × {count}" } }
+pub fn counted(name: Str, count: Count) -> Text {
+  if count == 1 { name } else { "{name} × {count}" }
+}
 
 table circumstance(cause: Cause) -> Str {
   :theft         => "if stolen"
