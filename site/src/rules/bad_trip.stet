@@ -112,16 +112,17 @@ proof fn each_turn_adds_its_losses(plan: Plan, mishaps: [Mishap], at: Size) {
     == plan.belongings.sum(it => it.cost * taken_in(earlier, it))
       + plan.belongings.sum(it => it.cost * taken_next(earlier, mishap, it))
   prove every thing in plan.belongings { taken_next(earlier, mishap, thing) >= 0 }
+
+  // Each belonging of which any are taken makes one loss, with that count.
   lost = plan.belongings.filter(
     it => mishap.belonging_ids.has(it.id) and taken_in(earlier, it) < it.count
   )
-  prove lost.sum(it => it.cost * taken_next(earlier, mishap, it))
-    == plan.belongings.sum(it => it.cost * taken_next(earlier, mishap, it))
-  prove every it in lost { 1 <= taken_next(earlier, mishap, it) <= 99 }
+  prove every it in lost { 1 <= taken_next(earlier, mishap, it) <= terms.max_count }
   prove losses_after(plan, earlier, mishap).sum(loss => loss.total())
     == lost.sum(it => it.cost * taken_next(earlier, mishap, it)) + mishap.bills.sum(it => it.cost)
 }
 
+// How many of a belonging a mishap takes, after the earlier ones.
 spec fn taken_next(earlier: [Mishap], mishap: Mishap, thing: Belonging) -> Int {
   if not mishap.belonging_ids.has(thing.id) { return 0 }
   min(entered_count(mishap, thing), thing.count - taken_in(earlier, thing))

@@ -313,6 +313,8 @@ pub proof fn several_are_paid_as_if_apart(
   }
 }
 
+// What's due is worked out from these sums alone. The proof splits one loss at a time, from the
+// end.
 proof fn splitting_changes_no_sum(terms: Terms, cause: Cause, losses: [Loss]) {
   claim one_by_one(losses).sum(it => it.total()) == losses.sum(it => it.total())
   claim every category: Category {
