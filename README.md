@@ -19,7 +19,7 @@ A policy's name opens its small print. Policies that miss part of the trip are l
 
 A belonging's form asks how many you have, from 1 to 99, and its cost and age are for each one. A mishap's form asks how many of them are lost. Blank means all of them, however many you later have. The numbers are saved, undone and shared between tabs with the rest of the form, and plans from before them have one of everything.
 
-- Several of a thing are paid just what they'd be paid as belongings of their own. Each is depreciated, rounded and held to an item cap by itself.
+- Several of a thing are paid just what they'd be paid as belongings of their own. Each is depreciated, rounded and held to an item cap by itself. On a bad trip, the order of your belongings can change how a shared cut is rounded, and so move a later payout by a cent or so.
 - Where there's more than one, the lists and the working write "Shirt × 4", in one row, with the amount for all four.
 - A mishap never loses more than you have. If you come to have fewer than its number, it loses all of them, and its form shows that many. The old number stands, should you have more again, until you save the form with that field showing.
 
@@ -46,30 +46,31 @@ These are proved for any plan and any policy, in site/src/rules/:
 
 - **The payout and your own loss add up, to the cent, to the belongings and bills that you entered,** for each mishap and for each entry in it. A mishap counts its number of a belonging, or all of them if it has no number, and never more than you have. Neither amount is ever negative (plan.stet, line.stet, settlement.stet, comparison.stet).
 - **No payout exceeds a limit that applies to it.** An excluded thing gets nothing, and nothing gets more than its depreciated value or an item cap. Several of a thing get at most that many times as much. Things that share a category cap, a shared cap or a headline limit never get more than that together (settlement.stet).
-- **A policy pays just what it owes, and no less.** For baggage, medical and disruption, that's what is left after every step in order, the deductible included. due.stet defines it (settlement.stet, comparison.stet).
-- **A claim for several of a thing is paid what it would be with each as a belonging of its own,** in all and for each section, under the same limits (settlement.stet).
-- **With one of everything, a mishap's numbers make no difference.** It loses one of each belonging that it has, and on the bad trip only the first mishap that has a belonging loses it (bad_trip.stet).
-- **Every cut is made under one of the policy's own clauses,** or what's left of one on a bad trip, and to a thing that the clause applies to (line.stet, settlement.stet).
-- **Over the whole bad trip, a policy never pays more than a category cap, a shared cap or a headline limit.** Each claim is paid just what's owed under what the earlier ones have left, which is each limit less what they paid inside it (trip_settlement.stet, comparison.stet).
+- **A policy pays just what it owes, and no less.** For each section (baggage, medical and disruption), that's the total left after exclusions, depreciation, caps, limits and the deductible (due.stet, settlement.stet, comparison.stet).
+- **Several of a thing are paid what they'd be paid as belongings of their own.** That's proved for one claim, in all and for each section. That they leave the same caps for a bad trip's later claims is only tested (settlement.stet).
+- **With one of everything, a mishap's numbers make no difference.** The mishap loses each belonging that's ticked in it. On the bad trip, a belonging is lost only in the first mishap that has it (bad_trip.stet).
+- **Every cut comes from one of the policy's own clauses, and falls on a thing that the clause applies to.** On a bad trip, the clause may be what's left of a limit (line.stet, settlement.stet).
+- **Over the whole bad trip, a policy never pays more than a category cap, a shared cap or a headline limit.** Each limit goes down by what the earlier claims paid inside it, and the next claim is paid just what's owed under what's left (trip_settlement.stet, comparison.stet).
 - **The payout and your own loss add up for each claim of the bad trip, and for all of it.** It's made of the ticked mishaps in your order, if there are two or more. Each takes its number of a belonging from those that are left, so the trip never loses more than you have, and every bill counts (bad_trip.stet, comparison.stet).
-- **A policy that misses even one day, place or activity of the trip is dropped, and every other is quoted.** That includes an activity of your own. None is both, and none is listed twice (cover.stet, comparison.stet).
-- **The days listed as missed are just the days without cover,** each under every reason that's true of it, and no other (trip.stet, cover.stet, comparison.stet).
-- **A quoted policy is on the shortlist just when neither a mishap alone nor the bad trip would lose you more than you could bear.** Its price is the policy's price for this trip, and the list is in order of price, so the first is the cheapest you could bear. If the list is empty, the "nearest" has the smallest worst loss. A worst loss is the bad trip's just when that's larger than every single mishap's (policy.stet, comparison.stet).
-- **The finalists are your picks that are on the shortlist,** or its first three when those stand in. Ticking one changes no other box, and keeps the picks that the filter is hiding (finalists.stet).
-- **"The biggest baggage limit" is the biggest of the quoted policies'.** It's set against the mishap whose belongings cost the most, and the cost and the payout are for the same things (headline.stet, policy.stet).
-- **Saving or removing a belonging, or saving a mishap, leaves the other entries as they were,** except that a removed belonging leaves its mishaps, along with its numbers. A save replaces an entry only if it's the version that the form says you saw, and is refused for no other reason (plan.stet).
+- **A policy that misses even one day, place or activity of the trip is dropped, and every other gets a price.** That includes an activity of your own. No policy is listed twice (cover.stet, comparison.stet).
+- **The days listed as missed are just the days without cover.** Each is listed under all the reasons that apply to it, and no others (trip.stet, cover.stet, comparison.stet).
+- **A policy that covers your trip is on the shortlist just when neither a mishap alone nor the bad trip would lose you more than you could bear.** Its price is the policy's price for this trip, and the list is in order of price, so the first is the cheapest you could bear. If the list is empty, the "nearest" has the smallest worst loss. A worst loss is the bad trip's just when that's larger than every single mishap's (policy.stet, comparison.stet).
+- **The finalists are your picks that are on the shortlist,** or its first three until you pick and whenever the filter hides all your picks. Unticking the last one yourself leaves none. Ticking one changes no other box, and keeps the picks that the filter is hiding (finalists.stet).
+- **"The biggest baggage limit" is the biggest among the policies that cover your trip.** It's set against the mishap whose belongings cost the most, and the cost and the payout are for the same things (headline.stet, policy.stet).
+- **Saving or removing a belonging, or saving a mishap, leaves the other entries as they were,** except that a removed belonging leaves its mishaps, along with its numbers (plan.stet).
+- **A save doesn't overwrite another tab's change to the same entry.** What's proved is that a save goes through unless the entry differs from the version that the form expects. That the form expects the version you opened is only tested. With "Replace it when I save" ticked, it replaces whatever is there, even a change made after you ticked (plan.stet).
 - **Saving a mishap changes no tick and moves no mishap.** Ticking or removing one changes no other tick (plan.stet).
 
 Where the proofs stop:
 
-- They're about calls that return, so they don't rule out a panic. Overflow, indexes and a trip that runs past the end of the calendar are checked at run time.
+- They say that an answer is right, and don't rule out the page stopping with an error instead. Overflow, indexes and a trip that runs past the end of the calendar are checked at run time.
 - They take the catalog's policies and each country's region as given. What a limit takes in, when an exclusion applies and how things lose value are each written twice, once for the code and once for the claims (categories.stet, terms.stet), so only the same slip in both would pass.
-- What's owed is proved for each section's total. The function that shares a cut among several things is proved to keep each row within a cent of its exact proportion, but that every limit and deductible goes through it is only tested. On a bad trip, those shares decide what's left of a category cap or a shared cap, and the proofs take them as the table shows them.
+- What's owed is proved for each section's total, and not for each row. The function that shares a cut is proved to keep each row within a cent of its exact proportion, but that every limit and deductible uses it is only tested. On a bad trip, the rows' payouts decide what's left of a category cap or a shared cap, so a later claim's payout rests on those tests too.
 
 These are only tested:
 
 - How much of a loss is put down to each step. That's compared with a plain model, on generated terms and on the catalog's, and with claims worked out by hand.
-- That a row of several bears just the cuts that its things would one by one, to the cent, and so leaves the same caps for the bad trip's later claims. That's compared, for generated plans, with each thing entered by itself.
+- That a row of several bears just the cuts that its things would one by one, to the cent, and so leaves the same caps for the bad trip's later claims. That's compared, for generated plans, with the same things entered one after another.
 - That a plan with one of everything has the figures that it had before there were numbers, by the example's and by those worked out by hand.
 - That each country is in its true region, against a second list in places.tests, and that only Kestrel Adventure and Condor Complete cover an activity of your own.
 - Which earlier mishaps are named for a belonging that's gone, and with what numbers, that a new mishap starts unticked, and that rearranging the list reaches the plan.
