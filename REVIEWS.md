@@ -32,3 +32,35 @@ All of it was on the release build, in Chromium.
 - **Should renaming a mishap lower its number?** Have ten shirts and lose 6. Change the ten to 3, rename the mishap, and go back to ten. It now loses 3, and without the rename it loses 6. README.md gives this rule.
 - **Should a refusal scroll into view?** At 390 × 664, add ten shirts to the example, say that Daypack snatched loses 11 and press Enter. The field turns red, but the sentence is below the bottom of the screen. The same happens at 1,366 × 650 with 17 belongings.
 - **May the order of your belongings move a bad trip's payout by a cent?** Take three nights in France, with everything new. One theft takes two $70 earbuds (electronics) and a $100 jacket, and a second on the same trip takes a $900 phone. Goldfinch Card pays $529.16 for "Earbuds × 2", and $529.17 if they're entered as earbuds, jacket, earbuds. The ticket asks for just the same payout, which holds when the separate entries are next to each other.
+
+## 2027-01-09, a second review, at a6ec55d
+
+Two more small bugs, both in the trip's fields. The first review's two weren't tried again, and the code hasn't changed since.
+
+### What was tried
+
+All of it was on the release build, in Chromium, and away from where the first review looked.
+
+- 300 generated plans were checked against a separate model for each dropped policy's days, dates and reasons, the biggest baggage limit and its mishap, and the "Already lost" notes. They took in each policy's last day, stops of no nights, a leap day and the year 2999. All agreed.
+- About 3,500 random clicks and entries, across two tabs. Nothing crashed, and once their fields were left, both tabs showed what a fresh one did.
+- Lists of activities, typed and pasted, corrections to them, and switching tabs in the middle of an entry. Reordering while another tab removes a mishap, the Back button, and storage that's blocked.
+- All twelve policies' small print, twelve finalists, picks that the filter hides, a working of 1,212 rows, and huge bearable losses.
+- Seven time zones and languages, touch, widths from 320 pixels, dark mode, high contrast and the layout for print.
+
+### Bugs
+
+1. **A refused activity's note goes as soon as the next one in the same list is added.**
+   - Input: on the example, type or paste "Paragliding off the cliffs above Lake Biwa, hiking" in Japan's activities, and leave the field. The first part has 42 characters.
+   - Right: README.md says that a comma starts another activity, and that text of over 40 characters gets a note. The note should be there when you've finished, as it is with the two in the other order. It's the only sign that the paragliding isn't counted.
+   - Seen: the note shows at the comma, and goes when you leave the field. Hiking is added, nothing is left of the paragliding, and Heron Classic is recommended at $76, though it doesn't cover paragliding. "Paragliding, hiking" gives Kestrel Adventure at $118. "ing, Golf" loses its note in the same way.
+2. **"Leave home" can show a date that the results aren't for.**
+   - Input: open the example in two tabs, with a bearable loss of $1,000. In the first, type 04/19/2027 in "Leave home", and go straight to the second. Enter 02/10/2027 there, and go back.
+   - Right: the first tab should show 02/10/2027, since the plan is shared between tabs. It does if you pressed Enter before you left it, and the nights and the bearable loss follow without Enter.
+   - Seen: it says "Leave home 04/19/2027" beside "Back on Feb 25, 2027", and recommends Ptarmigan Winter, which covers no day in April. That lasts until you leave the field. If you put the day up by one instead, both tabs move to April 20.
+
+### For the owner to decide
+
+- **Should a tie in price go to the smaller loss?** Cut the example down to three nights in Japan, from February 1. The summary names Heron Classic as the cheapest, at $37 with a worst loss of $2,315. Ptarmigan Winter is $37 too, with a worst loss of $975, and is second on the shortlist.
+- **Should the click that enters a bearable loss count too?** On the example, type 5000 and then click Tern's box on the shortlist, without Enter. The rows move under the mouse, and Tern isn't ticked.
+- **Should a reload keep an activity that's typed but not entered?** Type "Skydiving" and reload. It's gone, the browser doesn't ask, and Heron is still recommended. README.md settles this only for nights.
+- **Should a departure in the past get a note?** 03/01/2026 is priced like any other date.
