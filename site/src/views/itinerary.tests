@@ -142,6 +142,39 @@ test "words that are refused get a note, and don't stay in the field as if they 
   expect first_activities(tab) == ["Skiing"] and tab.count(css(".uncounted")) == 0
 }
 
+fn notes(tab: BrowserTab) -> List<Text> { tab.texts(css(".uncounted")) }
+
+const cliffs = "Paragliding off the cliffs above Lake Biwa"
+
+test "a refused part of a list keeps its note, until she comes back and adds another activity" {
+  set_time_limit(2m)
+  tab = open_tab("/")
+  list = each("{cliffs}, hiking", "hiking, {cliffs}")
+  if each(false, true) {
+    tab.paste("Activities at stop 1", list)
+  } else {
+    tab.type("Activities at stop 1", list)
+  }
+
+  tab.press(each("tab", "enter"))
+  expect first_activities(tab) == ["Skiing", "Hiking"]
+  expect notes(tab) == ["“{cliffs}” isn't counted. An activity can have up to 40 characters."]
+
+  type_activity(tab, "Paragliding", :enter)
+  expect notes(tab).is_empty()
+  expect tab.has_text(css(".answer"), "Kestrel Adventure is the cheapest you could bear, at $118.")
+}
+
+test "two refused parts of a list get a note each" {
+  tab = open_tab("/")
+  type_activity(tab, "ing; 42, Golf", :tab_key)
+  expect first_activities(tab) == ["Skiing", "Golf (not on the list)"]
+  expect notes(tab) == [
+    "“ing” isn't counted. Pick an activity from the list.",
+    "“42” isn't counted. An activity needs at least one letter.",
+  ]
+}
+
 test "an activity of her own is marked, added once and undone like any other" {
   set_time_limit(2m)
   exit = each(Exit.enter, :tab_key, :click_outside)
