@@ -1,6 +1,6 @@
 import random
 import test_tabs { BrowserTab, css, open_tab, role }
-import ../helpers { dropped_card, enter, open_example, shortlisted }
+import ../helpers { dropped_card, enter, move_up_by_keyboard, open_example, shortlisted }
 
 with test_tabs
 
@@ -89,6 +89,10 @@ type Exit = enter | tab_key | click_outside | other_part
 
 fn type_activity(tab: BrowserTab, text: Str, exit: Exit) {
   tab.type("Activities at stop 1", text)
+  finish_entry(tab, exit)
+}
+
+fn finish_entry(tab: BrowserTab, exit: Exit) {
   match exit {
     :enter => tab.press("enter")
     :tab_key => tab.press("tab")
@@ -173,6 +177,66 @@ test "two refused parts of a list get a note each" {
     "“ing” isn't counted. Pick an activity from the list.",
     "“42” isn't counted. An activity needs at least one letter.",
   ]
+}
+
+// Each list has three parts, and the lists go through every choice of which ones are refused.
+test "every part of a list is counted or has its own note, however she enters it and goes on" {
+  set_time_limit(5m)
+  (is_pasted, exit) = (each(false, true), each(Exit.all))
+  var rng = random.new(Int(exit)), counted: List<Text> = ["Skiing"]
+  var unused = activities.listed.filter(it => it != :skiing).map(it => Text(it.label()))
+  tab = open_tab("/")
+  for pattern in reverse 0..8 {
+    var list = "", refused = List<Text>()
+    for at in 0..3 {
+      number = 3 * pattern + at
+      if (pattern >> at) & 1 == 1 {
+        // Enter would pick from the list for words that fit several, so those don't come last.
+        var kinds: List<Text> = ["{number}?", "W".repeat(41 + at)]
+        if at < 2 { kinds.push(["ing", "in"][at]) }
+        part = kinds[rng.below(kinds.size)]
+        refused.push(part)
+        list += part
+      } else if rng.below(2) == 0 and unused.pop() is some(label) {
+        counted.push(label)
+        list += label.lower_ascii()
+      } else {
+        counted.push("Quiz {number} (not on the list)")
+        list += "Quiz {number}"
+      }
+
+      if at < 2 { list += [",", ", ", "; "][rng.below(3)] }
+    }
+
+    if is_pasted {
+      tab.paste("Activities at stop 1", list)
+      finish_entry(tab, exit)
+    } else {
+      type_activity(tab, list, exit)
+    }
+
+    expect first_activities(tab) == counted
+    expect notes(tab).map(it => Text(it.cut_text(" isn't counted.").0))
+      == refused.map(it => "“{it}”")
+  }
+}
+
+test "a list's notes outlast whatever else she does before she enters another activity" {
+  set_time_limit(2m)
+  tab = open_tab("/")
+  tab.type("Activities at stop 1", "42, Golf, 43")
+  match each("remove", "correct", "other stop", "reorder", "come back", "undo") {
+    "remove" => tab.click("Remove: Skiing")
+    "correct" => tab.click(css(".chip", showing: "Golf"))
+    "other stop" => enter(tab, "Activities at stop 2", "Cycling")
+    "reorder" => move_up_by_keyboard(tab, "Indonesia")
+    "come back" => for target in [css("h1"), "Activities at stop 1"] { tab.click(target) }
+    else => for button in ["Undo", "Redo"] { tab.click(button) }
+  }
+
+  tab.click(css("h1"))
+  expect notes(tab).map(it => Text(it.cut(' ').0)) == ["“42”", "“43”"]
+  expect tab.count(css(".chip"), showing: "Golf") == 1
 }
 
 test "an activity of her own is marked, added once and undone like any other" {
