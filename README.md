@@ -77,6 +77,7 @@ These are only tested:
 - That the rows and columns of the line-by-line table add up.
 - That a stop's country is listed before its activities, and that the nearest misses come first.
 - That the activities, dates, amounts and numbers that you type are the ones that reach the plan, that a number out of range is refused, and that plans from earlier versions open as they did.
+- That every activity you enter is either counted or has a note, for drawn lists of three parts, typed and pasted, and four ways of finishing them.
 - That the chart's dots don't overlap, for six mishaps and a bad trip at five widths from 320 to 1,280 pixels, and that long names fit.
 - That the page shows what the rules work out, which is read back for generated plans and for the example.
 - Everything else that the page draws, saves or undoes, including edits in two tabs at once or in a tab that was asleep. That the plan outlasts a killed browser was tried by hand.
@@ -96,6 +97,7 @@ These are only tested:
 - A policy that excludes a place or an activity is dropped. One that excludes a cause or a kind of thing stays, and pays nothing for it.
 - The three cheapest on the shortlist are the finalists until you pick your own, and again whenever none of your picks is on it, unless you unticked the last one yourself.
 - An activity that you type is added when you leave the field. Words that fit one listed activity add that one, and words that fit none add an activity of your own, marked as not on the list. Words that fit several, text with no letter and text of over 40 characters get a note instead.
+- Each refused part of a list gets its own note, whether it's typed or pasted. A list ends when you press Enter or leave the field. Its notes stay until you enter another activity at that stop, remove the stop or reload.
 - An activity of your own keeps your spelling, and a stop has it once, whatever the capitals. Click it to correct it. A comma or a semicolon starts another. Only Kestrel Adventure and Condor Complete cover it.
 - A date that's impossible or out of range leaves the departure as it was.
 - If another tab has changed an entry while its form was open, Save asks which version to keep. The browser asks before you leave the page with a form open.

@@ -11,6 +11,17 @@ import ../rules/trip { Departure, Stop }
 import ./dates { date_span }
 
 live itinerary = planner.plan.trip
+live stop_ids = @itinerary.stops.map(stop => stop.id)
+
+// The notes on refused activities, by their stop's id. They're kept here since a view's vars would
+// go when she turns to her belongings or her mishaps.
+var stop_notes = Map<Int, List<Text>>()
+
+task drop_notes_of_removed_stops {
+  restart on @stop_ids
+
+  @stop_notes.retain((id, _) => @stop_ids.has(id))
+}
 
 pub view Itinerary() {
   <div class="stack">
@@ -161,24 +172,40 @@ view PlaceOptions() {
 // would stay there, looking as if it were counted.
 view ActivityPicker(stop: Stop, number: Int) {
   var search = ""
-  var notes = List<Text>()
+
+  // A typed list arrives a part at a time, and only its first part clears the earlier notes.
+  var is_new_list = true
+
+  // The field hands over a list's last part on this same Enter, so that has to come first.
+  action end_list() {
+    restart if running
+
+    await next_draw()
+    @is_new_list = true
+  }
 
   fn choose(options: [Option]) {
-    var chosen = List<Activity>()
-    @notes = []
+    var chosen = List<Activity>(), refusals = List<Text>()
     for option in options {
       drawn = stop.activities.first_where(it => option_for(it) == option)
+      if drawn is none and @is_new_list {
+        @stop_notes[stop.id] = []
+        @is_new_list = false
+      }
+
       activity = (drawn else activities.read(option.label)) catch refusal {
-        @notes.push(refusal_text(refusal, option.label))
+        refusals.push(refusal_text(refusal, option.label))
         continue
       }
 
       chosen.push(activity)
     }
 
+    @stop_notes.get_or_insert(stop.id, []).extend(refusals)
+
     // Another tab may have added some that aren't drawn here yet. An activity stays if her
     // correction to it is refused.
-    removed = stop.activities.filter(it => @notes.is_empty() and not chosen.has(it))
+    removed = stop.activities.filter(it => refusals.is_empty() and not chosen.has(it))
     added = chosen.filter(it => not stop.activities.has(it))
     change_stop(stop.id, saved => {
       saved.activities.retain(it => not removed.has(it))
@@ -195,6 +222,8 @@ view ActivityPicker(stop: Stop, number: Int) {
     no_options={hint_for(@search, stop)}
     on.search={@search = value}
     on.change={choose(value)}
+    on.focus={if @search.is_empty() { @is_new_list = true }}
+    on.keydown.enter={end_list()}
   >
     view chip(option) {
       {option.label}
@@ -203,7 +232,9 @@ view ActivityPicker(stop: Stop, number: Int) {
       }
     }
   </MultiSelect>
-  for i, note in @notes key i { <small class="uncounted" role="alert">{note}</small> }
+  for i, note in (@stop_notes.get(stop.id) else []) key i {
+    <small class="uncounted" role="alert">{note}</small>
+  }
 }
 
 // What the list says when it has nothing to offer.

@@ -239,6 +239,14 @@ test "a list's notes outlast whatever else she does before she enters another ac
   expect tab.count(css(".chip"), showing: "Golf") == 1
 }
 
+test "a note belongs to its own stop, and goes with it" {
+  tab = open_tab("/")
+  type_activity(tab, "42", :enter)
+  expect tab.count(css(".stops li:first-of-type .uncounted")) == 1 and notes(tab).size == 1
+  for button in ["Start blank", "Load the example"] { tab.click(button) }
+  expect first_activities(tab) == ["Skiing"] and notes(tab).is_empty()
+}
+
 test "an activity of her own is marked, added once and undone like any other" {
   set_time_limit(2m)
   exit = each(Exit.enter, :tab_key, :click_outside)
