@@ -13,6 +13,13 @@ pub fn enter(tab: BrowserTab, field: Str, text: Str) {
   tab.press("enter")
 }
 
+// Types a date such as "04/19/2027" a key at a time, from the month on, and stays in the field.
+pub fn type_departure(tab: BrowserTab, date: Str) {
+  if not tab.is_focused("Leave home") { tab.focus("Leave home") }
+  for _ in 0..2 { tab.press("left") }
+  for digit in date.replace("/", "").chars { tab.press("{digit}") }
+}
+
 pub fn shortlisted(tab: BrowserTab) -> List<Text> { tab.texts(css("#shortlist .policy b")) }
 
 // How many days a dropped policy misses, and then each reason with its dates.
