@@ -1,5 +1,6 @@
 import clock { FakeClock }
 import json
+import random
 import test_tabs { BrowserTab, css, open_tab, role, wait }
 import ./helpers { enter, entry, open_example, set_how_many, shortlisted, tick, ticked }
 
@@ -273,6 +274,67 @@ test "no control in a tab that was asleep erases what was entered meanwhile" {
   expect kept.belongings.any(it => it.name == "Violin")
   expect kept.mishaps.any(it => it.title == "Grounded by a storm")
   expect kept.ticked().map(it => it.title)[..2] == ["Daypack snatched", "Suitcase lost"]
+}
+
+type DateStep = good_date | bad_date | enter | leave | add_stop
+
+// What the model knows of a tab.
+data Typist {
+  // What the field holds, and the date that she began her entry with.
+  field: Text = "2027-03-19",
+  began: Text? = none,
+}
+
+// There are few dates, so that an entry often comes back to one that the trip has had.
+const good_dates: List<Text> = ["2027-03-19", "2027-04-19", "2027-02-10"]
+
+table first_stay(departure: Str) -> Str {
+  "2027-03-19" => "Mar 19 – Mar 26"
+  "2027-04-19" => "Apr 19 – Apr 26"
+  else         => "Feb 10 – Feb 17"
+}
+
+// The sessions are drawn in a loop, since new tabs for each would take minutes.
+test "however two tabs take turns at the departure, each shows the date that stands" {
+  set_time_limit(5m)
+  var rng = random.new(each(0..3))
+  tabs = [open_tab("/"), open_tab("/")]
+  var typists = [Typist {}, Typist {}], departure = good_dates[0]
+  for _ in 0..80 {
+    turn = rng.below(2)
+    tab = tabs[turn]
+    step = DateStep.all[rng.below(DateStep.all.size)]
+    before = copy departure
+    match step {
+      :good_date | :bad_date => {
+        typed = if step == :good_date { good_dates[rng.below(3)] } else { "1999-01-01" }
+        began = typists[turn].began else departure
+        tab.type("Leave home", typed)
+        departure = if step == :good_date { typed } else { began }
+        typists[turn] = Typist { field: typed, began }
+      }
+      :enter => tab.press_in("Leave home", "enter")
+      :leave => tab.focus("Add a stop")
+      :add_stop => tab.click("Add a stop")
+    }
+
+    if step is not (:good_date | :bad_date) { typists[turn] = Typist { field: departure } }
+    if departure != before { typists[1 - turn] = Typist { field: departure } }
+    for i, shown in tabs {
+      expect shown.value("Leave home") == typists[i].field
+      expect shown.texts(css(".when"))[0] == first_stay(departure)
+    }
+  }
+}
+
+test "a bad date in a tab that was asleep leaves the departure that was entered meanwhile" {
+  tab = open_example()
+  if each(false, true) { tab.type("Leave home", "2031-04-19") }
+  while_asleep(tab, other => enter(other, "Leave home", "2031-02-10"))
+  enter(tab, "Leave home", "1999-01-01")
+  expect tab.value("Leave home") == "2031-02-10"
+  tab.reload()
+  expect tab.value("Leave home") == "2031-02-10"
 }
 
 test "Undo still works while the browser has no room to save" {
