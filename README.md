@@ -100,6 +100,7 @@ These are only tested:
 - Each refused part of a list gets its own note, whether it's typed or pasted. A list ends when you press Enter or leave the field. Its notes stay until you enter another activity at that stop, remove the stop or reload.
 - An activity of your own keeps your spelling, and a stop has it once, whatever the capitals. Click it to correct it. A comma or a semicolon starts another. Only Kestrel Adventure and Condor Complete cover it.
 - A date that's impossible or out of range leaves the departure as it was.
+- When another tab changes the departure, "Leave home" shows it at once, even if you haven't left the field. Whatever you type next starts from that date, and a refused date leaves it standing.
 - If another tab has changed an entry while its form was open, Save asks which version to keep. The browser asks before you leave the page with a form open.
 - Escape asks before it closes a form whose fields differ from how it opened. Cancel doesn't ask.
 - If the saved plan can't be read, the page says so and shows the example. Your next change takes its place, and the old text stays in the browser's storage.

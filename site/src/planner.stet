@@ -13,6 +13,11 @@ import ./rules/trip { Departure, Trip }
 var today = locale.local_date(Clock.now()) else time.date(Clock.now())
 var history = undo.History<Plan>.new(100)
 
+// A date that she's still typing. The trip follows each key, and `latest` is where it's got to.
+data DepartureEntry { began: Departure, latest: Departure, has_step: Bool = false }
+
+var departure_entry: DepartureEntry? = none
+
 live example = example_plan(@today)
 
 // Earlier versions of the page kept the plan here. It stands in until her next change.
@@ -28,6 +33,9 @@ pub live is_example = @plan == @example
 pub live is_unreadable = @saved.is_unreadable or (@earlier.is_unreadable and @saved.found is none)
 pub live can_undo = @history.can_undo()
 pub live can_redo = @history.can_redo()
+
+// This turns false as soon as anything else moves the departure, such as another tab.
+pub live is_typing_departure = @departure_entry?.latest == @plan.trip.departure
 
 pub live incidents = bad_trip.incidents_in(@plan)
 pub live has_bad_trip = not @incidents.is_empty()
@@ -45,6 +53,25 @@ pub fn change<R: Owned>(make_change: pure fn(edit Plan) -> R, continues_last: Bo
   if before != @plan and not continues_last { @history.record(before) }
   answer
 }
+
+// The month, the day and the year arrive one at a time, but make one step for Undo. At a date such
+// as February 30, `typed` is none, and the trip goes back to where it was, not to February 3.
+pub fn type_departure(typed: Departure?) {
+  @saved.read_again()  // A tab that was asleep may not have heard of the date that stands.
+  if not @is_typing_departure { finish_departure() }
+  standing = @plan.trip.departure
+  var entry = @departure_entry else DepartureEntry { began: standing, latest: standing }
+  departure = typed else entry.began
+  if departure != standing {
+    change(it => it.trip.departure = departure, continues_last: entry.has_step)
+    entry.has_step = true
+  }
+
+  entry.latest = departure
+  @departure_entry = entry
+}
+
+pub fn finish_departure() { @departure_entry = none }
 
 // Another tab may still have a form open on something that's been removed here. So ids follow the
 // clock, and one that has been freed isn't given to anything else.

@@ -1,4 +1,5 @@
 // The editor for the trip: when she leaves, where she stops and what she does there.
+import browser
 import icons { Icon }
 import locale
 import time { Date }
@@ -74,35 +75,37 @@ fn change_stop(id: Int, make_change: pure fn(edit Stop)) {
 // The field has a var of its own, since typing a year goes through dates such as 0002-03-19.
 view DepartureField() {
   var typed: Date? = @itinerary.departure
-  var before_typing: Departure? = none
   live last_day = @itinerary.day_count() - 1
+
+  // If the field was taken away while it had the focus, it never heard her leave.
+  task begin_afresh { planner.finish_departure() }
 
   task follow_plan {
     restart on @itinerary.departure
 
-    if @before_typing is none { @typed = @itinerary.departure }
+    if planner.is_typing_departure { return }
+    finish()
+
+    // Stet holds a new value back from a date that she's still in. A new `key` would show it, but
+    // would lose her place and her next keys.
+    await next_draw()
+    document.element("input#departure").value = "{@itinerary.departure}"
   }
 
-  // The month, the day and the year arrive one at a time, but make one step for Undo. At a date
-  // such as February 30, the trip goes back to where it was, and doesn't stay on February 3.
   fn save() {
-    valid = if @typed is some(date) { Departure.of(date) } else { none }
-    departure = valid else (@before_typing else return)
-    if departure == @itinerary.departure { return }
-    is_midway = @before_typing is not none
-    if not is_midway { @before_typing = @itinerary.departure }
-    planner.change(plan => plan.trip.departure = departure, continues_last: is_midway)
+    planner.type_departure(if @typed is some(date) { Departure.of(date) } else { none })
   }
 
   fn finish() {
+    planner.finish_departure()
     @typed = @itinerary.departure
-    @before_typing = none
   }
 
   <div class="dates">
     <label>
       "Leave home"
       <input
+        id="departure"
         type="date"
         min="2000-01-01"
         max="2999-12-31"
