@@ -1,5 +1,5 @@
-import test_tabs { css, open_tab }
-import ../helpers { add_idea, open_mishaps, shortlisted, tick, ticked }
+import test_tabs { BrowserTab, css, open_tab }
+import ../helpers { add_idea, enter, open_mishaps, set_bearable, shortlisted, tick, ticked }
 
 with test_tabs
 
@@ -60,4 +60,45 @@ test "removing one of two ticked mishaps ends the bad trip, and Undo brings it b
   expect ticked(tab) == ["Daypack snatched", "Pickpocketed"]
   expect tab.has_text(css("main"), "Bad trip")
   expect tab.texts(css("#shortlist td:nth-child(4) .loss"))[0] == "$2,315"
+}
+
+fn open_skiing(nights: Int) -> BrowserTab {
+  tab = open_tab("/")
+  tab.click("Remove stop 2")
+  enter(tab, "Leave home", "2027-02-01")
+  enter(tab, "Nights at stop 1", "{nights}")
+  tab
+}
+
+test "at the same price the smaller worst loss comes first, and with no losses the catalog's first" {
+  tab = open_skiing(3)
+  expect tab.texts(css(".answer")) == [
+    "Ptarmigan Winter is the cheapest you could bear, at $37. Your worst mishap would leave you $975 out of pocket.",
+  ]
+  expect shortlisted(tab) == [
+    "Ptarmigan Winter", "Heron Classic", "Magpie Gadget", "Kestrel Adventure", "Tern Pole to Pole",
+    "Condor Complete",
+  ]
+  expect tab.texts(css(".chart .name b")).join(", ").contains("Ptarmigan Winter, Heron Classic")
+  expect tab.texts(css(".summaries h3")) == shortlisted(tab)[..3]
+
+  tab.click("Mishaps")
+  for title in ["Daypack snatched", "Suitcase lost", "Ski crash"] { tab.click("Remove {title}") }
+  expect shortlisted(tab).join(", ").contains("Heron Classic, Ptarmigan Winter")
+}
+
+test "a tie in price follows her own mishaps" {
+  tab = open_skiing(39)
+  rows = css("#shortlist :is(.policy b, .price, .worst)")
+  expect tab.texts(rows)[..2] == ["Heron Classic", "$154"]
+  expect tab.texts(rows)[3..9]
+    == ["Ptarmigan Winter", "$172", "$975", "Magpie Gadget", "$172", "$2,200"]
+
+  for target in ["Mishaps", "Edit Daypack snatched"] { tab.click(target) }
+  tab.type("What happened", "Stolen while left unattended")
+  tab.click("Save")
+  set_bearable(tab, "5000")
+  expect tab.texts(rows)
+    .join(" ")
+    .contains("Magpie Gadget $172 $2,200 Ptarmigan Winter $172 $4,115")
 }
