@@ -55,9 +55,15 @@ spec fn bad_trip_adds_up_for(quoted: Quote, plan: Plan) -> Bool {
     }
 }
 
-spec fn is_cheapest_first(quotes: [Quote]) -> Bool {
+// It's cheaper, or it costs the same and has a smaller worst loss.
+spec fn is_better(quoted: Quote, other: Quote) -> Bool {
+  quoted.price < other.price
+    or (quoted.price == other.price and quoted.worst_loss() < other.worst_loss())
+}
+
+spec fn is_best_first(quotes: [Quote]) -> Bool {
   every later in 0..quotes.size {
-    every earlier in 0..later { quotes[earlier].price <= quotes[later].price }
+    every earlier in 0..later { not is_better(quotes[later], quotes[earlier]) }
   }
 }
 
@@ -91,7 +97,7 @@ pub fn quotes_for(policies: [Policy], plan: Plan) -> List<Quote> {
   claim every quoted in result { is_settled_for(quoted, plan) and adds_up_for(quoted, plan) }
   claim every quoted in result { bad_trip_adds_up_for(quoted, plan) }
   claim every quoted in result { quoted.price == listed_price(quoted.policy, plan.trip) }
-  claim is_cheapest_first(result)
+  claim is_best_first(result)
 
   covering = policies.filter(policy => policy.cover.gaps(plan.trip).is_empty())
   covering.map(policy => quote(policy, plan)).sorted_by(quoted => quoted.price)
@@ -171,7 +177,7 @@ pub fn shortlist(quotes: [Quote], bearable: Amount) -> List<Quote> {
   }
 
   claim every quoted in result { quotes.has(quoted) }
-  claim if is_cheapest_first(quotes) { is_cheapest_first(result) }
+  claim if is_best_first(quotes) { is_best_first(result) }
 
   quotes.filter(quoted => quoted.worst_loss() <= bearable)
 }
@@ -208,6 +214,17 @@ pub proof fn first_is_the_cheapest_she_could_bear(
             and listed[0].price <= listed_price(policy, plan.trip)
         }
       }
+  }
+}
+
+// She's never pointed to a policy when the same money would leave her less to lose.
+pub proof fn none_at_its_price_loses_less(policies: [Policy], plan: Plan, bearable: Amount) {
+  claim if quotes_for(policies, plan) returns quotes
+      and shortlist(quotes, bearable) returns listed
+      and listed.first() is some(named) {
+    every quoted in quotes {
+      if quoted.price == named.price { named.worst_loss() <= quoted.worst_loss() }
+    }
   }
 }
 
