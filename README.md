@@ -54,7 +54,8 @@ These are proved for any plan and any policy, in site/src/rules/:
 - **The payout and your own loss add up for each claim of the bad trip, and for all of it.** It's made of the ticked mishaps in your order, if there are two or more. Each takes its number of a belonging from those that are left, so the trip never loses more than you have, and every bill counts (bad_trip.stet, comparison.stet).
 - **A policy that misses even one day, place or activity of the trip is dropped, and every other gets a price.** That includes an activity of your own. No policy is listed twice (cover.stet, comparison.stet).
 - **The days listed as missed are just the days without cover.** Each is listed under all the reasons that apply to it, and no others (trip.stet, cover.stet, comparison.stet).
-- **A policy that covers your trip is on the shortlist just when neither a mishap alone nor the bad trip would lose you more than you could bear.** Its price is the policy's price for this trip, and the list is in order of price, so the first is the cheapest you could bear. If the list is empty, the "nearest" has the smallest worst loss. A worst loss is the bad trip's just when that's larger than every single mishap's (policy.stet, comparison.stet).
+- **A policy that covers your trip is on the shortlist just when neither a mishap alone nor the bad trip would lose you more than you could bear.** Its price is the policy's price for this trip, and the first is the cheapest you could bear. If the list is empty, the "nearest" has the smallest worst loss. A worst loss is the bad trip's just when that's larger than every single mishap's (policy.stet, comparison.stet).
+- **No policy comes before one that's cheaper, or one that costs the same and has a smaller worst loss,** counting the bad trip. That holds among all that cover your trip, and on the shortlist. So no policy at the price of the first on the shortlist has a smaller worst loss (comparison.stet).
 - **The finalists are your picks that are on the shortlist,** or its first three until you pick and whenever the filter hides all your picks. Unticking the last one yourself leaves none. Ticking one changes no other box, and keeps the picks that the filter is hiding (finalists.stet).
 - **"The biggest baggage limit" is the biggest among the policies that cover your trip.** It's set against the mishap whose belongings cost the most, and the cost and the payout are for the same things (headline.stet, policy.stet).
 - **Saving or removing a belonging, or saving a mishap, leaves the other entries as they were,** except that a removed belonging leaves its mishaps, along with its numbers (plan.stet).
@@ -75,6 +76,7 @@ These are only tested:
 - That each country is in its true region, against a second list in places.tests, and that only Kestrel Adventure and Condor Complete cover an activity of your own.
 - Which earlier mishaps are named for a belonging that's gone, and with what numbers, that a new mishap starts unticked, and that rearranging the list reaches the plan.
 - That the rows and columns of the line-by-line table add up.
+- That policies with the same price and worst loss keep the catalog's order, and that the summary, the chart and the shortlist's table follow the proved order, until you sort the table yourself.
 - That a stop's country is listed before its activities, and that the nearest misses come first.
 - That the activities, dates, amounts and numbers that you type are the ones that reach the plan, that a number out of range is refused, and that plans from earlier versions open as they did.
 - That every activity you enter is either counted or has a note, for drawn lists of three parts, typed and pasted, and four ways of finishing them.

@@ -82,7 +82,7 @@ fn quote(policy: Policy, plan: Plan) -> Quote {
   }
 }
 
-// Quotes just the policies that cover the whole trip, cheapest first.
+// Quotes just the policies that cover the whole trip, in order of price and then of worst loss.
 pub fn quotes_for(policies: [Policy], plan: Plan) -> List<Quote> {
   claim every quoted in result { covers_whole_trip(quoted.policy.cover, plan.trip) }
   claim every policy in policies {
@@ -100,7 +100,7 @@ pub fn quotes_for(policies: [Policy], plan: Plan) -> List<Quote> {
   claim is_best_first(result)
 
   covering = policies.filter(policy => policy.cover.gaps(plan.trip).is_empty())
-  covering.map(policy => quote(policy, plan)).sorted_by(quoted => quoted.price)
+  covering.map(policy => quote(policy, plan)).sorted_by(it => (it.price, it.worst_loss()))
 }
 
 // The rest of the policies, with the nearest misses first.

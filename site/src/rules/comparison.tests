@@ -71,10 +71,27 @@ test "with no mishaps, there's nothing to lose" {
   expect shortlist(quotes_for(offers, Plan { ..ten_days, mishaps: [] }), 0).size == 2
 }
 
-test "policies at the same price keep the order that they're offered in" {
+test "policies with the same price and worst loss keep the order that they're offered in" {
   tied = [offer("Dear", 9, 10, 0), offer("Wren", 2, 10, 0), offer("Auk", 2, 10, 0)]
   expect shortlist(quotes_for(tied, ten_days), 50).map(it => it.policy.name)
     == ["Wren", "Auk", "Dear"]
+}
+
+test "a tie in price goes to the smaller worst loss, which may be the bad trip's" {
+  // Each fall loses her $400 with Wren and nothing with Auk, which loses her $550 of the ring.
+  var wren = offer("Wren", 2, 10, 400), auk = offer("Auk", 2, 10, 0)
+  (wren.terms.limits[0].amount, auk.terms.limits[0].amount) = (9000, 8450)
+  bills: List<Bill> = [Bill { category: :hospital, cost: 1000 }]
+  mishaps: List<Mishap> = [
+    Mishap { id: 1, title: "A fall", cause: :accident, bills },
+    Mishap { id: 2, title: "Another", cause: :accident, bills },
+    Mishap { id: 3, title: "Ring stolen", cause: :theft, belonging_ids: [2] },
+  ]
+  offered = each([wren, auk], [auk, wren])
+  apart = quotes_for(offered, Plan { ..ten_days, mishaps })
+  expect apart.map(it => "{it.policy.name} {it.worst_loss()}") == ["Wren 400.00", "Auk 550.00"]
+  together = quotes_for(offered, Plan { ..ten_days, mishaps, ticked_ids: [1, 2] })
+  expect together.map(it => "{it.policy.name} {it.worst_loss()}") == ["Auk 550.00", "Wren 800.00"]
 }
 
 test "the worst loss is the bad trip's only if that's larger than every single mishap's" {
