@@ -14,7 +14,7 @@ pub fn enter(tab: BrowserTab, field: Str, text: Str) {
 }
 
 // Types a date such as "04/19/2027" a key at a time, from the month on, and stays in the field.
-pub fn type_departure(tab: BrowserTab, date: Str) {
+pub fn type_date(tab: BrowserTab, date: Str) {
   if not tab.is_focused("Leave home") { tab.focus("Leave home") }
   for _ in 0..2 { tab.press("left") }
   for digit in date.replace("/", "").chars { tab.press("{digit}") }

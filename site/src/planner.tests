@@ -2,7 +2,7 @@ import clock { FakeClock }
 import json
 import random
 import test_tabs { BrowserTab, css, open_tab, role, wait }
-import ./helpers { enter, entry, open_example, set_how_many, shortlisted, tick, ticked }
+import ./helpers { enter, entry, open_example, set_how_many, shortlisted, tick, ticked, type_date }
 
 with test_tabs
 
@@ -27,6 +27,35 @@ test "Undo brings the fields back too" {
   tab.click("Undo")
   tab.click("Undo")
   expect (tab.value("Leave home"), tab.value("Nights at stop 1")) == ("2031-03-19", "7")
+}
+
+fn open_with_hat_undone() -> BrowserTab {
+  tab = open_tab("/")
+  tab.click("Belongings")
+  add_belonging(tab, "Hat", "20")
+  for target in ["Undo", "Trip"] { tab.click(target) }
+  tab
+}
+
+test "a date that's refused or just typed again leaves Undo and Redo as they were" {
+  set_time_limit(2m)
+  tab = open_with_hat_undone()
+  type_date(tab, each("04/31/2027", "02/29/2027", "01/01/1999", "03/19/2027"))
+  tab.click(css("h1"))
+  expect tab.value("Leave home") == "2027-03-19"
+  expect tab.is_disabled("Undo") and not tab.is_disabled("Redo")
+  for target in ["Redo", "Belongings"] { tab.click(target) }
+  expect tab.texts(css(".entries b")).last() == "Hat"
+}
+
+test "a new date is one step, however many keys it takes" {
+  set_time_limit(2m)
+  tab = open_with_hat_undone()
+  type_date(tab, "04/30/2027")
+  tab.click(css("h1"))
+  expect tab.value("Leave home") == "2027-04-30" and tab.is_disabled("Redo")
+  tab.click("Undo")
+  expect tab.value("Leave home") == "2027-03-19" and tab.is_disabled("Undo")
 }
 
 test "two tabs keep each other's changes" {

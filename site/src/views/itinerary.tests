@@ -1,7 +1,7 @@
 import random
 import test_tabs { BrowserTab, css, open_tab, role }
 import ../helpers {
-  dropped_card, enter, move_up_by_keyboard, open_example, set_bearable, shortlisted, type_departure,
+  dropped_card, enter, move_up_by_keyboard, open_example, set_bearable, shortlisted, type_date,
 }
 
 with test_tabs
@@ -327,19 +327,19 @@ test "another tab's departure shows at once in a field that she hasn't left, and
   first = open_tab("/")
   second = open_tab("/")
   set_bearable(first, "1000")
-  type_departure(first, "04/19/2027")
+  type_date(first, "04/19/2027")
   expect first.has_text(
     css(".answer"),
     "Tern Pole to Pole is the cheapest you could bear, at $164.",
   )
 
-  type_departure(second, "02/10/2027")
+  type_date(second, "02/10/2027")
   second.press("enter")
   expect first.value("Leave home") == "2027-02-10"
   expect first.texts(css(".return b")) == ["Feb 25, 2027"]
   expect first.has_text(css(".answer"), "Ptarmigan Winter is the cheapest you could bear, at $82.")
 
-  type_departure(first, "01/01/1999")
+  type_date(first, "01/01/1999")
   first.press("enter")
   for tab in [first, second] { expect tab.value("Leave home") == "2027-02-10" }
 }
