@@ -305,13 +305,30 @@ test "no control in a tab that was asleep erases what was entered meanwhile" {
   expect kept.ticked().map(it => it.title)[..2] == ["Daypack snatched", "Suitcase lost"]
 }
 
-type DateStep = good_date | bad_date | enter | leave | add_stop
+type DateStep = good_date | bad_date | enter | leave | nights | undo | redo
 
-// What the model knows of a tab.
+data Version { departure: Text = "2027-03-19", nights: Int = 8 }
+
+// What the model knows of a tab. An entry of a date becomes a step only when it ends.
 data Typist {
   // What the field holds, and the date that she began her entry with.
   field: Text = "2027-03-19",
   began: Text? = none,
+  // Another tab's change clears her steps, along with the one that she's typed so far.
+  is_entry_cleared: Bool = false,
+  undone: List<Version> = [],
+  done: List<Version> = [],
+}
+
+fn Typist.add_step(edit self, before: Version) {
+  @done.push(before)
+  @undone = []
+}
+
+fn Typist.end_entry(edit self, now: Version) {
+  if @began.take() is some(departure) and departure != now.departure and not @is_entry_cleared {
+    @add_step(Version { ..now, departure })
+  }
 }
 
 // There are few dates, so that an entry often comes back to one that the trip has had.
@@ -324,34 +341,60 @@ table first_stay(departure: Str) -> Str {
 }
 
 // The sessions are drawn in a loop, since new tabs for each would take minutes.
-test "however two tabs take turns at the departure, each shows the date that stands" {
+test "however two tabs take turns at the departure, its field, Undo and Redo are the model's" {
   set_time_limit(5m)
   var rng = random.new(each(0..3))
   tabs = [open_tab("/"), open_tab("/")]
-  var typists = [Typist {}, Typist {}], departure = good_dates[0]
-  for _ in 0..80 {
-    turn = rng.below(2)
+  var typists = [Typist {}, Typist {}], now = Version {}, turn = 0
+  steps = DateStep.all[..] + [DateStep.good_date, :good_date, :bad_date]
+  for count in 0..150 {
+    if rng.below(5) == 0 { turn = 1 - turn }
     tab = tabs[turn]
-    step = DateStep.all[rng.below(DateStep.all.size)]
-    before = copy departure
+    step = steps[rng.below(steps.size)]
+    before = copy now
+    edit typist = typists[turn]
+    if step is not (:good_date | :bad_date) { typist.end_entry(now) }
     match step {
       :good_date | :bad_date => {
         typed = if step == :good_date { good_dates[rng.below(3)] } else { "1999-01-01" }
-        began = typists[turn].began else departure
+        began = typist.began else now.departure
         tab.type("Leave home", typed)
-        departure = if step == :good_date { typed } else { began }
-        typists[turn] = Typist { field: typed, began }
+        now.departure = if step == :good_date { typed } else { began }
+        typist = Typist { ..typist, field: typed, began, is_entry_cleared: false }
       }
       :enter => tab.press_in("Leave home", "enter")
-      :leave => tab.focus("Add a stop")
-      :add_stop => tab.click("Add a stop")
+      :nights => {
+        typist.add_step(now)
+        now.nights = 9 + count
+        enter(tab, "Nights at stop 2", "{now.nights}")
+      }
+      :undo if typist.done.pop() is some(earlier) => {
+        typist.undone.push(replace(edit now, earlier))
+        tab.click(role(:button, "Undo"))
+      }
+      :redo if typist.undone.pop() is some(later) => {
+        typist.done.push(replace(edit now, later))
+        tab.click(role(:button, "Redo"))
+      }
+      else => tab.focus("Add a stop")
     }
 
-    if step is not (:good_date | :bad_date) { typists[turn] = Typist { field: departure } }
-    if departure != before { typists[1 - turn] = Typist { field: departure } }
+    if typist.began is none {
+      typist.field = now.departure
+      expect tab.is_disabled(role(:button, "Undo")) == typist.done.is_empty()
+      expect tab.is_disabled(role(:button, "Redo")) == typist.undone.is_empty()
+    }
+
+    edit other = typists[1 - turn]
+    if now != before {
+      other = Typist { ..other, is_entry_cleared: true, undone: [], done: [] }
+    }
+
+    if now.departure != before.departure { other = Typist { field: now.departure } }
     for i, shown in tabs {
       expect shown.value("Leave home") == typists[i].field
-      expect shown.texts(css(".when"))[0] == first_stay(departure)
+      expect shown.texts(css(".when"))[0] == first_stay(now.departure)
+      expect shown.value("Nights at stop 2") == "{now.nights}"
     }
   }
 }
