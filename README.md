@@ -80,6 +80,7 @@ These are only tested:
 - That a stop's country is listed before its activities, and that the nearest misses come first.
 - That the activities, dates, amounts and numbers that you type are the ones that reach the plan, that a number out of range is refused, and that plans from earlier versions open as they did.
 - That every activity you enter is either counted or has a note, for drawn lists of three parts, typed and pasted, and four ways of finishing them.
+- That "Leave home", Undo and Redo do as a plain model says, for drawn sessions in two tabs.
 - That the chart's dots don't overlap, for six mishaps and a bad trip at five widths from 320 to 1,280 pixels, and that long names fit.
 - That the page shows what the rules work out, which is read back for generated plans and for the example.
 - Everything else that the page draws, saves or undoes, including edits in two tabs at once or in a tab that was asleep. That the plan outlasts a killed browser was tried by hand.
@@ -102,6 +103,7 @@ These are only tested:
 - Each refused part of a list gets its own note, whether it's typed or pasted. A list ends when you press Enter or leave the field. Its notes stay until you enter another activity at that stop, remove the stop or reload.
 - An activity of your own keeps your spelling, and a stop has it once, whatever the capitals. Click it to correct it. A comma or a semicolon starts another. Only Kestrel Adventure and Condor Complete cover it.
 - A date that's impossible or out of range leaves the departure as it was.
+- A new departure is one step for Undo, however many keys it takes. An entry that ends on the date that you began with, refused or just typed again, leaves that tab's Undo and Redo as they were. The trip follows each key, so it may still clear another tab's.
 - When another tab changes the departure, "Leave home" shows it at once, even if you haven't left the field. Whatever you type next starts from that date, and a refused date leaves it standing.
 - If another tab has changed an entry while its form was open, Save asks which version to keep. The browser asks before you leave the page with a form open.
 - Escape asks before it closes a form whose fields differ from how it opened. Cancel doesn't ask.

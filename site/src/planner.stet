@@ -14,7 +14,7 @@ var today = locale.local_date(Clock.now()) else time.date(Clock.now())
 var history = undo.History<Plan>.new(100)
 
 // A date that she's still typing. The trip follows each key, and `latest` is where it's got to.
-data DepartureEntry { began: Departure, latest: Departure, has_step: Bool = false }
+data DepartureEntry { began: Departure, latest: Departure, history_before: undo.History<Plan> }
 
 var departure_entry: DepartureEntry? = none
 
@@ -25,8 +25,7 @@ live earlier = storage.slot("plan", @example)
 
 // This area outlasts a killed browser. After another tab's change, an Undo here would erase that
 // tab's work.
-live saved =
-  storage.slot("plan", @earlier.value, area: :unsent, on.outside_change: @history.clear())
+live saved = storage.slot("plan", @earlier.value, area: :unsent, on.outside_change: clear_history())
 
 pub live plan = @saved.value
 pub live is_example = @plan == @example
@@ -42,29 +41,39 @@ pub live has_bad_trip = not @incidents.is_empty()
 pub live quotes = comparison.quotes_for(catalog.policies, @plan)
 pub live dropped = comparison.dropped_for(catalog.policies, @plan)
 
+fn clear_history() {
+  @history.clear()
+  if edit @departure_entry is some(entry) { entry.history_before.clear() }
+}
+
 // Other files change the plan only through here. Another tab may have changed it since it was
-// drawn, so find a row by its id. A change that continues the last one is undone along with it.
-pub fn change<R: Owned>(make_change: pure fn(edit Plan) -> R, continues_last: Bool = false) -> R {
+// drawn, so find a row by its id.
+pub fn change<R: Owned>(make_change: pure fn(edit Plan) -> R) -> R {
+  finish_departure()
   (before, answer) = @saved.change(it => {
     old_plan = copy it
     (old_plan, make_change(edit it))
   })
 
-  if before != @plan and not continues_last { @history.record(before) }
+  if before != @plan { @history.record(before) }
   answer
 }
 
-// The month, the day and the year arrive one at a time, but make one step for Undo. At a date such
-// as February 30, `typed` is none, and the trip goes back to where it was, not to February 3.
+// At a date such as February 30, `typed` is none, and the trip goes back to where it was. It
+// doesn't stay on February 3, which she only passed through.
 pub fn type_departure(typed: Departure?) {
   @saved.read_again()  // A tab that was asleep may not have heard of the date that stands.
   if not @is_typing_departure { finish_departure() }
   standing = @plan.trip.departure
-  var entry = @departure_entry else DepartureEntry { began: standing, latest: standing }
+  var entry = @departure_entry.take()
+    else DepartureEntry { began: standing, latest: standing, history_before: @history }
   departure = typed else entry.began
-  if departure != standing {
-    change(it => it.trip.departure = departure, continues_last: entry.has_step)
-    entry.has_step = true
+  if departure != standing { change(it => it.trip.departure = departure) }
+
+  // All of her keys make one step for Undo, or none if they've led back to where she began.
+  @history = entry.history_before
+  if departure != entry.began {
+    @history.record(Plan { ..@plan, trip: Trip { ..@plan.trip, departure: entry.began } })
   }
 
   entry.latest = departure
@@ -99,6 +108,7 @@ pub fn redo_change() {
 
 // A tab that was frozen may only now find that another has changed the plan, which then stands.
 fn restore(restored: Plan) {
+  finish_departure()
   last_seen = copy @plan
   @saved.change(it => if it == last_seen { it = copy restored })
 }
