@@ -458,6 +458,33 @@ test "the plan is saved where it outlasts a killed browser" {
   expect tab.stored_keys(:unsent) == ["plan"]
 }
 
+const peru_plan = `{"trip":{"departure":"2031-05-01","stops":[{"id":1,"place":"peru","nights":4}]}}`
+
+const example_notice =
+  "Your saved plan couldn't be read, so this is the example. Any change here will take its place."
+
+fn countries(tab: BrowserTab) -> List<Text> {
+  List.filled_by(tab.count(css(".stop")), i => tab.value("Country for stop {i + 1}"))
+}
+
+test "a damaged save gives way to the example, and not to an earlier version's plan" {
+  tab = open_tab("/")
+  tab.store(:local, "plan", peru_plan)
+  tab.reload()
+  expect countries(tab) == ["peru"] and tab.value("Nights at stop 1") == "4"
+  tab.click("Add a stop")
+  tab.store(:unsent, "plan", (tab.stored(:unsent, "plan") else "").first_bytes(40))
+  tab.reload()
+  expect tab.texts(css(".unreadable")) == [example_notice]
+  expect countries(tab) == ["japan", "indonesia"] and tab.is_visible("Example")
+  expect tab.has_text(css(".answer"), "Heron Classic is the cheapest you could bear, at $76.")
+
+  tab.click("Add a stop")
+  tab.reload()
+  expect countries(tab).size == 3 and not countries(tab).has("peru")
+  expect tab.count(css(".unreadable")) == 0
+}
+
 test "a plan that an earlier version saved is still there, until she changes it" {
   tab = open_tab("/")
   stop = `{"id":1,"place":"peru","nights":4}`
