@@ -443,9 +443,7 @@ test "she's told when her saved plan can't be read" {
   newer = (tab.stored(:unsent, "plan") else "").replace("japan", "bhutan")
   tab.store(:unsent, "plan", newer)
   tab.reload()
-  expect tab.texts(css(".unreadable")) == [
-    "Your saved plan couldn't be read, so this is the example. Any change here will take its place.",
-  ]
+  expect tab.texts(css(".unreadable")) == [example_notice]
 
   tab.click("Add a stop")
   expect tab.count(css(".unreadable")) == 0 and tab.stored(:unsent, "plan.unread") == newer
@@ -483,6 +481,63 @@ test "a damaged save gives way to the example, and not to an earlier version's p
   tab.reload()
   expect countries(tab).size == 3 and not countries(tab).has("peru")
   expect tab.count(css(".unreadable")) == 0
+}
+
+type Save = missing | whole | cut_short | out_of_range
+type Arrival = on_reload | while_open | while_asleep
+
+fn save_text(save: Save, text: Str) -> Text? {
+  match save {
+    :missing => none
+    :whole => text
+    :cut_short => text.first_bytes(40)
+    :out_of_range => text.replace("2031", "9999")
+  }
+}
+
+test "whatever the two saves hold, the notice fits the plan, and her next change is to that plan" {
+  set_time_limit(5m)
+  (older, newer) = (each(Save.missing, :whole, :cut_short), each(Save.all))
+  (stops, is_told): (List<Text>, Bool) = match (older, newer) {
+    (_, :whole) => (["nepal"], false)
+    (:whole, :missing) => (["peru"], false)
+    (:missing, :missing) => (["japan", "indonesia"], false)
+    else => (["japan", "indonesia"], true)
+  }
+
+  tab = open_tab("/")
+  tab.store(:local, "plan", save_text(older, peru_plan))
+  for arrival in Arrival.all {
+    tab.store(:unsent, "plan", none)
+    tab.reload()
+    text = save_text(newer, peru_plan.replace("peru", "nepal"))
+    tab.store(:unsent, "plan", text, is_heard: arrival == :while_open)
+    if arrival == :on_reload { tab.reload() }
+    if arrival != :while_asleep {
+      expect countries(tab) == stops and tab.is_visible("Example") == (stops.size == 2)
+      expect tab.texts(css(".unreadable")) == if is_told { [example_notice] } else { [] }
+    }
+
+    tab.click("Add a stop")
+    expect countries(tab) == stops + [stops[stops.size - 1]] and tab.count(css(".unreadable")) == 0
+    tab.click("Undo")
+    tab.reload()
+    expect countries(tab) == stops
+  }
+}
+
+test "a tab that's open when the save is damaged keeps her plan, and doesn't call it the example" {
+  tab = open_tab("/")
+  tab.click("Remove stop 1")
+  tab.store(:unsent, "plan", `{"trip":`)
+  expect countries(tab) == ["indonesia"]
+  expect tab.texts(css(".unreadable")) == [
+    "Your saved plan couldn't be read, so this is the one that this tab had open. Any change here will take its place.",
+  ]
+
+  tab.click("Add a stop")
+  tab.reload()
+  expect countries(tab) == ["indonesia", "indonesia"] and tab.count(css(".unreadable")) == 0
 }
 
 test "a plan that an earlier version saved is still there, until she changes it" {
