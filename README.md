@@ -107,7 +107,8 @@ These are only tested:
 - When another tab changes the departure, "Leave home" shows it at once, even if you haven't left the field. Whatever you type next starts from that date, and a refused date leaves it standing.
 - If another tab has changed an entry while its form was open, Save asks which version to keep. The browser asks before you leave the page with a form open.
 - Escape asks before it closes a form whose fields differ from how it opened. Cancel doesn't ask.
-- If the saved plan can't be read, the page says so and shows the example. Your next change takes its place, and the old text stays in the browser's storage.
+- If the saved plan can't be read, the page says so and shows the example. A tab that already had the plan open keeps it until a reload, and says that instead. Your next change takes its place, and the old text stays in the browser's storage.
+- A plan from an earlier version of the page stands in only while there's no newer save at all, not even a damaged one.
 - A button on each row of the chart lists that policy's loss in each mishap, and so does a tap on its dots. Dots that are close are stacked, which makes their row taller.
 - An amount may have a leading dollar sign, commas between its thousands, and up to two decimals, which can follow a comma on a device that writes them so. One that can't be read, or could be read two ways, such as 1.000, is refused with a sentence, and the limit or the entry stays as it was.
 - Money is in US dollars. One thing can cost up to $1,000,000 and be up to 99 years old, a stop lasts up to 365 nights, and a trip starts in the years 2000 to 2999.

@@ -20,14 +20,14 @@ var departure_entry: DepartureEntry? = none
 
 live example = example_plan(@today)
 
-// Earlier versions of the page kept the plan here. It stands in until her next change.
+// Earlier versions of the page kept the plan here. It stands in while there's no newer save at all.
 live earlier = storage.slot("plan", @example)
 
 // This area outlasts a killed browser. After another tab's change, an Undo here would erase that
 // tab's work.
-live saved = storage.slot("plan", @earlier.value, area: :unsent, on.outside_change: clear_history())
+live saved = storage.slot("plan", @example, area: :unsent, on.outside_change: clear_history())
 
-pub live plan = @saved.value
+pub live plan = @saved.found else if @saved.is_unreadable { @example } else { @earlier.value }
 pub live is_example = @plan == @example
 pub live is_unreadable = @saved.is_unreadable or (@earlier.is_unreadable and @saved.found is none)
 pub live can_undo = @history.can_undo()
@@ -46,11 +46,22 @@ fn clear_history() {
   if edit @departure_entry is some(entry) { entry.history_before.clear() }
 }
 
+// The slot's default can't depend on whether the slot is unreadable, so this gives it the plan that
+// stands in.
+fn save<R: Owned>(make_change: pure fn(edit Plan) -> R) -> R {
+  @saved.read_again()
+  stand_in: Plan? = if @saved.found is none { @plan } else { none }
+  @saved.change(it => {
+    if stand_in is some(shown) { it = copy shown }
+    make_change(edit it)
+  })
+}
+
 // Other files change the plan only through here. Another tab may have changed it since it was
 // drawn, so find a row by its id.
 pub fn change<R: Owned>(make_change: pure fn(edit Plan) -> R) -> R {
   finish_departure()
-  (before, answer) = @saved.change(it => {
+  (before, answer) = save(it => {
     old_plan = copy it
     (old_plan, make_change(edit it))
   })
@@ -110,5 +121,5 @@ pub fn redo_change() {
 fn restore(restored: Plan) {
   finish_departure()
   last_seen = copy @plan
-  @saved.change(it => if it == last_seen { it = copy restored })
+  save(it => if it == last_seen { it = copy restored })
 }

@@ -47,8 +47,9 @@ pub view PlanPanel() {
       </button>
     </header>
     if planner.is_unreadable {
+      shown = if planner.is_example { "the example" } else { "the one that this tab had open" }
       <p class="alert warning unreadable" role="alert">
-        "Your saved plan couldn't be read, so this is the example. Any change here will take its place."
+        "Your saved plan couldn't be read, so this is {shown}. Any change here will take its place."
       </p>
     }
     <tabs.Tabs
