@@ -21,7 +21,7 @@ A belonging's form asks how many you have, from 1 to 99, and its cost and age ar
 
 - Several of a thing are paid just what they'd be paid as belongings of their own. Each is depreciated, rounded and held to an item cap by itself. On a bad trip, the order of your belongings can change how a shared cut is rounded, and so move a later payout by a cent or so.
 - Where there's more than one, the lists and the working write "Shirt × 4", in one row, with the amount for all four.
-- A mishap never loses more than you have. If you come to have fewer than its number, it loses all of them, and its form shows that many. The old number stands, should you have more again, until you save the form with that field showing.
+- A mishap never loses more than you have. If you come to have fewer than its number, it loses all of them, and its form shows that many. The old number stands, should you have more again, until you save the form with that field showing, which keeps the lowered number.
 
 ## The bad trip
 
@@ -38,7 +38,12 @@ Two or more ticked mishaps make your bad trip. They happen in the order of your 
 - The deductible comes after the caps, once for each section, so a policy that has one never pays its full limit. Each policy's small print gives that order.
 - The most you could bear to lose leaves out the policy's price.
 - Saving a form adds back an entry that another tab has removed, and a belonging then comes back outside its mishaps.
-- A killed browser may lose the last minute's changes to the filter and the finalists, but keeps the plan. A reload loses nights that were typed but not entered.
+- A killed browser may lose the last minute's changes to the filter and the finalists, but keeps the plan. A reload loses nights or an activity that were typed but not entered.
+- "Replace it when I save" covers later changes too.
+- Part of a name, such as "Riding", picks the one listed activity that it fits.
+- On a short screen, you may have to scroll to a refusal's sentence.
+- The click that enters a bearable loss may do nothing else.
+- A departure in the past is priced like any other.
 
 ## The rules it keeps
 
