@@ -277,6 +277,128 @@ test "a period or a hyphen isn't taken for the first activity on the list" {
   expect first_activities(tab) == ["Skiing"] and tab.count(css(".uncounted")) == 1
 }
 
+// The example's week in Japan, from March 19, 2027, with no activities and no other stop.
+fn open_bare_japan() -> BrowserTab {
+  tab = open_tab("/")
+  for button in ["Remove stop 2", "Remove: Skiing"] { tab.click(button) }
+  tab
+}
+
+fn click_and_type(tab: BrowserTab, text: Str) {
+  tab.click("Activities at stop 1")
+  tab.type("Activities at stop 1", text)
+}
+
+fn click_and_paste(tab: BrowserTab, text: Str) {
+  tab.click("Activities at stop 1")
+  tab.paste("Activities at stop 1", text)
+}
+
+fn highlighted(tab: BrowserTab) -> Text? {
+  tab.texts(css("[role=option][aria-selected=true]")).first()
+}
+
+fn is_named(tab: BrowserTab, policy: Str, price: Str) -> Bool {
+  tab.has_text(css(".answer"), "{policy} is the cheapest you could bear, at {price}.")
+}
+
+test "Enter after a pasted list adds nothing more, and makes no step for Undo" {
+  tab = open_bare_japan()
+  click_and_paste(tab, "hiking, cycling")
+  tab.press("enter")
+  expect first_activities(tab) == ["Hiking", "Cycling"]
+  expect tab.texts(css(".answer")) == [
+    "Dove City Break is the cheapest you could bear, at $24. Your worst mishap would leave you $2,100 out of pocket.",
+  ]
+
+  tab.click("Undo")
+  expect first_activities(tab).is_empty()
+}
+
+test "Enter after a last comma or semicolon only ends the list, however often it's pressed" {
+  set_time_limit(2m)
+  tab = open_bare_japan()
+  click_and_type(tab, each("hiking, cycling,", "hiking, cycling, ", "hiking; cycling;"))
+  for _ in 0..2 {
+    tab.press("enter")
+    expect first_activities(tab) == ["Hiking", "Cycling"]
+      and is_named(tab, "Dove City Break", "$24")
+    expect tab.is_focused("Activities at stop 1") and tab.value("Activities at stop 1") == ""
+    expect tab.count(role(:option)) == 0
+  }
+}
+
+test "Enter after an activity of her own and a comma adds no listed one" {
+  tab = open_bare_japan()
+  click_and_type(tab, "Golf,")
+  tab.press("enter")
+  expect first_activities(tab) == ["Golf (not on the list)"]
+  expect is_named(tab, "Kestrel Adventure", "$78")
+}
+
+test "Enter after a pasted list keeps its note" {
+  tab = open_tab("/")
+  click_and_paste(tab, "{cliffs}, hiking")
+  tab.press("enter")
+  expect first_activities(tab) == ["Skiing", "Hiking"]
+  expect notes(tab) == ["“{cliffs}” isn't counted. An activity can have up to 40 characters."]
+}
+
+test "Enter after a refused activity ends the list, so the next activity clears its note" {
+  set_time_limit(2m)
+  tab = open_bare_japan()
+  click_and_type(tab, each("42,", "42, "))
+  tab.press("enter")
+  expect first_activities(tab).is_empty()
+  expect notes(tab) == ["“42” isn't counted. An activity needs at least one letter."]
+
+  click_and_type(tab, "Rafting")
+  tab.press("enter")
+  expect first_activities(tab) == ["Rafting"] and notes(tab).is_empty()
+  expect is_named(tab, "Heron Classic", "$50")
+}
+
+test "Enter picks the highlighted activity for part of a name at the end of a list" {
+  tab = open_bare_japan()
+  click_and_type(tab, "hiking, surf")
+  tab.press("enter")
+  expect first_activities(tab) == ["Hiking", "Surfing"] and is_named(tab, "Heron Classic", "$50")
+}
+
+test "after a comma, she can still pick by the arrows or by a click" {
+  set_time_limit(2m)
+  tab = open_bare_japan()
+  click_and_type(tab, "hiking, cycling,")
+  if each(true, false) {
+    tab.press("down")
+    expect highlighted(tab) == "Rafting"
+    tab.press("enter")
+  } else {
+    tab.click(role(:option, "Rafting"))
+  }
+
+  expect first_activities(tab) == ["Hiking", "Cycling", "Rafting"]
+}
+
+test "Enter picks the highlighted activity from a list that she has just opened" {
+  tab = open_bare_japan()
+  tab.click("Activities at stop 1")
+  expect highlighted(tab) == "Hiking"
+  tab.press("enter")
+  expect first_activities(tab) == ["Hiking"]
+}
+
+test "Enter on an activity of her own that she has erased puts no other in its place" {
+  tab = open_bare_japan()
+  type_activity(tab, "Golf", :tab_key)
+  tab.click(css(".chip", showing: "Golf"))
+  expect tab.value("Activities at stop 1") == "Golf"
+  tab.press("end")
+  for _ in 0..4 { tab.press("backspace") }
+  tab.press("enter")
+  expect first_activities(tab).is_empty()
+}
+
 test "typing February 30 doesn't leave her on February 3" {
   tab = open_example()
   tab.focus("Add a stop")
