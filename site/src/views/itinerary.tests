@@ -324,7 +324,7 @@ test "Enter after a last comma or semicolon only ends the list, however often it
     expect first_activities(tab) == ["Hiking", "Cycling"]
       and is_named(tab, "Dove City Break", "$24")
     expect tab.is_focused("Activities at stop 1") and tab.value("Activities at stop 1") == ""
-    expect tab.count(role(:option)) == 0
+    expect tab.count(css("[role=option]")) == 0
   }
 }
 
@@ -397,6 +397,114 @@ test "Enter on an activity of her own that she has erased puts no other in its p
   for _ in 0..4 { tab.press("backspace") }
   tab.press("enter")
   expect first_activities(tab).is_empty()
+}
+
+type Move = enter_part | type_space | type_and_erase | arrow | click_field | click_option | reopen
+
+// A plain model of one stop's field, written from README.md's rule for Enter.
+data FieldModel {
+  counted: List<Text> = [],
+  before_each_step: List<List<Text>> = [],  // What each Undo should bring back.
+  refused: List<Text> = [],                 // The parts of her latest list that need a note.
+  wants_highlighted: Bool = true,
+}
+
+fn FieldModel.count(edit self, activity: Str) {
+  @wants_highlighted = false
+  if @counted.has(activity) { return }
+  @before_each_step.push(copy @counted)
+  @counted.push(activity)
+}
+
+// Enters a listed activity, one of her own, one that the stop has already or one that's refused.
+fn enter_part(tab: BrowserTab, edit model: FieldModel, edit rng: random.Rng, number: Int) {
+  listed = activities.listed[rng.below(activities.listed.size)].label()
+  again = model.counted.last() else listed
+  kinds: List<Text> = [listed, "Quiz {number} (not on the list)", again, "{number}"]
+  kind = rng.below(kinds.size)
+  part = kinds[kind].replace(" (not on the list)", "")
+  if rng.below(2) == 0 {
+    tab.paste("Activities at stop 1", part + [",", "; ", "\n", "\t"][rng.below(4)])
+  } else {
+    tab.type("Activities at stop 1", part + [",", ";"][rng.below(2)])
+  }
+
+  if kind == 3 {
+    model.refused.push(part)
+    model.wants_highlighted = false
+  } else {
+    model.count(kinds[kind])
+  }
+}
+
+fn make_move(
+  tab: BrowserTab,
+  move: Move,
+  edit model: FieldModel,
+  edit rng: random.Rng,
+  number: Int,
+) {
+  match move {
+    :enter_part => enter_part(tab, edit model, edit rng, number)
+    :type_space => tab.press("space")
+    :type_and_erase => for key in ["s", "backspace"] { tab.press(key) }
+    :arrow => {
+      tab.press(["down", "up"][rng.below(2)])
+      model.wants_highlighted = true
+    }
+    :click_field => {
+      if highlighted(tab) is none { model.wants_highlighted = true }
+      tab.click("Activities at stop 1")
+    }
+    :click_option => if tab.texts(css("[role=option]")).last() is some(label) {
+      tab.click(role(:option, label))
+      model.count(label)
+    }
+    :reopen => {
+      is_leaving = rng.below(2) == 0
+      if is_leaving { model.refused.clear() }
+      tab.press(if is_leaving { "tab" } else { "escape" })
+      tab.click("Activities at stop 1")
+      model.wants_highlighted = true
+    }
+  }
+}
+
+// Each session has too few moves to use up the ten listed activities.
+test "a stop has just what she typed, pasted or picked, whatever comes before an Enter" {
+  set_time_limit(5m)
+  var rng = random.new(each(0..4))
+  moves: List<Move> = Move.all.map(it => it) + [:enter_part, :enter_part, :enter_part]
+  tab = open_bare_japan()
+  for _ in 0..6 {
+    var model = FieldModel {}
+    tab.click("Activities at stop 1")
+    for number in 0..8 {
+      make_move(tab, moves[rng.below(moves.size)], edit model, edit rng, number)
+      expect first_activities(tab) == model.counted
+      for part in model.refused {
+        expect tab.has_text(css(".activities"), "“{part}” isn't counted")
+      }
+
+      for _ in 0..[0, 0, 1, 2][rng.below(4)] {
+        (offered, notes_before) = (highlighted(tab), notes(tab))
+        tab.press("enter")
+        if model.wants_highlighted and offered is some(label) {
+          model.count(label)
+        } else {
+          expect notes(tab) == notes_before
+        }
+
+        model.refused.clear()
+        expect first_activities(tab) == model.counted
+      }
+    }
+
+    for earlier in reverse model.before_each_step {
+      tab.click("Undo")
+      expect first_activities(tab) == earlier
+    }
+  }
 }
 
 test "typing February 30 doesn't leave her on February 3" {
