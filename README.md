@@ -33,6 +33,18 @@ Two or more ticked mishaps make your bad trip. They happen in the order of your 
 - Each mishap is still tried by itself too, with fresh limits.
 - A policy's worst loss is the largest of its losses in each mishap alone and on the whole bad trip. It's called the bad trip's only if it's larger than every single mishap's.
 
+## When Enter picks an activity
+
+A click on an activity in the list always adds it. Enter adds the highlighted one only if:
+
+- you've typed part of a name,
+- you've moved through the list with the arrow keys, Page Up or Page Down since your last activity, or
+- you've just opened the list and entered nothing yet.
+
+Otherwise Enter enters whatever you've typed, ends your list and picks nothing. So once a paste, a comma or a semicolon has entered your last activity, Enter adds nothing more, even after spaces and however often you press it. That holds too if the activity was refused, or the stop already had it. The list's notes stay, there's no step for Undo, and no activity is drawn highlighted meanwhile.
+
+After an activity, a click that opens the closed list counts as opening it, and a space doesn't. Erasing an activity of your own that you're correcting, and pressing Enter, just removes it.
+
 ## Settled by the owner
 
 - The deductible comes after the caps, once for each section, so a policy that has one never pays its full limit. Each policy's small print gives that order.
@@ -85,6 +97,7 @@ These are only tested:
 - That a stop's country is listed before its activities, and that the nearest misses come first.
 - That the activities, dates, amounts and numbers that you type are the ones that reach the plan, that a number out of range is refused, and that plans from earlier versions open as they did.
 - That every activity you enter is either counted or has a note, for drawn lists of three parts, typed and pasted, and four ways of finishing them.
+- That a stop never gets an activity that you didn't type, paste or pick. That's compared with a plain model of when Enter picks, for drawn sessions of entries, spaces, arrows and clicks.
 - That "Leave home", Undo and Redo do as a plain model says, for drawn sessions in two tabs.
 - That the chart's dots don't overlap, for six mishaps and a bad trip at five widths from 320 to 1,280 pixels, and that long names fit.
 - That the page shows what the rules work out, which is read back for generated plans and for the example.

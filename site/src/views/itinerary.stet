@@ -3,6 +3,7 @@ import browser
 import icons { Icon }
 import locale
 import time { Date }
+import unicode
 import extra/sortable { Sortable }
 import widgets/combobox { MultiSelect, Option }
 import ../planner
@@ -179,6 +180,41 @@ view ActivityPicker(stop: Stop, number: Int) {
   // A typed list arrives a part at a time, and only its first part clears the earlier notes.
   var is_new_list = true
 
+  // The list always highlights an option. After an entry, that's no longer a choice of hers, until
+  // she types part of a name, moves through the list or opens it again.
+  var has_just_entered = false
+  live is_between_entries = @has_just_entered and unicode.trim(@search).is_empty()
+
+  // What she has put in the field, before MultiSelect takes anything out of it.
+  var typed: Text? = none
+
+  // Any other text than she typed means that MultiSelect has taken an entry, or handed one back to
+  // be corrected. `choose` can't tell, since it isn't called for one that the stop already has.
+  fn search_for(text: Str) {
+    if @typed.take() != text { @has_just_entered = true }
+    @search = text
+  }
+
+  // MultiSelect has no mode in which Enter picks nothing, and its own handlers run before any that
+  // it's given. So these listeners capture the events, to come first.
+  fn listen_to(field: HTMLInputElement) {
+    field.on_input(_ => @typed = field.value, capture: true)
+    field.on_click(_ => {
+      is_closed = field.get_attribute("aria-expanded") == "false"
+      if is_closed and @is_between_entries { @has_just_entered = false }
+    }, capture: true)
+
+    field.on_keydown(press => {
+      if moves_through_list(press) { @has_just_entered = false }
+      if press.key == "Enter" and @is_between_entries {
+        // Leaving the field ends her list, closes the options and clears any spaces.
+        press.stop_propagation()
+        field.blur()
+        field.focus()
+      }
+    }, capture: true)
+  }
+
   // The field hands over a list's last part on this same Enter, so that has to come first.
   action end_list() {
     restart if running
@@ -220,13 +256,15 @@ view ActivityPicker(stop: Stop, number: Int) {
     aria-label="Activities at stop {number}"
     placeholder={if stop.activities.is_empty() { "Add an activity" } else { "Add" }}
     allows_custom={true}
+    class.between-entries={@is_between_entries}
     chosen={stop.activities.map(option_for)}
     options={activities.matching(@search).map(option_for)}
     no_options={hint_for(@search, stop)}
-    on.search={@search = value}
+    on.search={search_for(value)}
     on.change={choose(value)}
     on.focus={if @search.is_empty() { @is_new_list = true }}
     on.keydown.enter={end_list()}
+    on.mount={listen_to(element)}
   >
     view chip(option) {
       {option.label}
@@ -238,6 +276,11 @@ view ActivityPicker(stop: Stop, number: Int) {
   for i, note in (@stop_notes.get(stop.id) else []) key i {
     <small class="uncounted" role="alert">{note}</small>
   }
+}
+
+fn moves_through_list(press: KeyboardEvent) -> Bool {
+  if press.shift_key or press.ctrl_key or press.meta_key { return false }
+  press.key is "ArrowUp" | "ArrowDown" | "PageUp" | "PageDown"
 }
 
 // What the list says when it has nothing to offer.
