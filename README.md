@@ -45,6 +45,8 @@ Otherwise Enter enters whatever you've typed, ends your list and picks nothing. 
 
 After an activity, a click that opens the closed list counts as opening it, and a space doesn't. Erasing an activity of your own that you're correcting, and pressing Enter, just removes it.
 
+The owner has accepted one limit. After a comma, the first Down goes to the list's second activity, and a screen reader may still announce the first, which hasn't been tried.
+
 ## Settled by the owner
 
 - The deductible comes after the caps, once for each section, so a policy that has one never pays its full limit. Each policy's small print gives that order.
