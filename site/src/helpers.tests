@@ -1,4 +1,4 @@
-import test_tabs { BrowserTab, css, open_tab, role }
+import test_tabs { BrowserTab, css, open_tab, role, wait }
 
 // Opens the example in a known year, so that its dates don't depend on the simulated clock.
 pub fn open_example() -> BrowserTab {
@@ -30,7 +30,7 @@ pub fn dropped_card(tab: BrowserTab, policy: Str) -> List<Text> {
 
 // The example, with one stop of seven nights and no activities in place of its trip.
 pub fn open_week_in(country: Str) -> BrowserTab {
-  tab = open_example()
+  tab = open_tab("/")
   tab.click("Remove stop 2")
   tab.click("Remove: Skiing")
   tab.type("Country for stop 1", country)
@@ -44,10 +44,20 @@ pub fn open_mishaps() -> BrowserTab {
   tab
 }
 
-// Adds one of the ideas, as it's offered.
-pub fn add_idea(tab: BrowserTab, idea: Str) {
+// Opens the form for a new mishap, from one of the menu's items.
+pub fn open_idea(tab: BrowserTab, idea: Str) {
   tab.click("Add a mishap")
   tab.click(role(:menuitem, idea))
+}
+
+// A new entry's id follows the clock, and the simulated clock moves only while a test waits. So
+// where another tab may still know of an id that's been freed, a form has to take her a moment.
+pub const a_moment = 1s
+
+// Adds one of the ideas, as it's offered.
+pub fn add_idea(tab: BrowserTab, idea: Str, taking: Duration? = none) {
+  open_idea(tab, idea)
+  if taking is some(time) { wait(time) }
   tab.click("Save")
 }
 
@@ -70,21 +80,30 @@ pub fn move_up_by_keyboard(tab: BrowserTab, mishap: Str, places: Int = 1) {
   tab.press("space")
 }
 
-// Adds clothing that's a year old, and leaves the list of belongings in view.
-pub fn add_clothes(tab: BrowserTab, name: Str, cost: Str, count: Str) {
+// A field that isn't given stays as the form offers it. The list of belongings is left in view.
+pub fn add_belonging(
+  tab: BrowserTab,
+  name: Str,
+  cost: Str,
+  category: Str? = none,
+  count: Str? = none,
+  age: Str? = none,
+  taking: Duration? = none,
+) {
   for target in ["Belongings", "Add a belonging"] { tab.click(target) }
+  if taking is some(time) { wait(time) }
   tab.type("Name", name)
-  tab.type("Category", "Clothes and luggage")
-  tab.type("How many", count)
+  if category is some(text) { tab.type("Category", text) }
+  if count is some(text) { tab.type("How many", text) }
   tab.type("Cost to replace, in dollars", cost)
-  tab.type("Age in whole years", "1")
+  if age is some(text) { tab.type("Age in whole years", text) }
   tab.click("Save")
 }
 
-// The example, with ten shirts at $60 each.
+// The example, with ten shirts that are a year old, at $60 each.
 pub fn open_with_shirts() -> BrowserTab {
   tab = open_example()
-  add_clothes(tab, "Shirt", "60", "10")
+  add_belonging(tab, "Shirt", "60", category: "Clothes and luggage", count: "10", age: "1")
   tab
 }
 

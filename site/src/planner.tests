@@ -2,7 +2,10 @@ import clock { FakeClock }
 import json
 import random
 import test_tabs { BrowserTab, css, open_tab, role, wait }
-import ./helpers { enter, entry, open_example, set_how_many, shortlisted, tick, ticked, type_date }
+import ./helpers {
+  a_moment, add_belonging, add_idea, enter, entry, open_example, set_how_many, shortlisted, tick,
+  ticked, type_date,
+}
 
 with test_tabs
 
@@ -31,8 +34,7 @@ test "Undo brings the fields back too" {
 
 fn open_with_hat_undone() -> BrowserTab {
   tab = open_tab("/")
-  tab.click("Belongings")
-  add_belonging(tab, "Hat", "20")
+  add_belonging(tab, "Hat", "20", taking: a_moment)
   for target in ["Undo", "Trip"] { tab.click(target) }
   tab
 }
@@ -95,9 +97,7 @@ test "a plan from nothing" {
   enter(tab, "Leave home", "2031-06-01")
   tab.click("Add a stop")
   tab.click("Mishaps")
-  tab.click("Add a mishap")
-  tab.click(role(:menuitem, "Stranded by a strike"))
-  tab.click("Save")
+  add_idea(tab, "Stranded by a strike")
 
   // The free card excludes strikes, so she'd lose all $1,270.
   expect tab.texts(css(".answer")) == [
@@ -114,8 +114,7 @@ test "a saved plan that can't be read gives way to the example" {
 
 test "a belonging that another tab removes doesn't leave its place in a mishap to the next one" {
   first = open_example()
-  first.click("Belongings")
-  add_belonging(first, "Hat", "20")
+  add_belonging(first, "Hat", "20", taking: a_moment)
 
   second = open_tab("/")
   second.click("Mishaps")
@@ -124,20 +123,19 @@ test "a belonging that another tab removes doesn't leave its place in a mishap t
   first.click("Remove Hat")
   second.click("Save")
 
-  add_belonging(first, "Violin", "9000")
+  add_belonging(first, "Violin", "9000", taking: a_moment)
   expect second.texts(css(".entries small"))[1] == "Laptop, Ski jacket, Dive computer"
 }
 
 test "saving a belonging that another tab has removed doesn't erase the one that was added next" {
   first = open_example()
-  first.click("Belongings")
-  add_belonging(first, "Hat", "20")
+  add_belonging(first, "Hat", "20", taking: a_moment)
 
   second = open_tab("/")
   second.click("Belongings")
   second.click("Edit Hat")
   first.click("Remove Hat")
-  add_belonging(first, "Violin", "9000")
+  add_belonging(first, "Violin", "9000", taking: a_moment)
   second.click("Save")
   expect first.texts(css(".entries b"))[8..] == ["Violin", "Hat"]
 }
@@ -145,31 +143,15 @@ test "saving a belonging that another tab has removed doesn't erase the one that
 test "saving a mishap that another tab has undone doesn't erase the one that was added next" {
   first = open_example()
   first.click("Mishaps")
-  add_mishap(first, "Grounded by a storm")
+  add_idea(first, "Grounded by a storm", taking: a_moment)
 
   second = open_tab("/")
   second.click("Mishaps")
   second.click("Edit Grounded by a storm")
   first.click("Undo")
-  add_mishap(first, "Stranded by a strike")
+  add_idea(first, "Stranded by a strike", taking: a_moment)
   second.click("Save")
   expect first.texts(css(".entries b"))[3..] == ["Stranded by a strike", "Grounded by a storm"]
-}
-
-// A form takes her a moment to fill in, and the simulated clock moves only while a test waits.
-fn add_mishap(tab: BrowserTab, idea: Str) {
-  tab.click("Add a mishap")
-  tab.click(role(:menuitem, idea))
-  wait(1s)
-  tab.click("Save")
-}
-
-fn add_belonging(tab: BrowserTab, name: Str, cost: Str) {
-  tab.click("Add a belonging")
-  wait(1s)
-  tab.type("Name", name)
-  tab.type("Cost to replace, in dollars", cost)
-  tab.click("Save")
 }
 
 test "renaming a belonging doesn't put back the cost that another tab has corrected" {
@@ -225,11 +207,7 @@ fn while_asleep(tab: BrowserTab, steps: fn(BrowserTab)) {
 
 test "Undo in a tab that was asleep doesn't erase what was added meanwhile" {
   tab = open_example()
-  while_asleep(tab, other => {
-    other.click("Belongings")
-    add_belonging(other, "Violin", "9000")
-  })
-
+  while_asleep(tab, other => add_belonging(other, "Violin", "9000", taking: a_moment))
   tab.click("Undo")
   tab.click("Belongings")
   expect tab.texts(css(".entries b")).last() == "Violin"
@@ -263,13 +241,12 @@ fn use_control(tab: BrowserTab, control: Control) {
     :add_activity => enter(tab, "Activities at stop 1", "Cycling")
     :remove_activity => tab.click(css(".stops li:first-of-type .chip-remove"))
     :belongings => {
-      tab.click("Belongings")
-      add_belonging(tab, "Hat", "20")
+      add_belonging(tab, "Hat", "20", taking: a_moment)
       tab.click("Remove Camera")
     }
     :mishaps => {
       tab.click("Mishaps")
-      add_mishap(tab, "Stranded by a strike")
+      add_idea(tab, "Stranded by a strike", taking: a_moment)
       tab.click("Remove Ski crash")
     }
     :tick => {
@@ -284,15 +261,14 @@ test "no control in a tab that was asleep erases what was entered meanwhile" {
   tab = open_example()
   for button in ["Add a stop", "Add a stop", "Undo"] { tab.click(button) }
   while_asleep(tab, other => {
-    wait(1s)
+    wait(a_moment)
     other.click("Remove stop 3")
     other.click("Add a stop")
     other.type("Country for stop 3", "Nepal")
     enter(other, "Activities at stop 1", "Paragliding")
-    other.click("Belongings")
-    add_belonging(other, "Violin", "9000")
+    add_belonging(other, "Violin", "9000", taking: a_moment)
     other.click("Mishaps")
-    add_mishap(other, "Grounded by a storm")
+    add_idea(other, "Grounded by a storm", taking: a_moment)
     tick(other, ["Daypack snatched", "Suitcase lost"])
   })
 
@@ -542,8 +518,7 @@ test "a tab that's open when the save is damaged keeps her plan, and doesn't cal
 
 test "a plan that an earlier version saved is still there, until she changes it" {
   tab = open_tab("/")
-  stop = `{"id":1,"place":"peru","nights":4}`
-  tab.store(:local, "plan", "\{\"trip\":\{\"departure\":\"2031-05-01\",\"stops\":[{stop}]}}")
+  tab.store(:local, "plan", peru_plan)
   tab.reload()
   expect tab.texts(css(".when")) == ["May 1 – May 5"]
   tab.click("Add a stop")

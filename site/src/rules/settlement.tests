@@ -1,9 +1,8 @@
 import ./catalog { policies }
 import ./categories { Category, Group, Section }
+import ./helpers { loss }
 import ./money { Cost }
 import ./terms { Age, Count, Depreciation, Exclusion }
-
-fn loss(category: Category, cost: Cost) -> Loss { Loss { name: "", category, cost } }
 
 fn paid_each(under: Terms, losses: [Loss]) -> List<Usd> {
   settle(under, :theft, losses).lines.map(line => line.paid)

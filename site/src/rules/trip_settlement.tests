@@ -1,11 +1,10 @@
 import ./catalog { policies }
 import ./categories { Category, Section }
+import ./helpers { loss }
 import ./line { Line, Step }
 import ./money { Cost }
 import ./plan { Mishap }
 import ./terms { Age, Cause, Count, Deductible, Exclusion, Loss }
-
-fn loss(category: Category, cost: Cost) -> Loss { Loss { name: "", category, cost } }
 
 fn incident_of(losses: [Loss], cause: Cause = :theft) -> Incident {
   Incident { mishap: Mishap { id: 0, title: "", cause }, losses, gone: [] }

@@ -1,4 +1,5 @@
-import test_tabs { BrowserTab, css, open_tab, role }
+import test_tabs { BrowserTab, css, open_tab }
+import ../helpers { open_idea }
 
 with test_tabs
 
@@ -9,7 +10,7 @@ fn open_form(tab: BrowserTab, form: Form) {
   match form {
     :new_belonging => tab.click("Add a belonging")
     :old_belonging => tab.click("Edit Camera")
-    :new_mishap => for item in ["Add a mishap", "Grounded by a storm"] { tab.click(item) }
+    :new_mishap => open_idea(tab, "Grounded by a storm")
     :old_mishap => tab.click("Edit Ski crash")
   }
 }

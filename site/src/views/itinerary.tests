@@ -1,7 +1,8 @@
 import random
 import test_tabs { BrowserTab, css, open_tab, role }
 import ../helpers {
-  dropped_card, enter, move_up_by_keyboard, open_example, set_bearable, shortlisted, type_date,
+  dropped_card, enter, move_up_by_keyboard, open_example, open_week_in, set_bearable, shortlisted,
+  type_date,
 }
 
 with test_tabs
@@ -89,10 +90,17 @@ test "an activity is offered even with the space that a phone's keyboard adds" {
 
 type Exit = enter | tab_key | click_outside | other_part
 
-fn type_activity(tab: BrowserTab, text: Str, exit: Exit) {
+// A click opens the list with its first activity highlighted, which Enter could then pick. A paste
+// alone leaves it closed, so a test of what Enter adds has to start with this.
+fn open_list(tab: BrowserTab) { tab.click("Activities at stop 1") }
+
+// With no `exit`, she stays in the field.
+fn type_activity(tab: BrowserTab, text: Str, exit: Exit? = none) {
   tab.type("Activities at stop 1", text)
-  finish_entry(tab, exit)
+  if exit is some(way) { finish_entry(tab, way) }
 }
+
+fn paste_activity(tab: BrowserTab, text: Str) { tab.paste("Activities at stop 1", text) }
 
 fn finish_entry(tab: BrowserTab, exit: Exit) {
   match exit {
@@ -122,7 +130,7 @@ test "every activity is counted, however she spells it and leaves the field" {
       if label.has('-') { label.replace("-", " ") } else { label.replace(" ", "-") },
     ]
 
-    type_activity(tab, spellings[(i + Int(exit)) % spellings.size], exit)
+    type_activity(tab, spellings[(i + Int(exit)) % spellings.size], exit: exit)
     expect first_activities(tab) == activities.listed[..i + 1].map(it => Text(it.label()))
   }
 }
@@ -139,12 +147,12 @@ test "words that are refused get a note, and don't stay in the field as if they 
   ] {
     // Where the list offers several, Enter picks the one that's highlighted.
     if text == "ing" and exit == :enter { continue }
-    type_activity(tab, text, exit)
+    type_activity(tab, text, exit: exit)
     expect first_activities(tab) == ["Skiing"] and tab.value("Activities at stop 1") == ""
     expect tab.is_visible("“{text}” isn't counted. {advice}")
   }
 
-  type_activity(tab, "ski", exit)
+  type_activity(tab, "ski", exit: exit)
   expect first_activities(tab) == ["Skiing"] and tab.count(css(".uncounted")) == 0
 }
 
@@ -156,24 +164,20 @@ test "a refused part of a list keeps its note, until she comes back and adds ano
   set_time_limit(2m)
   tab = open_tab("/")
   list = each("{cliffs}, hiking", "hiking, {cliffs}")
-  if each(false, true) {
-    tab.paste("Activities at stop 1", list)
-  } else {
-    tab.type("Activities at stop 1", list)
-  }
+  if each(false, true) { paste_activity(tab, list) } else { type_activity(tab, list) }
 
   tab.press(each("tab", "enter"))
   expect first_activities(tab) == ["Skiing", "Hiking"]
   expect notes(tab) == ["“{cliffs}” isn't counted. An activity can have up to 40 characters."]
 
-  type_activity(tab, "Paragliding", :enter)
+  type_activity(tab, "Paragliding", exit: :enter)
   expect notes(tab).is_empty()
   expect tab.has_text(css(".answer"), "Kestrel Adventure is the cheapest you could bear, at $118.")
 }
 
 test "two refused parts of a list get a note each" {
   tab = open_tab("/")
-  type_activity(tab, "ing; 42, Golf", :tab_key)
+  type_activity(tab, "ing; 42, Golf", exit: :tab_key)
   expect first_activities(tab) == ["Skiing", "Golf (not on the list)"]
   expect notes(tab) == [
     "“ing” isn't counted. Pick an activity from the list.",
@@ -211,10 +215,10 @@ test "every part of a list is counted or has its own note, however she enters it
     }
 
     if is_pasted {
-      tab.paste("Activities at stop 1", list)
+      paste_activity(tab, list)
       finish_entry(tab, exit)
     } else {
-      type_activity(tab, list, exit)
+      type_activity(tab, list, exit: exit)
     }
 
     expect first_activities(tab) == counted
@@ -226,7 +230,7 @@ test "every part of a list is counted or has its own note, however she enters it
 test "a list's notes outlast whatever else she does before she enters another activity" {
   set_time_limit(2m)
   tab = open_tab("/")
-  tab.type("Activities at stop 1", "42, Golf, 43")
+  type_activity(tab, "42, Golf, 43")
   match each("remove", "correct", "other stop", "reorder", "come back", "undo") {
     "remove" => tab.click("Remove: Skiing")
     "correct" => tab.click(css(".chip", showing: "Golf"))
@@ -243,7 +247,7 @@ test "a list's notes outlast whatever else she does before she enters another ac
 
 test "a note belongs to its own stop, and goes with it" {
   tab = open_tab("/")
-  type_activity(tab, "42", :enter)
+  type_activity(tab, "42", exit: :enter)
   expect tab.count(css(".stops li:first-of-type .uncounted")) == 1 and notes(tab).size == 1
   for button in ["Start blank", "Load the example"] { tab.click(button) }
   expect first_activities(tab) == ["Skiing"] and notes(tab).is_empty()
@@ -253,9 +257,9 @@ test "an activity of her own is marked, added once and undone like any other" {
   set_time_limit(2m)
   exit = each(Exit.enter, :tab_key, :click_outside)
   tab = open_example()
-  for text in ["skydiving", " SKYDIVING ", "?"] { type_activity(tab, text, exit) }
+  for text in ["skydiving", " SKYDIVING ", "?"] { type_activity(tab, text, exit: exit) }
   expect tab.count(css(".uncounted")) == 1
-  type_activity(tab, "rafting ", exit)
+  type_activity(tab, "rafting ", exit: exit)
   expect first_activities(tab) == ["Skiing", "skydiving (not on the list)", "Rafting"]
   for _ in 0..2 { tab.click("Undo") }
   expect first_activities(tab) == ["Skiing"]
@@ -263,35 +267,18 @@ test "an activity of her own is marked, added once and undone like any other" {
 
 test "she can correct an activity of her own, and it stays if the correction is refused" {
   tab = open_example()
-  type_activity(tab, "skydivng", :enter)
+  type_activity(tab, "skydivng", exit: :enter)
   for (text, left) in [("skydiving", "skydiving"), ("Skydiving", "Skydiving"), ("?", "Skydiving")] {
     tab.press("backspace")
-    type_activity(tab, text, :enter)
+    type_activity(tab, text, exit: :enter)
     expect first_activities(tab) == ["Skiing", "{left} (not on the list)"]
   }
 }
 
 test "a period or a hyphen isn't taken for the first activity on the list" {
   tab = open_example()
-  type_activity(tab, each(".", "-"), :enter)
+  type_activity(tab, each(".", "-"), exit: :enter)
   expect first_activities(tab) == ["Skiing"] and tab.count(css(".uncounted")) == 1
-}
-
-// The example's week in Japan, from March 19, 2027, with no activities and no other stop.
-fn open_bare_japan() -> BrowserTab {
-  tab = open_tab("/")
-  for button in ["Remove stop 2", "Remove: Skiing"] { tab.click(button) }
-  tab
-}
-
-fn click_and_type(tab: BrowserTab, text: Str) {
-  tab.click("Activities at stop 1")
-  tab.type("Activities at stop 1", text)
-}
-
-fn click_and_paste(tab: BrowserTab, text: Str) {
-  tab.click("Activities at stop 1")
-  tab.paste("Activities at stop 1", text)
 }
 
 fn highlighted(tab: BrowserTab) -> Text? {
@@ -303,8 +290,9 @@ fn is_named(tab: BrowserTab, policy: Str, price: Str) -> Bool {
 }
 
 test "Enter after a pasted list adds nothing more, and makes no step for Undo" {
-  tab = open_bare_japan()
-  click_and_paste(tab, "hiking, cycling")
+  tab = open_week_in("Japan")
+  open_list(tab)
+  paste_activity(tab, "hiking, cycling")
   tab.press("enter")
   expect first_activities(tab) == ["Hiking", "Cycling"]
   expect tab.texts(css(".answer")) == [
@@ -317,8 +305,9 @@ test "Enter after a pasted list adds nothing more, and makes no step for Undo" {
 
 test "Enter after a last comma or semicolon only ends the list, however often it's pressed" {
   set_time_limit(2m)
-  tab = open_bare_japan()
-  click_and_type(tab, each("hiking, cycling,", "hiking, cycling, ", "hiking; cycling;"))
+  tab = open_week_in("Japan")
+  open_list(tab)
+  type_activity(tab, each("hiking, cycling,", "hiking, cycling, ", "hiking; cycling;"))
   for _ in 0..2 {
     tab.press("enter")
     expect first_activities(tab) == ["Hiking", "Cycling"]
@@ -329,8 +318,9 @@ test "Enter after a last comma or semicolon only ends the list, however often it
 }
 
 test "Enter after an activity of her own and a comma adds no listed one" {
-  tab = open_bare_japan()
-  click_and_type(tab, "Golf,")
+  tab = open_week_in("Japan")
+  open_list(tab)
+  type_activity(tab, "Golf,")
   tab.press("enter")
   expect first_activities(tab) == ["Golf (not on the list)"]
   expect is_named(tab, "Kestrel Adventure", "$78")
@@ -338,7 +328,8 @@ test "Enter after an activity of her own and a comma adds no listed one" {
 
 test "Enter after a pasted list keeps its note" {
   tab = open_tab("/")
-  click_and_paste(tab, "{cliffs}, hiking")
+  open_list(tab)
+  paste_activity(tab, "{cliffs}, hiking")
   tab.press("enter")
   expect first_activities(tab) == ["Skiing", "Hiking"]
   expect notes(tab) == ["“{cliffs}” isn't counted. An activity can have up to 40 characters."]
@@ -346,29 +337,33 @@ test "Enter after a pasted list keeps its note" {
 
 test "Enter after a refused activity ends the list, so the next activity clears its note" {
   set_time_limit(2m)
-  tab = open_bare_japan()
-  click_and_type(tab, each("42,", "42, "))
+  tab = open_week_in("Japan")
+  open_list(tab)
+  type_activity(tab, each("42,", "42, "))
   tab.press("enter")
   expect first_activities(tab).is_empty()
   expect notes(tab) == ["“42” isn't counted. An activity needs at least one letter."]
 
-  click_and_type(tab, "Rafting")
+  open_list(tab)
+  type_activity(tab, "Rafting")
   tab.press("enter")
   expect first_activities(tab) == ["Rafting"] and notes(tab).is_empty()
   expect is_named(tab, "Heron Classic", "$50")
 }
 
 test "Enter picks the highlighted activity for part of a name at the end of a list" {
-  tab = open_bare_japan()
-  click_and_type(tab, "hiking, surf")
+  tab = open_week_in("Japan")
+  open_list(tab)
+  type_activity(tab, "hiking, surf")
   tab.press("enter")
   expect first_activities(tab) == ["Hiking", "Surfing"] and is_named(tab, "Heron Classic", "$50")
 }
 
 test "after a comma, she can still pick by the arrows or by a click" {
   set_time_limit(2m)
-  tab = open_bare_japan()
-  click_and_type(tab, "hiking, cycling,")
+  tab = open_week_in("Japan")
+  open_list(tab)
+  type_activity(tab, "hiking, cycling,")
   if each(true, false) {
     tab.press("down")
     expect highlighted(tab) == "Rafting"
@@ -381,16 +376,16 @@ test "after a comma, she can still pick by the arrows or by a click" {
 }
 
 test "Enter picks the highlighted activity from a list that she has just opened" {
-  tab = open_bare_japan()
-  tab.click("Activities at stop 1")
+  tab = open_week_in("Japan")
+  open_list(tab)
   expect highlighted(tab) == "Hiking"
   tab.press("enter")
   expect first_activities(tab) == ["Hiking"]
 }
 
 test "Enter on an activity of her own that she has erased puts no other in its place" {
-  tab = open_bare_japan()
-  type_activity(tab, "Golf", :tab_key)
+  tab = open_week_in("Japan")
+  type_activity(tab, "Golf", exit: :tab_key)
   tab.click(css(".chip", showing: "Golf"))
   expect tab.value("Activities at stop 1") == "Golf"
   tab.press("end")
@@ -424,9 +419,9 @@ fn enter_part(tab: BrowserTab, edit model: FieldModel, edit rng: random.Rng, num
   kind = rng.below(kinds.size)
   part = kinds[kind].replace(" (not on the list)", "")
   if rng.below(2) == 0 {
-    tab.paste("Activities at stop 1", part + [",", "; ", "\n", "\t"][rng.below(4)])
+    paste_activity(tab, part + [",", "; ", "\n", "\t"][rng.below(4)])
   } else {
-    tab.type("Activities at stop 1", part + [",", ";"][rng.below(2)])
+    type_activity(tab, part + [",", ";"][rng.below(2)])
   }
 
   if kind == 3 {
@@ -454,7 +449,7 @@ fn make_move(
     }
     :click_field => {
       if highlighted(tab) is none { model.wants_highlighted = true }
-      tab.click("Activities at stop 1")
+      open_list(tab)
     }
     :click_option => if tab.texts(css("[role=option]")).last() is some(label) {
       tab.click(role(:option, label))
@@ -464,7 +459,7 @@ fn make_move(
       is_leaving = rng.below(2) == 0
       if is_leaving { model.refused.clear() }
       tab.press(if is_leaving { "tab" } else { "escape" })
-      tab.click("Activities at stop 1")
+      open_list(tab)
       model.wants_highlighted = true
     }
   }
@@ -475,10 +470,10 @@ test "a stop has just what she typed, pasted or picked, whatever comes before an
   set_time_limit(5m)
   var rng = random.new(each(0..4))
   moves: List<Move> = Move.all.map(it => it) + [:enter_part, :enter_part, :enter_part]
-  tab = open_bare_japan()
+  tab = open_week_in("Japan")
   for _ in 0..6 {
     var model = FieldModel {}
-    tab.click("Activities at stop 1")
+    open_list(tab)
     for number in 0..8 {
       make_move(tab, moves[rng.below(moves.size)], edit model, edit rng, number)
       expect first_activities(tab) == model.counted
@@ -576,7 +571,7 @@ test "another tab's departure shows at once in a field that she hasn't left, and
 
 test "skydiving rules out the policies that don't cover it, until she removes it" {
   tab = open_example()
-  type_activity(tab, "skydiving", :tab_key)
+  type_activity(tab, "skydiving", exit: :tab_key)
   for is_reloaded in [false, true] {
     if is_reloaded { tab.reload() }
     expect tab.texts(css(".answer")) == [
@@ -607,7 +602,7 @@ test "whatever else she says she'll do, only the policies for any activity are o
   for size in 1..=6 {
     var parts = List.filled_by(size, i => if i == 0 { "z" } else { keys[rng.below(keys.size)] })
     rng.shuffle(edit parts)
-    type_activity(tab, parts.join(""), exit)
+    type_activity(tab, parts.join(""), exit: exit)
     tab.reload()
     expect tab.texts(css(".chart .name b")) == ["Kestrel Adventure", "Condor Complete"]
 

@@ -1,6 +1,6 @@
 import test_tabs { BrowserTab, css, open_tab, role }
 import ../helpers {
-  add_clothes, add_idea, add_theft, enter, entry, open_with_shirts, move_up_by_keyboard,
+  add_belonging, add_idea, add_theft, enter, entry, open_with_shirts, move_up_by_keyboard,
   open_example, open_mishaps, set_bearable, set_how_many, set_how_many_lost, shortlisted, tick,
   ticked,
 }
@@ -75,9 +75,9 @@ test "a finalist that the filter removes comes back when it's loosened" {
   tab = open_example()
   tab.click("Compare Magpie Gadget")
   tab.click("Compare Condor Complete")
-  enter(tab, "Most you could lose, in dollars", "1500")
+  set_bearable(tab, "1500")
   expect finalists(tab) == ["Kestrel Adventure", "Condor Complete"]
-  enter(tab, "Most you could lose, in dollars", "2500")
+  set_bearable(tab, "2500")
   tab.reload()
   expect finalists(tab) == ["Heron Classic", "Kestrel Adventure", "Condor Complete"]
 }
@@ -85,7 +85,7 @@ test "a finalist that the filter removes comes back when it's loosened" {
 test "the cheapest stand in when the filter removes all her picks" {
   tab = open_example()
   tab.click("Compare Magpie Gadget")
-  enter(tab, "Most you could lose, in dollars", "1000")
+  set_bearable(tab, "1000")
   expect finalists(tab) == ["Tern Pole to Pole", "Condor Complete"]
 }
 
@@ -112,11 +112,11 @@ test "each thing's share of the payout is shown beside its cost" {
 test "a finalist that the filter hides is still hers after she swaps another" {
   tab = open_example()
   tab.click("Compare Magpie Gadget")
-  enter(tab, "Most you could lose, in dollars", "1500")
+  set_bearable(tab, "1500")
   tab.click("Compare Kestrel Adventure")
   expect finalists(tab).is_empty()
   tab.click("Compare Condor Complete")
-  enter(tab, "Most you could lose, in dollars", "2500")
+  set_bearable(tab, "2500")
   expect finalists(tab) == ["Heron Classic", "Condor Complete"]
 }
 
@@ -299,7 +299,7 @@ test "ten shirts have one row, and no item cap cuts them" {
 
 test "each of seven socks has its own depreciation rounded" {
   tab = open_example()
-  add_clothes(tab, "Socks", "19.99", "7")
+  add_belonging(tab, "Socks", "19.99", category: "Clothes and luggage", count: "7", age: "1")
   add_theft(tab, "Socks stolen", "Socks")
   expect entry(tab, "Socks stolen") == ["Socks stolen", "Socks × 7", "$139.93"]
   tab.click(role(:tab, "Socks stolen"))

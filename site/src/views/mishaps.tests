@@ -1,12 +1,9 @@
-import test_tabs { BrowserTab, css, open_tab, role }
-import ../helpers { move_up_by_keyboard, open_mishaps, shortlisted, tick, ticked }
+import test_tabs { css, open_tab }
+import ../helpers {
+  add_idea, move_up_by_keyboard, open_idea, open_mishaps, shortlisted, tick, ticked,
+}
 
 with test_tabs
-
-fn start(tab: BrowserTab, idea: Str) {
-  tab.click("Add a mishap")
-  tab.click(role(:menuitem, idea))
-}
 
 test "each mishap lists what's lost, and its cost" {
   tab = open_mishaps()
@@ -16,7 +13,7 @@ test "each mishap lists what's lost, and its cost" {
 
 test "a mishap can mix belongings and bills" {
   tab = open_mishaps()
-  start(tab, "Something else")
+  open_idea(tab, "Something else")
   tab.type("Name", "Bike crash")
   tab.type("What happened", "An accident")
   tab.click("Phone")
@@ -35,7 +32,7 @@ test "a mishap can mix belongings and bills" {
 
 test "an idea starts with her own belongings, and its cause decides the exclusions" {
   tab = open_mishaps()
-  start(tab, "Rental car broken into")
+  open_idea(tab, "Rental car broken into")
   expect tab.is_checked("Camera") and not tab.is_checked("Passport")
   expect tab.texts(css(".total b")) == ["$5,950"]
   tab.click("Save")
@@ -46,7 +43,7 @@ test "an idea starts with her own belongings, and its cause decides the exclusio
 
 test "a half-filled mishap says what's missing" {
   tab = open_mishaps()
-  start(tab, "Something else")
+  open_idea(tab, "Something else")
   tab.click("Save")
   expect tab.is_visible("Give it a name.")
   tab.type("Name", "Oops")
@@ -92,7 +89,7 @@ test "each idea starts with the belongings and bills that suit it" {
   for (idea, cost) in [
     ("Pickpocketed", "$465"), ("Checked bag lost", "$900"), ("A week in hospital", "$15,200"),
   ] {
-    start(tab, idea)
+    open_idea(tab, idea)
     expect tab.texts(css(".total b")) == [cost]
     tab.click("Cancel")
   }
@@ -100,7 +97,7 @@ test "each idea starts with the belongings and bills that suit it" {
 
 test "Escape asks before it throws away a half-filled mishap" {
   tab = open_mishaps()
-  start(tab, "Something else")
+  open_idea(tab, "Something else")
   tab.type("Name", "Bike crash")
   tab.click("Phone")
   tab.press("escape")
@@ -167,8 +164,7 @@ test "ticks are saved and undone, and a new mishap starts without one" {
   tab.click("Undo")
   expect ticked(tab).size == 3
   tab.click("Redo")
-  start(tab, "Pickpocketed")
-  tab.click("Save")
+  add_idea(tab, "Pickpocketed")
   tab.reload()
   tab.click("Mishaps")
   expect ticked(tab) == ["Daypack snatched", "Ski crash"]
