@@ -13,13 +13,6 @@ pub fn enter(tab: BrowserTab, field: Str, text: Str) {
   tab.press("enter")
 }
 
-// Types a date such as "04/19/2027" a key at a time, from the month on, and stays in the field.
-pub fn type_date(tab: BrowserTab, date: Str) {
-  if not tab.is_focused("Leave home") { tab.focus("Leave home") }
-  for _ in 0..2 { tab.press("left") }
-  for digit in date.replace("/", "").chars { tab.press("{digit}") }
-}
-
 pub fn shortlisted(tab: BrowserTab) -> List<Text> { tab.texts(css("#shortlist .policy b")) }
 
 // How many days a dropped policy misses, and then each reason with its dates.
@@ -128,4 +121,12 @@ pub fn set_how_many_lost(tab: BrowserTab, mishap: Str, belonging: Str, count: St
   for target in ["Mishaps", "Edit {mishap}"] { tab.click(target) }
   if not tab.is_checked(belonging) { tab.click(belonging) }
   enter(tab, "{belonging}: how many are lost", count)
+}
+
+// A tab that's frozen, or kept for the Back button, doesn't hear of another tab's saves.
+pub fn while_asleep(tab: BrowserTab, steps: fn(BrowserTab)) {
+  other = open_tab("/", browser: "other")
+  other.store(:unsent, "plan", tab.stored(:unsent, "plan"))
+  steps(other)
+  tab.store(:unsent, "plan", other.stored(:unsent, "plan"), is_heard: false)
 }

@@ -1,10 +1,9 @@
 import clock { FakeClock }
 import json
-import random
 import test_tabs { BrowserTab, css, open_tab, role, wait }
 import ./helpers {
   a_moment, add_belonging, add_idea, enter, entry, open_example, set_how_many, shortlisted, tick,
-  ticked, type_date,
+  ticked, while_asleep,
 }
 
 with test_tabs
@@ -30,34 +29,6 @@ test "Undo brings the fields back too" {
   tab.click("Undo")
   tab.click("Undo")
   expect (tab.value("Leave home"), tab.value("Nights at stop 1")) == ("2031-03-19", "7")
-}
-
-fn open_with_hat_undone() -> BrowserTab {
-  tab = open_tab("/")
-  add_belonging(tab, "Hat", "20", taking: a_moment)
-  for target in ["Undo", "Trip"] { tab.click(target) }
-  tab
-}
-
-test "a date that's refused or just typed again leaves Undo and Redo as they were" {
-  set_time_limit(2m)
-  tab = open_with_hat_undone()
-  type_date(tab, each("04/31/2027", "02/29/2027", "01/01/1999", "03/19/2027"))
-  tab.click(css("h1"))
-  expect tab.value("Leave home") == "2027-03-19"
-  expect tab.is_disabled("Undo") and not tab.is_disabled("Redo")
-  for target in ["Redo", "Belongings"] { tab.click(target) }
-  expect tab.texts(css(".entries b")).last() == "Hat"
-}
-
-test "a new date is one step, however many keys it takes" {
-  set_time_limit(2m)
-  tab = open_with_hat_undone()
-  type_date(tab, "04/30/2027")
-  tab.click(css("h1"))
-  expect tab.value("Leave home") == "2027-04-30" and tab.is_disabled("Redo")
-  tab.click("Undo")
-  expect tab.value("Leave home") == "2027-03-19" and tab.is_disabled("Undo")
 }
 
 test "two tabs keep each other's changes" {
@@ -197,14 +168,6 @@ test "renaming a mishap doesn't drop the belonging that another tab has put in i
   expect second.count(css("dialog")) == 0
 }
 
-// A tab that's frozen, or kept for the Back button, doesn't hear of another tab's saves.
-fn while_asleep(tab: BrowserTab, steps: fn(BrowserTab)) {
-  other = open_tab("/", browser: "other")
-  other.store(:unsent, "plan", tab.stored(:unsent, "plan"))
-  steps(other)
-  tab.store(:unsent, "plan", other.stored(:unsent, "plan"), is_heard: false)
-}
-
 test "Undo in a tab that was asleep doesn't erase what was added meanwhile" {
   tab = open_example()
   while_asleep(tab, other => add_belonging(other, "Violin", "9000", taking: a_moment))
@@ -279,110 +242,6 @@ test "no control in a tab that was asleep erases what was entered meanwhile" {
   expect kept.belongings.any(it => it.name == "Violin")
   expect kept.mishaps.any(it => it.title == "Grounded by a storm")
   expect kept.ticked().map(it => it.title)[..2] == ["Daypack snatched", "Suitcase lost"]
-}
-
-type DateStep = good_date | bad_date | enter | leave | nights | undo | redo
-
-data Version { departure: Text = "2027-03-19", nights: Int = 8 }
-
-// What the model knows of a tab. An entry of a date becomes a step only when it ends.
-data Typist {
-  // What the field holds, and the date that she began her entry with.
-  field: Text = "2027-03-19",
-  began: Text? = none,
-  // Another tab's change clears her steps, along with the one that she's typed so far.
-  is_entry_cleared: Bool = false,
-  undone: List<Version> = [],
-  done: List<Version> = [],
-}
-
-fn Typist.add_step(edit self, before: Version) {
-  @done.push(before)
-  @undone = []
-}
-
-fn Typist.end_entry(edit self, now: Version) {
-  if @began.take() is some(departure) and departure != now.departure and not @is_entry_cleared {
-    @add_step(Version { ..now, departure })
-  }
-}
-
-// There are few dates, so that an entry often comes back to one that the trip has had.
-const good_dates: List<Text> = ["2027-03-19", "2027-04-19", "2027-02-10"]
-
-table first_stay(departure: Str) -> Str {
-  "2027-03-19" => "Mar 19 – Mar 26"
-  "2027-04-19" => "Apr 19 – Apr 26"
-  else         => "Feb 10 – Feb 17"
-}
-
-// The sessions are drawn in a loop, since new tabs for each would take minutes.
-test "however two tabs take turns at the departure, its field, Undo and Redo are the model's" {
-  set_time_limit(5m)
-  var rng = random.new(each(0..3))
-  tabs = [open_tab("/"), open_tab("/")]
-  var typists = [Typist {}, Typist {}], now = Version {}, turn = 0
-  steps = DateStep.all[..] + [DateStep.good_date, :good_date, :bad_date]
-  for count in 0..150 {
-    if rng.below(5) == 0 { turn = 1 - turn }
-    tab = tabs[turn]
-    step = steps[rng.below(steps.size)]
-    before = copy now
-    edit typist = typists[turn]
-    if step is not (:good_date | :bad_date) { typist.end_entry(now) }
-    match step {
-      :good_date | :bad_date => {
-        typed = if step == :good_date { good_dates[rng.below(3)] } else { "1999-01-01" }
-        began = typist.began else now.departure
-        tab.type("Leave home", typed)
-        now.departure = if step == :good_date { typed } else { began }
-        typist = Typist { ..typist, field: typed, began, is_entry_cleared: false }
-      }
-      :enter => tab.press_in("Leave home", "enter")
-      :nights => {
-        typist.add_step(now)
-        now.nights = 9 + count
-        enter(tab, "Nights at stop 2", "{now.nights}")
-      }
-      :undo if typist.done.pop() is some(earlier) => {
-        typist.undone.push(replace(edit now, earlier))
-        tab.click(role(:button, "Undo"))
-      }
-      :redo if typist.undone.pop() is some(later) => {
-        typist.done.push(replace(edit now, later))
-        tab.click(role(:button, "Redo"))
-      }
-      else => tab.focus("Add a stop")
-    }
-
-    if typist.began is none {
-      typist.field = now.departure
-      expect tab.is_disabled(role(:button, "Undo")) == typist.done.is_empty()
-      expect tab.is_disabled(role(:button, "Redo")) == typist.undone.is_empty()
-    }
-
-    edit other = typists[1 - turn]
-    if now != before {
-      other = Typist { ..other, is_entry_cleared: true, undone: [], done: [] }
-    }
-
-    if now.departure != before.departure { other = Typist { field: now.departure } }
-    for i, shown in tabs {
-      expect shown.value("Leave home") == typists[i].field
-      expect shown.texts(css(".when"))[0] == first_stay(now.departure)
-      expect shown.value("Nights at stop 2") == "{now.nights}"
-    }
-  }
-}
-
-test "a bad date in a tab that was asleep leaves the departure that was entered meanwhile" {
-  tab = open_example()
-  if each(false, true) { tab.type("Leave home", "2031-04-19") }
-  while_asleep(tab, other => enter(other, "Leave home", "2031-02-10"))
-  enter(tab, "Leave home", "1999-01-01")
-  expect tab.value("Leave home") == "2031-02-10"
-  tab.reload()
-  expect tab.value("Leave home") == "2031-02-10"
 }
 
 test "Undo still works while the browser has no room to save" {

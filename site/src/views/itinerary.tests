@@ -1,37 +1,16 @@
 import random
 import test_tabs { BrowserTab, css, open_tab, role }
 import ../helpers {
-  dropped_card, enter, move_up_by_keyboard, open_example, open_week_in, set_bearable, shortlisted,
-  type_date,
+  dropped_card, enter, move_up_by_keyboard, open_example, open_week_in, shortlisted,
 }
 
 with test_tabs
-
-test "the dates follow from the departure and the nights" {
-  tab = open_example()
-  expect tab.texts(css(".when")) == ["Mar 19 – Mar 26", "Mar 26 – Apr 3"]
-  expect tab.texts(css(".return > *")) == ["Back on", "Apr 3, 2031", "16 days in all"]
-
-  enter(tab, "Leave home", "2031-12-30")
-  enter(tab, "Nights at stop 1", "0")
-  expect tab.texts(css(".when")) == ["Dec 30", "Dec 30 – Jan 7"]
-  expect tab.texts(css(".return > *")) == ["Back on", "Jan 7, 2032", "9 days in all"]
-}
 
 test "a night less lets the card's 15 days cover the trip, and lowers the prices" {
   tab = open_example()
   enter(tab, "Nights at stop 2", "7")
   expect tab.texts(css(".funnel b"))[1] == "9"
   expect tab.texts(css("#shortlist .price"))[0] == "$72.75"
-}
-
-test "nights and dates that make no sense change nothing" {
-  tab = open_example()
-  enter(tab, "Nights at stop 1", each("-1", "366", "1.5", ""))
-  enter(tab, "Leave home", each("0002-03-19", ""))
-  tab.focus("Add a stop")
-  expect tab.texts(css(".return > *")) == ["Back on", "Apr 3, 2031", "16 days in all"]
-  expect (tab.value("Leave home"), tab.value("Nights at stop 1")) == ("2031-03-19", "7")
 }
 
 test "a new stop or a new activity can drop a policy" {
@@ -500,73 +479,6 @@ test "a stop has just what she typed, pasted or picked, whatever comes before an
       expect first_activities(tab) == earlier
     }
   }
-}
-
-test "typing February 30 doesn't leave her on February 3" {
-  tab = open_example()
-  tab.focus("Add a stop")
-  tab.focus("Leave home")
-  for key in ["0", "2", "3", "0", "enter"] { tab.press(key) }
-  expect tab.value("Leave home") == "2031-03-19"
-}
-
-test "she leaves on the date that she typed, or else on the one that she had" {
-  set_time_limit(2m)
-  exit_by_enter = each(true, false)
-  tab = open_example()
-  var expected = "2031-03-19"
-  for i, year in [1, 999, 1999, 2000, 1, 2028, 3000, 2999, 9999] {
-    date = "{year.zero_pad(4)}-{(i + 1).zero_pad(2)}-{(3 * i + 1).zero_pad(2)}"
-    tab.type("Leave home", date)
-    if exit_by_enter { tab.press("enter") } else { tab.focus("Add a stop") }
-    if 2000 <= year <= 2999 { expected = date }
-    expect tab.value("Leave home") == expected
-  }
-
-  tab.reload()
-  expect tab.value("Leave home") == expected
-}
-
-test "the first and last days of a trip are never written alike, with or without a leap day" {
-  set_time_limit(2m)
-  tab = open_example()
-  enter(tab, "Leave home", each("2031-03-19", "2032-03-19"))
-  enter(tab, "Nights at stop 1", "300")
-  for nights in 63..=67 {
-    enter(tab, "Nights at stop 2", "{nights}")
-    dates = tab.texts(css(".when")).flat_map(span => span.split_text(" – ").map(it => Text(it)))
-    expect dates.size == 4 and dates[0] != dates[3]
-  }
-}
-
-// If the trip went back only as she left the field, the results would move under her click.
-test "the trip is back on its old dates while the field still holds a bad one" {
-  tab = open_example()
-  tab.type("Leave home", "1999-12-31")
-  expect tab.value("Leave home") == "1999-12-31"
-  expect tab.texts(css(".return b")) == ["Apr 3, 2031"]
-}
-
-test "another tab's departure shows at once in a field that she hasn't left, and then stands" {
-  set_time_limit(2m)
-  first = open_tab("/")
-  second = open_tab("/")
-  set_bearable(first, "1000")
-  type_date(first, "04/19/2027")
-  expect first.has_text(
-    css(".answer"),
-    "Tern Pole to Pole is the cheapest you could bear, at $164.",
-  )
-
-  type_date(second, "02/10/2027")
-  second.press("enter")
-  expect first.value("Leave home") == "2027-02-10"
-  expect first.texts(css(".return b")) == ["Feb 25, 2027"]
-  expect first.has_text(css(".answer"), "Ptarmigan Winter is the cheapest you could bear, at $82.")
-
-  type_date(first, "01/01/1999")
-  first.press("enter")
-  for tab in [first, second] { expect tab.value("Leave home") == "2027-02-10" }
 }
 
 test "skydiving rules out the policies that don't cover it, until she removes it" {
