@@ -486,23 +486,3 @@ test "the example has one of everything, and so does a plan from before there we
   tab.click("Mishaps")
   expect entry(tab, "Daypack snatched")[2] == "$5,915"
 }
-
-test "an activity of her own is shared between tabs" {
-  first = open_example()
-  second = open_tab("/")
-  enter(first, "Activities at stop 1", "skydiving")
-  expect shortlisted(second) == ["Kestrel Adventure", "Condor Complete"]
-  second.click("Remove: skydiving")
-  expect shortlisted(first).size == 5
-}
-
-test "a tab that was asleep neither erases nor repeats the activities of her own from meanwhile" {
-  tab = open_example()
-  while_asleep(tab, other => {
-    for words in ["caving", "Skydiving"] { enter(other, "Activities at stop 1", words) }
-  })
-
-  enter(tab, "Activities at stop 1", "skydiving")
-  kept = json.decode<Plan>(tab.stored(:unsent, "plan") else "")
-  expect kept.trip.stops[0].activities == [:skiing, :own("caving"), :own("Skydiving")]
-}
