@@ -1,5 +1,6 @@
+// What the two forms share: asking before changes are lost, and another tab's version of an entry.
 import test_tabs { BrowserTab, css, open_tab }
-import ../helpers { open_idea }
+import ../helpers { open_example, open_idea }
 
 with test_tabs
 
@@ -42,6 +43,8 @@ fn decline_escape(tab: BrowserTab) {
   tab.press("escape")
   tab.click("Keep editing")
 }
+
+// ## Leaving a form
 
 test "Escape asks if any one field is changed, and not once it's changed back" {
   set_time_limit(2m)
@@ -94,4 +97,86 @@ test "the form outlasts any number of presses of Escape, and either answer still
   for answer in answers { tab.click(answer) }
   expect tab.count(css("dialog")) == 0
   expect tab.texts(css(".entries b")).has("Changed") == answers.has("Save")
+}
+
+test "a reload asks before it throws away a half-filled mishap" {
+  tab = open_tab("/")
+  tab.click("Mishaps")
+  tab.click("Edit Ski crash")
+  tab.type("Amount of bill 1", "9000")
+  tab.reload()
+  expect tab.browser_messages() == ["Leave site?"]
+}
+
+test "a reload asks while a belonging's form is open, and not once it has closed" {
+  tab = open_tab("/")
+  tab.click("Belongings")
+  tab.click("Edit Phone")
+  tab.type("Name", "Old phone")
+  closer: Str? = each(none, "Save", "Cancel")
+  if closer is some(button) { tab.click(button) }
+  tab.reload()
+  expect tab.browser_messages().size == if closer is none { 1 } else { 0 }
+}
+
+// ## The same entry in two tabs
+
+test "renaming a belonging doesn't put back the cost that another tab has corrected" {
+  first = open_example()
+  second = open_tab("/")
+  for tab in [first, second] {
+    tab.click("Belongings")
+    tab.click("Edit Laptop")
+  }
+
+  first.type("Cost to replace, in dollars", "5000")
+  first.click("Save")
+  second.type("Name", "Work laptop")
+  second.click("Save")
+  expect first.texts(css(".entries .number"))[3] == "$5,000"
+
+  // Her own typing is kept too, and she can choose it.
+  second.click("Save")
+  expect second.value("Name") == "Work laptop"
+  second.click("Replace it when I save")
+  second.click("Save")
+  expect first.texts(css(".entries li:nth-child(4) :is(b, .number)")) == ["Work laptop", "$1,400"]
+  expect second.count(css("dialog")) == 0
+}
+
+test "renaming a mishap doesn't drop the belonging that another tab has put in it" {
+  first = open_example()
+  second = open_tab("/")
+  for tab in [first, second] {
+    tab.click("Mishaps")
+    tab.click("Edit Suitcase lost")
+  }
+
+  first.click("Camera")
+  first.click("Save")
+  second.type("Name", "Bag lost")
+  second.click("Save")
+  expect first.texts(css(".entries .number"))[1] == "$4,100"
+
+  second.click("Replace it when I save")
+  second.click("Save")
+  expect first.texts(css(".entries li:nth-child(2) :is(b, .number)")) == ["Bag lost", "$2,300"]
+  expect second.count(css("dialog")) == 0
+}
+
+test "replacing another tab's version doesn't save an age that makes no sense as 0" {
+  first = open_example()
+  second = open_tab("/")
+  for tab in [first, second] {
+    tab.click("Belongings")
+    tab.click("Edit Laptop")
+  }
+
+  first.type("Name", "Work laptop")
+  first.click("Save")
+  second.click("Save")
+  second.type("Age in whole years", "3.5")
+  second.click("Replace it when I save")
+  second.click("Save")
+  expect first.texts(css(".entries small"))[3] == "Electronics, 3 years old"
 }
