@@ -27,6 +27,14 @@ test "Undo brings the fields back too" {
   expect (tab.value("Leave home"), tab.value("Nights at stop 1")) == ("2031-03-19", "7")
 }
 
+test "Undo keeps the last 100 steps" {
+  set_time_limit(3m)
+  tab = open_tab("/")
+  for nights in 10..=110 { enter(tab, "Nights at stop 1", "{nights}") }
+  for _ in 0..100 { tab.click(role(:button, "Undo")) }
+  expect tab.is_disabled(role(:button, "Undo")) and tab.value("Nights at stop 1") == "10"
+}
+
 test "Undo still works while the browser has no room to save" {
   tab = open_example()
   tab.set_storage_full(true)

@@ -103,6 +103,27 @@ test "after a comma, she can still pick by the arrows or by a click" {
   expect first_activities(tab) == ["Hiking", "Cycling", "Rafting"]
 }
 
+test "after a comma, Page Down moves through the list, and Shift+Down doesn't" {
+  set_time_limit(2m)
+  (key, counted, policy, price): (Str, List<Text>, Str, Str) = each(
+    ("pagedown", ["Hiking", "Paragliding"], "Kestrel Adventure", "$78"),
+    ("shift+down", ["Hiking"], "Dove City Break", "$24"),
+  )
+
+  tab = open_week_in("Japan")
+  open_list(tab)
+  type_activity(tab, "hiking,")
+  for pressed in [key, "enter"] { tab.press(pressed) }
+  expect first_activities(tab) == counted and is_named(tab, policy, price)
+}
+
+test "Enter after a lone comma adds no activity and no note" {
+  tab = open_week_in("Japan")
+  open_list(tab)
+  type_activity(tab, ",", exit: :enter)
+  expect first_activities(tab).is_empty() and notes(tab).is_empty()
+}
+
 test "Enter picks the highlighted activity from a list that she has just opened" {
   tab = open_week_in("Japan")
   open_list(tab)

@@ -51,6 +51,27 @@ test "a half-filled form says what's missing, and Cancel forgets it" {
   expect tab.value("Name") == "" and tab.count(css(".entries li")) == 8
 }
 
+test "each Save gives the first refusal, which stays until the next Save" {
+  tab = open_belongings()
+  tab.click("Add a belonging")
+  (cost, age) = ("Cost to replace, in dollars", "Age in whole years")
+  for (field, text) in [("How many", "0"), (cost, "x"), (age, "100")] { tab.type(field, text) }
+  for (sentence, field, mended) in [
+    ("Give it a name.", "Name", "Hat"),
+    ("Say how many you have, as a whole number from 1 to 99.", "How many", "2"),
+    ("Say what it would cost to replace, from $0.01 to $1,000,000.", cost, "30"),
+    ("Enter from 0 to 99 whole years.", age, "1"),
+  ] {
+    tab.click("Save")
+    expect tab.texts(css("dialog .alert")) == [sentence]
+    tab.type(field, mended)
+    expect tab.texts(css("dialog .alert")) == [sentence]
+  }
+
+  tab.click("Save")
+  expect entry(tab, "Hat") == ["Hat × 2", "Electronics, 1 year old", "$60"]
+}
+
 test "a cost that makes no sense isn't saved" {
   tab = open_belongings()
   tab.click("Edit Phone")

@@ -107,6 +107,32 @@ test "a new date is one step, however many keys it takes" {
   expect tab.value("Leave home") == "2027-03-19" and tab.is_disabled("Undo")
 }
 
+test "going straight to another part of her plan ends a date's step" {
+  set_time_limit(2m)
+  tab = open_tab("/")
+  enter(tab, "Nights at stop 1", "6")
+  type_date(tab, "04/19/2027")
+  for part in ["Belongings", "Trip"] { tab.click(part) }
+  type_date(tab, "05/19/2027")
+  tab.press("enter")
+  for departure in ["2027-04-19", "2027-03-19"] {
+    tab.click("Undo")
+    expect (tab.value("Leave home"), tab.value("Nights at stop 1")) == (departure, "6")
+  }
+}
+
+// A tap on some phones presses a button without taking the focus from the field.
+test "any other change ends a date's step, even if she hasn't left the field" {
+  tab = open_tab("/")
+  tab.type("Leave home", "2027-04-19")
+  tab.fire_event("Remove stop 2", "click")
+  tab.type("Leave home", "2027-05-19")
+  for (departure, stops) in [("2027-04-19", 1), ("2027-04-19", 2), ("2027-03-19", 2)] {
+    tab.click("Undo")
+    expect (tab.value("Leave home"), tab.count(css(".stop"))) == (departure, stops)
+  }
+}
+
 // ## Two tabs
 
 test "another tab's departure shows at once in a field that she hasn't left, and then stands" {

@@ -226,6 +226,30 @@ test "a claim with nothing left in it costs nothing, and takes no deductible" {
   expect first_column(tab)[0] == "The mishap costs $2,300.00"
 }
 
+fn shown_tab(tab: BrowserTab) -> List<Text> {
+  tab.texts(css("#line-by-line [role=tab][aria-selected=true]"))
+}
+
+test "the bad trip's tab is shown again when Undo brings the bad trip back" {
+  tab = open_mishaps()
+  set_bearable(tab, "5000")
+  tick(tab, ["Daypack snatched", "Suitcase lost"])
+  tab.click(role(:tab, "Bad trip"))
+  tick(tab, ["Suitcase lost"])
+  expect shown_tab(tab) == ["Daypack snatched"]
+  tab.click("Undo")
+  expect shown_tab(tab) == ["Bad trip"] and tab.is_visible("Your bad trip costs $6,415.")
+}
+
+test "the mishap that's shown stays shown when it's moved or renamed" {
+  tab = open_mishaps()
+  tab.click(role(:tab, "Ski crash"))
+  move_up_by_keyboard(tab, "Ski crash")
+  tab.click("Edit Ski crash")
+  enter(tab, "Name", "Fall")
+  expect shown_tab(tab) == ["Fall"] and first_column(tab)[0] == "The mishap costs $12,500.00"
+}
+
 test "bills share what's left of a category cap" {
   tab = open_mishaps()
   for item in ["Add a mishap", "Something else", "Add a bill"] { tab.click(item) }

@@ -95,6 +95,22 @@ test "each idea starts with the belongings and bills that suit it" {
   }
 }
 
+test "an idea is a new mishap each time, and is added only when she saves it" {
+  tab = open_mishaps()
+  storm = "Grounded by a storm"
+  open_idea(tab, storm)
+  expect tab.texts(css("dialog h2")) == ["Add a mishap"]
+  tab.press("escape")
+  expect tab.count(css("dialog")) == 0 and tab.count(css(".entries li")) == 3
+
+  for _ in 0..2 { add_idea(tab, storm) }
+  expect tab.texts(css(".entries :is(b, .number)"))[6..] == [storm, "$1,020", storm, "$1,020"]
+  tab.click("Undo")
+  expect tab.texts(css(".entries b"))[3..] == [storm]
+  tab.click("Edit {storm}")
+  expect tab.texts(css("dialog h2")) == ["Edit a mishap"]
+}
+
 test "Escape asks before it throws away a half-filled mishap" {
   tab = open_mishaps()
   open_idea(tab, "Something else")

@@ -62,6 +62,18 @@ test "removing one of two ticked mishaps ends the bad trip, and Undo brings it b
   expect tab.texts(css("#shortlist td:nth-child(4) .loss"))[0] == "$2,315"
 }
 
+test "a mishap that she calls Bad trip isn't taken for the bad trip" {
+  tab = open_mishaps()
+  tab.click("Edit Ski crash")
+  enter(tab, "Name", "Bad trip")
+  tick(tab, ["Daypack snatched", "Suitcase lost"])
+  set_bearable(tab, "5000")
+  expect tab.texts(css(".legend .dot")) == ["1", "2", "3", "T"]
+  expect tab.count(css("#line-by-line [role=tab]")) == 4
+  expect tab.texts(css("#shortlist tr:has([aria-label='Compare Heron Classic']) .loss"))
+    == ["$4,091", "$2,315", "$1,776", "$550"]
+}
+
 fn open_skiing(nights: Int) -> BrowserTab {
   tab = open_tab("/")
   tab.click("Remove stop 2")
