@@ -8,7 +8,7 @@ import ./rules/catalog
 import ./rules/comparison
 import ./rules/example { example_plan }
 import ./rules/plan { Plan }
-import ./rules/trip { Departure, Trip }
+import ./rules/trip { Departure, Stop, Trip }
 
 var today = locale.local_date(Clock.now()) else time.date(Clock.now())
 var history = undo.History<Plan>.new(100)
@@ -68,6 +68,14 @@ pub fn change<R: Owned>(make_change: pure fn(edit Plan) -> R) -> R {
 
   if before != @plan { @history.record(before) }
   answer
+}
+
+pub fn change_stop(id: Int, make_change: pure fn(edit Stop)) {
+  change(plan => {
+    for edit stop in plan.trip.stops {
+      if stop.id == id { make_change(edit stop) }
+    }
+  })
 }
 
 // At a date such as February 30, `typed` is none, and the trip goes back to where it was. It
