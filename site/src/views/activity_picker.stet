@@ -1,101 +1,27 @@
 // The field for a stop's activities, with its notes on any that were refused.
 import browser
-import unicode
 import widgets/combobox { MultiSelect, Option }
 import ../planner
 import ../rules/activities { Activity, Refusal }
+import ../rules/activity_list { Progress, Refused }
 import ../rules/trip { Stop }
-
-live stop_ids = planner.plan.trip.stops.map(stop => stop.id)
-
-// The notes on refused activities, by their stop's id. They're kept here since a view's vars would
-// go when she turns to her belongings or her mishaps.
-var stop_notes = Map<Int, List<Text>>()
-
-task drop_notes_of_removed_stops {
-  restart on @stop_ids
-
-  @stop_notes.retain((id, _) => @stop_ids.has(id))
-}
 
 // With `allows_custom`, what she has typed is handed over when she leaves the field. Otherwise it
 // would stay there, looking as if it were counted.
 pub view ActivityPicker(stop: Stop, number: Int) {
-  var search = ""
-
-  // A typed list arrives a part at a time, and only its first part clears the earlier notes.
-  var is_new_list = true
-
-  // The list always highlights an option. After an entry, that's no longer a choice of hers, until
-  // she types part of a name, moves through the list or opens it again.
-  var has_just_entered = false
-  live is_between_entries = @has_just_entered and unicode.trim(@search).is_empty()
-
-  // What she has put in the field, before MultiSelect takes anything out of it.
-  var typed: Text? = none
-
-  // Any other text than she typed means that MultiSelect has taken an entry, or handed one back to
-  // be corrected. `choose` can't tell, since it isn't called for one that the stop already has.
-  fn search_for(text: Str) {
-    if @typed.take() != text { @has_just_entered = true }
-    @search = text
-  }
-
-  // MultiSelect has no mode in which Enter picks nothing, and its own handlers run before any that
-  // it's given. So these listeners capture the events, to come first.
-  fn listen_to(field: HTMLInputElement) {
-    field.on_input(_ => @typed = field.value, capture: true)
-    field.on_click(_ => {
-      is_closed = field.get_attribute("aria-expanded") == "false"
-      if is_closed and @is_between_entries { @has_just_entered = false }
-    }, capture: true)
-
-    field.on_keydown(press => {
-      if moves_through_list(press) { @has_just_entered = false }
-      if press.key == "Enter" and @is_between_entries {
-        // Leaving the field ends her list, closes the options and clears any spaces.
-        press.stop_propagation()
-        field.blur()
-        field.focus()
-      }
-    }, capture: true)
-  }
-
-  // The field hands over a list's last part on this same Enter, so that has to come first.
-  action end_list() {
-    restart if running
-
-    await next_draw()
-    @is_new_list = true
-  }
+  live field = field_watcher()
 
   fn choose(options: [Option]) {
-    var chosen = List<Activity>(), refusals = List<Text>()
-    for option in options {
-      drawn = stop.activities.first_where(it => option_for(it) == option)
-      if drawn is none and @is_new_list {
-        @stop_notes[stop.id] = []
-        @is_new_list = false
-      }
-
-      activity = (drawn else activities.read(option.label)) catch refusal {
-        refusals.push(refusal_text(refusal, option.label))
-        continue
-      }
-
-      chosen.push(activity)
+    shown = stop.activities.map(option_for)
+    kept = stop.activities.filter(it => options.has(option_for(it)))
+    entries = options.filter(it => not shown.has(it)).map(it => it.label)
+    change = activity_list.change_for(stop.activities, kept, entries)
+    if not entries.is_empty() {
+      keep_notes(stop.id, change.refused, is_new_list: not @field.is_in_list)
+      @field.hear_entry()
     }
 
-    @stop_notes.get_or_insert(stop.id, []).extend(refusals)
-
-    // Another tab may have added some that aren't drawn here yet. An activity stays if her
-    // correction to it is refused.
-    removed = stop.activities.filter(it => refusals.is_empty() and not chosen.has(it))
-    added = chosen.filter(it => not stop.activities.has(it))
-    planner.change_stop(stop.id, saved => {
-      saved.activities.retain(it => not removed.has(it))
-      for activity in added { saved.add_activity(activity) }
-    })
+    planner.change_stop(stop.id, saved => change.apply(edit saved))
   }
 
   <div class="activities">
@@ -103,15 +29,15 @@ pub view ActivityPicker(stop: Stop, number: Int) {
       aria-label="Activities at stop {number}"
       placeholder={if stop.activities.is_empty() { "Add an activity" } else { "Add" }}
       allows_custom={true}
-      class.between-entries={@is_between_entries}
+      class.between-entries={not @field.enter_picks}
       chosen={stop.activities.map(option_for)}
-      options={activities.matching(@search).map(option_for)}
-      no_options={hint_for(@search, stop)}
-      on.search={search_for(value)}
+      options={activities.matching(@field.text).map(option_for)}
+      no_options={hint_for(@field.text, stop)}
       on.change={choose(value)}
-      on.focus={if @search.is_empty() { @is_new_list = true }}
-      on.keydown.enter={end_list()}
-      on.mount={listen_to(element)}
+      on.search={@field.hear_search(value)}
+      on.focus={@field.hear_focus()}
+      on.keydown.enter={@field.hear_enter()}
+      on.mount={@field.listen_to(element)}
     >
       view chip(option) {
         {option.label}
@@ -120,15 +46,14 @@ pub view ActivityPicker(stop: Stop, number: Int) {
         }
       }
     </MultiSelect>
-    for i, note in (@stop_notes.get(stop.id) else []) key i {
-      <small class="uncounted" role="alert">{note}</small>
-    }
+    <Notes stop_id={stop.id}/>
   </div>
 }
 
-fn moves_through_list(press: KeyboardEvent) -> Bool {
-  if press.shift_key or press.ctrl_key or press.meta_key { return false }
-  press.key is "ArrowUp" | "ArrowDown" | "PageUp" | "PageDown"
+// MultiSelect lets her correct a chip whose value is its label, which suits only her own.
+fn option_for(activity: Activity) -> Option {
+  label = activity.label()
+  Option { value: if activity is :own(_) { label } else { label.lower_ascii() }, label }
 }
 
 // What the list says when it has nothing to offer.
@@ -141,8 +66,88 @@ fn hint_for(typed: Str, stop: Stop) -> Text {
   "Not on the list. It will be added as your own."
 }
 
-fn refusal_text(refusal: Refusal, typed: Str) -> Text {
-  "“{typed}” isn't counted. {advice_for(refusal)}"
+// ## Following the field
+
+// Turns what MultiSelect and the browser report into events for `Progress`, which has the rules.
+helper field_watcher() {
+  var progress = Progress()
+
+  // What she has put in the field, before MultiSelect takes anything out of it.
+  var her_text: Text? = none
+
+  pub live text = @progress.text
+  pub live is_in_list = @progress.is_in_list
+  pub live enter_picks = @progress.enter_picks()
+
+  // `hear_entry` can't stand in for this, since MultiSelect reports no change for an entry that the
+  // stop already has.
+  pub fn hear_search(search: Str) {
+    is_hers = @her_text.take() == search
+    @progress.follow(if is_hers { :typed(search) } else { :rewritten(search) })
+  }
+
+  pub fn hear_entry() { @progress.follow(:entered) }
+
+  pub fn hear_focus() { @progress.follow(:focused) }
+
+  // The field hands over a list's last part on this same Enter, so that has to come first.
+  pub action hear_enter() {
+    restart if running
+
+    await next_draw()
+    @progress.follow(:pressed_enter)
+  }
+
+  // MultiSelect has no mode in which Enter picks nothing, and its own handlers run before any that
+  // it's given. So these listeners capture the events, to come first.
+  pub fn listen_to(field: HTMLInputElement) {
+    field.on_input(_ => @her_text = field.value, capture: true)
+    field.on_click(_ => {
+      if field.get_attribute("aria-expanded") == "false" { @progress.follow(:opened) }
+    }, capture: true)
+
+    field.on_keydown(press => {
+      if moves_through_list(press) { @progress.follow(:moved) }
+      if press.key == "Enter" and not @enter_picks {
+        // Leaving the field ends her list, closes the options and clears any spaces.
+        press.stop_propagation()
+        field.blur()
+        field.focus()
+      }
+    }, capture: true)
+  }
+}
+
+fn moves_through_list(press: KeyboardEvent) -> Bool {
+  if press.shift_key or press.ctrl_key or press.meta_key { return false }
+  press.key is "ArrowUp" | "ArrowDown" | "PageUp" | "PageDown"
+}
+
+// ## Notes on refused activities
+
+// What was refused in each stop's latest list, by the stop's id. A view's vars would go when she
+// turns to her belongings or her mishaps.
+var notes = Map<Int, List<Refused>>()
+
+live stop_ids = planner.plan.trip.stops.map(stop => stop.id)
+
+task drop_notes_of_removed_stops {
+  restart on @stop_ids
+
+  @notes.retain((id, _) => @stop_ids.has(id))
+}
+
+fn keep_notes(stop_id: Int, refused: [Refused], is_new_list: Bool) {
+  if is_new_list { @notes[stop_id] = [] }
+  @notes.get_or_insert(stop_id, []).extend(refused)
+}
+
+view Notes(stop_id: Int) {
+  for i, note in (@notes.get(stop_id) else []) key i {
+    <small class="uncounted" role="alert">
+      "“{note.words}” isn't counted. {advice_for(note.refusal)}"
+    </small>
+  }
 }
 
 fn advice_for(refusal: Refusal) -> Text {
@@ -151,10 +156,4 @@ fn advice_for(refusal: Refusal) -> Text {
     :no_letter => "An activity needs at least one letter."
     :too_long => "An activity can have up to {activities.max_length} characters."
   }
-}
-
-// MultiSelect lets her correct a chip whose value is its label, which suits only her own.
-fn option_for(activity: Activity) -> Option {
-  label = activity.label()
-  Option { value: if activity is :own(_) { label } else { label.lower_ascii() }, label }
 }
