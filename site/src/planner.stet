@@ -1,6 +1,5 @@
 // What the traveler has entered, which is saved in the browser, and all that follows from it.
 import locale
-import storage
 import time
 import extra/undo
 import ./rules/bad_trip
@@ -9,6 +8,7 @@ import ./rules/comparison
 import ./rules/example { example_plan }
 import ./rules/plan { Plan }
 import ./rules/trip { Departure, Stop, Trip }
+import ./saved_plan { saved_plan }
 
 var today = locale.local_date(Clock.now()) else time.date(Clock.now())
 var history = undo.History<Plan>.new(100)
@@ -20,16 +20,12 @@ var departure_entry: DepartureEntry? = none
 
 live example = example_plan(@today)
 
-// Earlier versions of the page kept the plan here. It stands in while there's no newer save at all.
-live earlier = storage.slot("plan", @example)
+// After another tab's change, an Undo here would erase that tab's work.
+live saved = saved_plan(@example, on.outside_change: clear_history())
 
-// This area outlasts a killed browser. After another tab's change, an Undo here would erase that
-// tab's work.
-live saved = storage.slot("plan", @example, area: :unsent, on.outside_change: clear_history())
-
-pub live plan = @saved.found else if @saved.is_unreadable { @example } else { @earlier.value }
+pub live plan = @saved.plan
 pub live is_example = @plan == @example
-pub live is_unreadable = @saved.is_unreadable or (@earlier.is_unreadable and @saved.found is none)
+pub live is_unreadable = @saved.is_unreadable
 pub live can_undo = @history.can_undo()
 pub live can_redo = @history.can_redo()
 
@@ -46,22 +42,11 @@ fn clear_history() {
   if edit @departure_entry is some(entry) { entry.history_before.clear() }
 }
 
-// The slot's default can't depend on whether the slot is unreadable, so this gives it the plan that
-// stands in.
-fn save<R: Owned>(make_change: pure fn(edit Plan) -> R) -> R {
-  @saved.read_again()
-  stand_in: Plan? = if @saved.found is none { @plan } else { none }
-  @saved.change(it => {
-    if stand_in is some(shown) { it = copy shown }
-    make_change(edit it)
-  })
-}
-
 // Other files change the plan only through here. Another tab may have changed it since it was
 // drawn, so find a row by its id.
 pub fn change<R: Owned>(make_change: pure fn(edit Plan) -> R) -> R {
   finish_departure()
-  (before, answer) = save(it => {
+  (before, answer) = @saved.change(it => {
     old_plan = copy it
     (old_plan, make_change(edit it))
   })
@@ -129,5 +114,5 @@ pub fn redo_change() {
 fn restore(restored: Plan) {
   finish_departure()
   last_seen = copy @plan
-  save(it => if it == last_seen { it = copy restored })
+  @saved.change(it => if it == last_seen { it = copy restored })
 }
