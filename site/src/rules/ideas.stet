@@ -1,7 +1,8 @@
 // Common mishaps to start from. The bills are round guesses, for her to correct.
 import ./categories { Category }
+import ./mishap_draft { MishapDraft, drafts_of }
 import ./money { Cost }
-import ./plan { Bill, Mishap, Plan }
+import ./plan { Bill, Plan }
 import ./terms { Cause }
 
 pub table Idea | title: Str                 | cause: Cause {
@@ -37,8 +38,7 @@ fn Idea.bills(self) -> List<Bill> {
 
 fn bill(category: Category, cost: Cost) -> Bill { Bill { category, cost } }
 
-// The mishap has no id until it's saved.
-pub fn Idea.draft_for(self, plan: Plan) -> Mishap {
+pub fn Idea.draft_for(self, plan: Plan) -> MishapDraft {
   belonging_ids = plan.belongings.filter(it => @takes(it.category)).map(it => it.id)
-  Mishap { id: 0, title: @title, cause: @cause, belonging_ids, bills: @bills() }
+  MishapDraft { title: @title, cause: @cause, belonging_ids, bills: drafts_of(@bills()) }
 }

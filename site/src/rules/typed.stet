@@ -1,6 +1,6 @@
 // Reads the numbers that she types.
 import unicode
-import ./money { Amount, Usd }
+import ./money { Amount, Cost, Usd }
 import ./terms { Age, Count }
 
 // Her cents may follow a period, or the decimal mark of her device, whose keypad may have no
@@ -17,6 +17,10 @@ pub fn read_amount(typed: Str, decimal_mark: Str) -> Amount? {
   if (cents else "").size > 2 or not has_sound_commas(whole) { return none }
   plain = whole.replace(",", "")
   Amount.of(try Usd.read(if cents is some(part) { "{plain}.{part}" } else { plain }))
+}
+
+pub fn read_cost(typed: Str, decimal_mark: Str) -> Cost? {
+  Cost.of(try read_amount(typed, decimal_mark))
 }
 
 // Commas set off thousands, as in 1,000,000 or India's 10,00,000. In "1,00" one is a slip.

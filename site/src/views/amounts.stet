@@ -4,7 +4,7 @@ import ../rules/money { Amount, Cost }
 import ../rules/typed
 
 // `locale` would give the page's mark, and not her keypad's.
-var decimal_mark = device_decimal_mark()
+pub var decimal_mark = device_decimal_mark()
 
 fn device_decimal_mark() -> Text {
   format = browser.NumberFormat(navigator.language) catch _ { return "." }
@@ -13,4 +13,4 @@ fn device_decimal_mark() -> Text {
 
 pub fn amount_in(text: Str) -> Amount? { typed.read_amount(text, @decimal_mark) }
 
-pub fn cost_in(text: Str) -> Cost? { Cost.of(try amount_in(text)) }
+pub fn cost_in(text: Str) -> Cost? { typed.read_cost(text, @decimal_mark) }

@@ -1,120 +1,39 @@
 // The form in which she assembles a mishap from her belongings and some bills.
 import icons { Icon }
-import unicode
 import ../planner
 import ../rules/categories { Category }
-import ../rules/money { brief, cost_range }
-import ../rules/plan { Belonging, Bill, Mishap }
-import ../rules/terms { Cause, Count }
-import ../rules/typed { read_count }
+import ../rules/mishap_draft { BillDraft, CountDrafts, MishapDraft }
+import ../rules/money { brief }
+import ../rules/terms { Cause }
 import ../rules/wording { counted }
-import ./amounts { cost_in }
+import ./amounts
 import ./forms { ChangedElsewhere, FormDialog }
 
-// A row of the form, whose amount may still be blank or out of range.
-data BillDraft { key id: Int, category: Category, cost: Text }
-
-fn BillDraft.finished(self) -> Bill? { Bill { category: @category, cost: try cost_in(@cost) } }
-
-fn drafts_of(bills: [Bill]) -> List<BillDraft> {
-  List.filled_by(bills.size, i => BillDraft {
-    id: i,
-    category: bills[i].category,
-    cost: "{bills[i].cost}",
-  })
-}
-
-// How many of each belonging are lost, as she typed it.
-data CountDrafts { by_id: Map<Int, Text> }
-
-fn CountDrafts.of(mishap: Mishap, belongings: [Belonging]) -> CountDrafts {
-  numbered = belongings.filter(it => mishap.lost_counts.has(it.id))
-  CountDrafts { by_id: Map.of(numbered, it => (it.id, "{mishap.count_lost(it)}")) }
-}
-
-fn CountDrafts.text(self, thing: Belonging) -> Text { @by_id.get(thing.id) else "" }
-
-fn CountDrafts.number(self, thing: Belonging) -> Count? {
-  count = try read_count(@text(thing))
-  if count <= thing.count { count } else { none }
-}
-
-fn CountDrafts.is_refused(self, thing: Belonging) -> Bool {
-  @number(thing) is none and not unicode.trim(@text(thing)).is_empty()
-}
-
-// A mishap that's new has the id 0.
-pub view MishapForm(original: Mishap, on.close) {
-  var title = original.title
-  var cause = original.cause
-  var belonging_ids = original.belonging_ids
-  var first_counts = CountDrafts.of(original, planner.plan.belongings)
-  var counts = CountDrafts.of(original, planner.plan.belongings)
-  var bills = drafts_of(original.bills)
+pub view MishapForm(opened: MishapDraft, on.close) {
+  var draft = opened
   var was_sent = false
   var is_outdated = false
   var may_replace = false
+  live heading = if opened.original is none { "Add a mishap" } else { "Edit a mishap" }
+  live cost = @draft.cost(planner.plan, amounts.decimal_mark)
 
-  live heading = if original.id == 0 { "Add a mishap" } else { "Edit a mishap" }
-
-  // The form asks about just these, and leaves any other ticked belonging's number as it was.
-  live several = planner.plan.belongings.filter(it => it.count > 1 and @belonging_ids.has(it.id))
-  live lost_counts = {
-    var numbers = original.lost_counts.filter((id, _) => @belonging_ids.has(id))
-    for thing in @several {
-      match @counts.number(thing) {
-        some(number) => numbers[thing.id] = number
-        none => _ = numbers.swap_remove(thing.id)
-      }
-    }
-
-    numbers
-  }
-
-  live mishap = Mishap {
-    id: original.id,
-    title: unicode.trim(@title),
-    cause: @cause,
-    belonging_ids: @belonging_ids,
-    lost_counts: @lost_counts,
-    bills: @bills.filter_map(bill => bill.finished()),
-  }
-
-  live is_changed = @title != original.title
-    or @cause != original.cause
-    or @belonging_ids.sorted() != original.belonging_ids.sorted()
-    or @several.any(it => @counts.text(it) != @first_counts.text(it))
-    or @bills != drafts_of(original.bills)
-
-  live cost = planner.plan.cost_of(@mishap)
-  live problem: Text? = if @mishap.title.is_empty() {
-    "Give it a name."
-  } else if @several.first_where(it => @counts.is_refused(it)) is some(thing) {
-    "Say how many of “{thing.name}” are lost, as a whole number from 1 to {thing.count}, or leave it blank for all of them."
-  } else if @mishap.bills.size < @bills.size {
-    "Give each bill an amount {cost_range}, or remove it."
-  } else if @cost == 0 {
-    "Tick a belonging or add a bill."
-  } else {
-    none
-  }
+  // Once she has pressed Save, the refusal follows her typing.
+  live refusal = if @was_sent { @draft.refusal(planner.plan, amounts.decimal_mark) } else { none }
 
   fn save() {
     @was_sent = true
-    if @problem is not none { return }
-    finished = Mishap {
-      ..@mishap,
-      id: if original.id == 0 { planner.new_id() } else { original.id },
-    }
+    if @refusal is not none { return }
+    id = opened.original?.id else planner.new_id()
+    mishap = @draft.finished(id, planner.plan, amounts.decimal_mark)
 
-    newest = copy planner.plan.mishaps.first_where(it => it.id == finished.id)
-    seen = if @may_replace { newest } else { original }
-    @is_outdated = not planner.change(plan => plan.save_mishap(finished, seen))
+    newest = copy planner.plan.mishaps.first_where(it => it.id == id)
+    seen = if @may_replace { newest } else { opened.original }
+    @is_outdated = not planner.change(plan => plan.save_mishap(mishap, seen))
     if not @is_outdated { on.close() }
   }
 
   <FormDialog
-    is_changed={@is_changed}
+    is_changed={@draft.differs_from(opened, planner.plan)}
     class="wide-form"
     aria-label={@heading}
     on.close={on.close()}
@@ -122,19 +41,17 @@ pub view MishapForm(original: Mishap, on.close) {
     <form on.submit={save()}>
       <h2>{@heading}</h2>
       <div class="pair">
-        <label>"Name" <input autofocus maxlength="40" value={edit @title}/></label>
+        <label>"Name" <input autofocus maxlength="40" value={edit @draft.title}/></label>
         <label>
           "What happened"
-          <select value={edit @cause}>
+          <select value={edit @draft.cause}>
             for choice in Cause.all { <option value={choice.name}>{choice.label}</option> }
           </select>
         </label>
       </div>
-      <LostBelongings ids={edit @belonging_ids} counts={edit @counts}/>
-      <Bills bills={edit @bills}/>
-      if @was_sent and @problem is some(message) {
-        <p class="alert danger" role="alert">{message}</p>
-      }
+      <LostBelongings ids={edit @draft.belonging_ids} counts={edit @draft.counts}/>
+      <Bills bills={edit @draft.bills}/>
+      if @refusal is some(sentence) { <p class="alert danger" role="alert">{sentence}</p> }
       if @is_outdated { <ChangedElsewhere may_replace={edit @may_replace}/> }
       <footer>
         <p class="total">"It would cost " <b>{brief(@cost)}</b></p>

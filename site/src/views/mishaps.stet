@@ -4,16 +4,15 @@ import extra/sortable { Sortable }
 import widgets/menus { Menu, MenuItem }
 import ../planner
 import ../rules/ideas { Idea }
+import ../rules/mishap_draft { MishapDraft }
 import ../rules/money { brief }
 import ../rules/plan { Mishap }
 import ../rules/wording { counted }
 import ./mishap_form { MishapForm }
 import ./pictures { CauseIcon }
 
-const blank = Mishap { id: 0, title: "", cause: :theft }
-
 pub view Mishaps() {
-  var draft: Mishap? = none
+  var draft: MishapDraft? = none
 
   <div class="stack">
     if planner.plan.mishaps.is_empty() {
@@ -29,7 +28,9 @@ pub view Mishaps() {
       tabindex="-1"
       on.move={move_mishap(value)}
     >
-      view row(mishap) { <MishapRow mishap={mishap} on.open={@draft = mishap}/> }
+      view row(mishap) {
+        <MishapRow mishap={mishap} on.open={@draft = MishapDraft.of(mishap, planner.plan)}/>
+      }
     </Sortable>
     <TickNote/>
     <div class="row">
@@ -38,12 +39,12 @@ pub view Mishaps() {
         for idea in Idea.all {
           <MenuItem on.click={@draft = idea.draft_for(planner.plan)}>{idea.title}</MenuItem>
         }
-        <MenuItem on.click={@draft = blank}>"Something else"</MenuItem>
+        <MenuItem on.click={@draft = MishapDraft {}}>"Something else"</MenuItem>
       </Menu>
     </div>
   </div>
-  if @draft is some(original) {
-    <MishapForm key={original.id} original={original} on.close={@draft = none}/>
+  if @draft is some(opened) {
+    <MishapForm key={opened.original?.id} opened={opened} on.close={@draft = none}/>
   }
 }
 
