@@ -1,6 +1,6 @@
-// Fields for money hold her own text, which is read here.
+// Fields for money hold her own text, which is read by her device's decimal mark.
 import browser
-import ../rules/money { Amount, Cost }
+import ../rules/money { Amount }
 import ../rules/typed
 
 // `locale` would give the page's mark, and not her keypad's.
@@ -12,5 +12,3 @@ fn device_decimal_mark() -> Text {
 }
 
 pub fn amount_in(text: Str) -> Amount? { typed.read_amount(text, @decimal_mark) }
-
-pub fn cost_in(text: Str) -> Cost? { typed.read_cost(text, @decimal_mark) }
