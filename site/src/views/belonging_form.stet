@@ -2,30 +2,26 @@
 import ../planner
 import ../rules/belonging_draft { BelongingDraft }
 import ../rules/categories { Category }
+import ../rules/plan { Plan }
 import ./amounts
-import ./forms { ChangedElsewhere, FormDialog }
+import ./forms { ChangedElsewhere, FormDialog, saver }
 
 pub view BelongingForm(opened: BelongingDraft, on.close) {
   var draft = opened
-  var is_outdated = false
-  var may_replace = false
+  live saving = saver(opened.original, planner.plan.belongings, it => it.id, on.saved: on.close())
   live heading = if opened.original is none { "Add a belonging" } else { "Edit a belonging" }
 
   // A refusal stays until her next Save, whatever she types.
   var refusal: Text? = none
 
   fn save() {
-    id = opened.original?.id else planner.new_id()
-    belonging = @draft.finished(id, amounts.decimal_mark) catch refused {
+    belonging = @draft.finished(@saving.entry_id(), amounts.decimal_mark) catch refused {
       @refusal = refused.sentence
       return
     }
 
     @refusal = none
-    newest = planner.plan.belongings.first_where(it => it.id == id)
-    seen = if @may_replace { newest } else { opened.original }
-    @is_outdated = not planner.change(plan => plan.save_belonging(belonging, seen))
-    if not @is_outdated { on.close() }
+    @saving.save(belonging, Plan.save_belonging)
   }
 
   <FormDialog is_changed={@draft != opened} aria-label={@heading} on.close={on.close()}>
@@ -62,7 +58,7 @@ pub view BelongingForm(opened: BelongingDraft, on.close) {
         </label>
       </div>
       if @refusal is some(sentence) { <p class="alert danger" role="alert">{sentence}</p> }
-      if @is_outdated { <ChangedElsewhere may_replace={edit @may_replace}/> }
+      <ChangedElsewhere saving={@saving}/>
       <footer>
         <button type="button" on.click={on.close()}>"Cancel"</button>
         <button class="primary">"Save"</button>

@@ -1,6 +1,8 @@
 // What the forms for a belonging and for a mishap share.
 import router
 import widgets/dialog { AlertDialog }
+import ../planner
+import ../rules/plan { Plan }
 
 // A stray click outside does nothing, and Escape asks before it throws away her changes.
 pub view FormDialog(is_changed: Bool, on.close, children: view(), ...AlertDialog) {
@@ -26,12 +28,42 @@ fn may_discard() -> Bool {
   )
 }
 
+// Saves a form's entry among `entries`, unless another tab has changed it since the form opened on
+// `original`. A new entry has no original.
+pub helper saver<T: Copy + Owned>(original: T?, entries: [T], id_of: fn(T) -> Int, on.saved) {
+  pub var is_outdated = false
+  pub var may_replace = false
+
+  pub fn entry_id() -> Int {
+    if original is some(entry) { id_of(entry) } else { planner.new_id() }
+  }
+
+  // `put` is given the entry, and the version of it that it may replace.
+  pub fn save(entry: T, put: pure fn(edit Plan, T, T?) -> Bool) {
+    newest = entries.first_where(it => id_of(it) == id_of(entry))
+    seen = if @may_replace { newest } else { original }
+    @is_outdated = not planner.change(plan => put(edit plan, entry, seen))
+    if not @is_outdated { on.saved() }
+  }
+
+  pub fn allow_replacing(is_allowed: Bool) { @may_replace = is_allowed }
+}
+
 // She has to tick this, so that a second press of Save can't erase the other tab's work.
-pub view ChangedElsewhere(edit may_replace: Bool) {
+pub view ChangedElsewhere<T: Copy + Owned>(saving: saver<T>) {
+  if not saving.is_outdated { return }
+
   <div class="alert warning" role="alert">
     <div>
       <p>"Another tab has changed this since you opened it. Cancel to keep that version."</p>
-      <label><input type="checkbox" checked={edit @may_replace}/>"Replace it when I save"</label>
+      <label>
+        <input
+          type="checkbox"
+          checked={saving.may_replace}
+          on.change={saving.allow_replacing(checked)}
+        />
+        "Replace it when I save"
+      </label>
     </div>
   </div>
 }

@@ -4,16 +4,16 @@ import ../planner
 import ../rules/categories { Category }
 import ../rules/mishap_draft { BillDraft, CountDrafts, MishapDraft }
 import ../rules/money { brief }
+import ../rules/plan { Plan }
 import ../rules/terms { Cause }
 import ../rules/wording { counted }
 import ./amounts
-import ./forms { ChangedElsewhere, FormDialog }
+import ./forms { ChangedElsewhere, FormDialog, saver }
 
 pub view MishapForm(opened: MishapDraft, on.close) {
   var draft = opened
   var was_sent = false
-  var is_outdated = false
-  var may_replace = false
+  live saving = saver(opened.original, planner.plan.mishaps, it => it.id, on.saved: on.close())
   live heading = if opened.original is none { "Add a mishap" } else { "Edit a mishap" }
   live cost = @draft.cost(planner.plan, amounts.decimal_mark)
 
@@ -23,13 +23,8 @@ pub view MishapForm(opened: MishapDraft, on.close) {
   fn save() {
     @was_sent = true
     if @refusal is not none { return }
-    id = opened.original?.id else planner.new_id()
-    mishap = @draft.finished(id, planner.plan, amounts.decimal_mark)
-
-    newest = copy planner.plan.mishaps.first_where(it => it.id == id)
-    seen = if @may_replace { newest } else { opened.original }
-    @is_outdated = not planner.change(plan => plan.save_mishap(mishap, seen))
-    if not @is_outdated { on.close() }
+    mishap = @draft.finished(@saving.entry_id(), planner.plan, amounts.decimal_mark)
+    @saving.save(mishap, Plan.save_mishap)
   }
 
   <FormDialog
@@ -52,7 +47,7 @@ pub view MishapForm(opened: MishapDraft, on.close) {
       <LostBelongings ids={edit @draft.belonging_ids} counts={edit @draft.counts}/>
       <Bills bills={edit @draft.bills}/>
       if @refusal is some(sentence) { <p class="alert danger" role="alert">{sentence}</p> }
-      if @is_outdated { <ChangedElsewhere may_replace={edit @may_replace}/> }
+      <ChangedElsewhere saving={@saving}/>
       <footer>
         <p class="total">"It would cost " <b>{brief(@cost)}</b></p>
         <button type="button" on.click={on.close()}>"Cancel"</button>
