@@ -7,6 +7,7 @@ import ./rules/comparison
 import ./rules/example { example_plan }
 import ./rules/history { History }
 import ./rules/plan { Plan }
+import ./rules/topic
 import ./rules/trip { Departure, Stop, Trip }
 import ./saved_plan { saved_plan }
 
@@ -27,6 +28,7 @@ pub live is_step_open = @history.is_step_open
 
 pub live incidents = bad_trip.incidents_in(@plan)
 pub live has_bad_trip = not @incidents.is_empty()
+pub live topics = topic.topics_for(@plan.mishaps, @has_bad_trip)
 pub live quotes = comparison.quotes_for(catalog.policies, @plan)
 pub live dropped = comparison.dropped_for(catalog.policies, @plan)
 

@@ -6,8 +6,6 @@ import ./money { brief }
 import ./places { Region }
 import ./terms { Cause, Count, Depreciation, Exclusion }
 
-pub const bad_trip_title = "Bad trip"
-
 pub fn counted(name: Str, count: Count) -> Text {
   if count == 1 { name } else { "{name} × {count}" }
 }

@@ -11,49 +11,44 @@ import ../rules/money { brief, exact, percent_of }
 import ../rules/plan { Mishap }
 import ../rules/policy { Policy }
 import ../rules/settlement { Settlement }
-import ../rules/wording { bad_trip_title, counted }
+import ../rules/topic { Topic }
+import ../rules/wording { counted }
 import ../rules/worksheet { Cell, Kind, Row }
 import ./policy_sheet { PolicyName }
 
-type Topic = mishap(id: Int) | bad_trip
-
 pub view LineByLine() {
-  var chosen = Topic.mishap(0)
-  live mishaps = planner.plan.mishaps
-  live topics = @mishaps.map(it => Topic.mishap(it.id))
-    + if planner.has_bad_trip { [Topic.bad_trip] } else { [] }
-  live position = @topics.find(@chosen) else 0
+  var chosen: Topic? = none
+
+  // The first stands in while her choice is gone, and Undo may bring that back.
+  live shown = planner.topics.first_where(it => @chosen is some(topic) and it.is_same_as(topic))
+    else planner.topics.first()
 
   <section id="line-by-line" class="sheet" class.has-bad-trip={planner.has_bad_trip}>
     <hgroup>
       <h2>"Line by line"</h2>
       <p>"Where the money goes between what a mishap costs and what each finalist pays."</p>
     </hgroup>
-    topic = @topics.get(@position) else return
+    topic = @shown else return
     <tabs.Tabs
       id="mishap"
       aria-label="Mishap"
-      items={@topics}
+      items={planner.topics}
       selected={topic}
       on.select={@chosen = value}
     >
-      view label(item) { <span class="mishap">{title_of(item)}</span> }
+      view label(item) { <span class="mishap">{item.title()}</span> }
     </tabs.Tabs>
     <tabs.Panel id="mishap">
       if choices.finalists.is_empty() {
         <p class="empty">"Tick a policy or two in your shortlist to see their working."</p>
-      } else if topic == :bad_trip {
-        <BadTrip/>
       } else {
-        <OneMishap position={@position}/>
+        match topic {
+          :mishap(position, _, _) => <OneMishap position={position}/>
+          :bad_trip => <BadTrip/>
+        }
       }
     </tabs.Panel>
   </section>
-}
-
-fn title_of(topic: Topic) -> Text {
-  :mishap(id) = topic else return bad_trip_title
-  planner.plan.mishaps.first_where(it => it.id == id)?.title else ""
 }
 
 view OneMishap(position: Size) {

@@ -4,30 +4,19 @@ import locale
 import ../choices
 import ../planner
 import ../rules/comparison { Quote }
-import ../rules/money { Amount, Usd, brief }
+import ../rules/money { Amount, brief }
 import ../rules/scale
-import ../rules/wording { bad_trip_title }
+import ../rules/topic { Topic }
 import ./amounts { amount_in }
 import ./policy_sheet { PolicyName }
 
-// Every row has a dot for each mishap, and then one for the bad trip if she has one.
-live titles = planner.plan.mishaps.map(it => it.title)
-  + if planner.has_bad_trip { [bad_trip_title] } else { [] }
-
-fn loss_at(quote: Quote, position: Size) -> Usd {
-  if position == quote.settlements.size and quote.bad_trip is some(settled) {
-    return settled.whole.own_loss()
+view Dot(topic: Topic, ...span) {
+  (look, mark): (HtmlName, Text) = match topic {
+    :mishap(position, _, _) => ("series-{position % 6}", "{position + 1}")
+    :bad_trip => ("bad-trip", "T")
   }
 
-  quote.settlements[position].own_loss()
-}
-
-view Dot(position: Size, ...span) {
-  live is_bad_trip = position == planner.plan.mishaps.size
-
-  <span class="dot series-{position % 6}" class.bad-trip={@is_bad_trip} ...>
-    if @is_bad_trip { "T" } else { "{position + 1}" }
-  </span>
+  <span class="dot {look}" ...>{mark}</span>
 }
 
 pub view LossChart() {
@@ -41,8 +30,8 @@ pub view LossChart() {
       <Axis/>
     </div>
     <ul class="legend">
-      for i, title in @titles key i {
-        <li><Dot position={i}/>{title}</li>
+      for i, topic in planner.topics key i {
+        <li><Dot topic={topic}/>{topic.title()}</li>
       }
     </ul>
   </section>
@@ -131,7 +120,7 @@ view PolicyRow(quote: Quote) {
 }
 
 view Track(quote: Quote, on.press) {
-  live losses = List.filled_by(@titles.size, i => loss_at(quote, i))
+  live losses = planner.topics.map(topic => topic.settlement_in(quote).own_loss())
   live lanes = scale.lanes_for(@losses.map(loss => scale.nearest_notch(loss)))
 
   <div
@@ -143,12 +132,12 @@ view Track(quote: Quote, on.press) {
   >
     <div class="beyond" style.left="{scale.position_of(choices.bearable)}%"></div>
     <div class="reach" style.width="{scale.position_of(quote.worst_loss())}%"></div>
-    for i, loss in @losses key i {
+    for i, topic in planner.topics key i {
       <Dot
-        position={i}
-        style.left="{scale.position_of(loss)}%"
+        topic={topic}
+        style.left="{scale.position_of(@losses[i])}%"
         style.--lane="{@lanes[i]}"
-        data-tip="{@titles[i]}: you lose {brief(loss)}"
+        data-tip="{topic.title()}: you lose {brief(@losses[i])}"
       />
     }
   </div>
@@ -157,10 +146,10 @@ view Track(quote: Quote, on.press) {
 // The dots in words, since only a mouse can reach their tooltips.
 view Losses(quote: Quote) {
   <dl class="losses">
-    for i, title in @titles key i {
+    for i, topic in planner.topics key i {
       <div>
-        <dt><Dot position={i} aria-hidden="true"/><span class="title">{title}</span></dt>
-        <dd>{brief(loss_at(quote, i))}</dd>
+        <dt><Dot topic={topic} aria-hidden="true"/><span class="title">{topic.title()}</span></dt>
+        <dd>{brief(topic.settlement_in(quote).own_loss())}</dd>
       </div>
     }
   </dl>

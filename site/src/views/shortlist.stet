@@ -7,7 +7,7 @@ import ../rules/comparison { Quote }
 import ../rules/money { Usd, brief }
 import ../rules/policy { Policy }
 import ../rules/settlement { Settlement }
-import ../rules/wording { bad_trip_title }
+import ../rules/topic { Topic }
 import ./policy_sheet { PolicyName }
 
 // The table sorts by these fields.
@@ -18,6 +18,15 @@ fn row_for(quote: Quote) -> Row {
   Row { name: quote.policy.name, price: quote.price, worst: quote.worst_loss() }
 }
 
+// The table knows each column by a text.
+fn field_for(topic: Topic) -> Text {
+  if topic is :mishap(position, _, _) { "mishap-{position}" } else { "bad-trip" }
+}
+
+// The bad trip comes before the mishaps, so that a long list of them can't push it out of view.
+live topics_by_field =
+  Map.of(planner.topics.sorted_by(it => it != :bad_trip), it => (field_for(it), it))
+
 live columns = {
   var all: List<data_table.Column> = [
     data_table.column("name", "Policy"),
@@ -27,13 +36,8 @@ live columns = {
     all.push(data_table.column("worst", "Worst loss", numeric: true))
   }
 
-  // It comes before the mishaps, so that a long list of them can't push it out of view.
-  if planner.has_bad_trip {
-    all.push(data_table.column("bad-trip", bad_trip_title, numeric: true, has_data: false))
-  }
-
-  for i, mishap in planner.plan.mishaps {
-    all.push(data_table.column("mishap-{i}", mishap.title, numeric: true, has_data: false))
+  for field, topic in @topics_by_field {
+    all.push(data_table.column(field, topic.title(), numeric: true, has_data: false))
   }
 
   all
@@ -69,8 +73,9 @@ view Cell(quote: Quote, field: Str) {
     "name" => <Name policy={quote.policy}/>
     "price" => <span class="price">{brief(quote.price)}</span>
     "worst" => <b class="worst">{brief(quote.worst_loss())}</b>
-    "bad-trip" => if quote.bad_trip is some(settled) { <Outcome settled={settled.whole}/> }
-    else => if settlement_in(quote, field) is some(settled) { <Outcome settled={settled}/> }
+    else => if @topics_by_field.get(field) is some(topic) {
+      <Outcome settled={topic.settlement_in(quote)}/>
+    }
   }
 }
 
@@ -84,11 +89,6 @@ view Name(policy: Policy) {
     />
     <div class="policy"><b><PolicyName policy={policy}/></b><small>{policy.pitch}</small></div>
   </div>
-}
-
-fn settlement_in(quote: Quote, field: Str) -> read Settlement? {
-  position = try field.strip_prefix("mishap-")
-  quote.settlements.get(try position.to_int())
 }
 
 view Outcome(settled: Settlement) {
