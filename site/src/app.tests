@@ -19,6 +19,30 @@ import ./rules/trip { Stop, Trip }
 
 with test_tabs
 
+test "the README's worked example runs as shown" {
+  tab = open_tab("/")
+  expect tab.texts(css(".answer")) == [
+    "Heron Classic is the cheapest you could bear, at $76. Your worst mishap would leave you $2,315 out of pocket.",
+  ]
+  expect tab.texts(css(".funnel b")) == ["12", "8", "5"] and tab.count(css("#dropped h3")) == 4
+
+  for name in ["Magpie Gadget", "Kestrel Adventure"] { tab.click("Compare {name}") }
+  expect tab.texts(css("#line-by-line [aria-selected=true]")) == ["Daypack snatched"]
+  expect tab.texts(css(".working th")) == ["Step", "Heron Classic"]
+  expect tab.texts(css(".working div:not(.kind-cut, .kind-share) > :is(.words, .amount)")) == [
+    "The mishap costs", "$4,115.00",
+    "Exclusions", "–",
+    "Depreciation", "−$817.50",
+    "Item caps", "−$582.50",
+    "Category caps", "−$350.00",
+    "Shared caps", "−$465.00",
+    "Headline limits", "–",
+    "Deductibles", "−$100.00",
+    "The policy pays", "$1,800.00",
+    "You lose", "$2,315.00",
+  ]
+}
+
 test "the page survives being used at random" {
   set_time_limit(5m)
   tab = open_tab("/")
