@@ -24,7 +24,7 @@ pub view BelongingForm(opened: BelongingDraft, on.close) {
     @saving.save(belonging, Plan.save_belonging)
   }
 
-  <FormDialog is_changed={@draft != opened} aria-label={@heading} on.close={on.close()}>
+  <FormDialog is_changed={() => @draft != opened} aria-label={@heading} on.close={on.close()}>
     <form on.submit={save()}>
       <h2>{@heading}</h2>
       <label>

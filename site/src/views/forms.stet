@@ -5,11 +5,11 @@ import ../planner
 import ../rules/plan { Plan }
 
 // A stray click outside does nothing, and Escape asks before it throws away her changes.
-pub view FormDialog(is_changed: Bool, on.close, children: view(), ...AlertDialog) {
+pub view FormDialog(is_changed: fn() -> Bool, on.close, children: view(), ...AlertDialog) {
   action escape() {
     skip if running
 
-    if not is_changed or await may_discard() { await on.close() }
+    if not is_changed() or await may_discard() { await on.close() }
   }
 
   // A form isn't saved until she presses Save, so the browser asks before she leaves with one open.

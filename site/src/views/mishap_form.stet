@@ -28,7 +28,7 @@ pub view MishapForm(opened: MishapDraft, on.close) {
   }
 
   <FormDialog
-    is_changed={@draft.differs_from(opened, planner.plan)}
+    is_changed={() => @draft.differs_from(opened, planner.plan)}
     class="wide-form"
     aria-label={@heading}
     on.close={on.close()}
